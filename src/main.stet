@@ -1,0 +1,46 @@
+// The Lift Permit Desk checks crane lifts against their owners' capacity tables, and collects their
+// approvals. NOTES.md lists what must always hold, and `State.rules` in state.stet enforces it on
+// every change.
+
+import cores
+import settings
+import system
+import server/config
+import server/http
+import server/saved_state
+import ./access
+import ./people
+import ./state { admin_id, database }
+
+fn add_routes(edit router: http.Router<Text>) {
+  people.add_routes(edit router)
+  router.health("/healthz", () => true)
+}
+
+fn main() {
+  system.private_file_modes()  // so that this machine's other users can't read what it saves
+  host = settings.host("HOST") else "127.0.0.1"
+  port = settings.port("PORT") else 8080
+  admin_token = config.token_from_env("ADMIN_TOKEN", admin_id)
+  http_config = http.Config {
+    max_body: 65_536,
+    staff_role: access.admin_rank,
+    logged_params: ["id"],
+  }
+
+  // Check the settings first, since opening the data may upgrade it, and that can't be undone.
+  http_config.validate(host)
+  with saved_state.Store = database.open() {
+    cores.each(config.core_count(port), _ => {
+      http.serve(
+        host,
+        port,
+        http_config,
+        request => access.sign_in(admin_token, request),
+        http.coded_errors,
+        add_routes,
+        store: database.upkeep(),
+      )
+    })
+  }
+}

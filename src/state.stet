@@ -1,0 +1,38 @@
+// The stored data, and the rules that every change to it has to pass.
+import server/saved_state { Tx }
+import server/store
+
+// A person's name is their identity, so it has one spelling. It has no colon, unlike `admin_id`.
+pub type PersonName = Text
+  where is_person_name(it), "must be 1 to 64 of a-z, 0-9, '.', '-' and '_', and begin with a letter"
+
+const name_bytes = ascii_set_where(c => c is 'a'..='z' | '0'..='9' | '.' | '-' | '_')
+
+fn is_person_name(name: Str) -> Bool {
+  1 <= name.size <= 64 and name[0] is 'a'..='z' and name.bytes.all(byte => name_bytes.has(byte))
+}
+
+// Who the holder of ADMIN_TOKEN signs in as. They aren't in `people`, so they have no Role.
+pub const admin_id = "desk:admin"
+
+pub type Role = owner | planner | approver
+
+// Someone with several roles is still one Person with one token, which is what lets the desk tell
+// that an approver is also the requester.
+pub data Person { roles: List<Role>, token_hash: Text? }
+
+pub type State { pub people: store.Table<Text, Person> = store.Table() }  // by name
+pub State is store.Tables
+
+pub const database = saved_state.Database<State>.new()
+
+pub State is saved_state.Stored {
+  fn rules(before: State, after: State, edit tx: Tx) {
+    State { people } = after  // A new table won't compile until it's listed here.
+
+    // A name that was freed could be given to someone else, along with all that it had signed.
+    by_admin =
+      people.all_changes(before.people, (_, _, new) => tx.user_id == admin_id and new is not none)
+    tx.guard_rule("only the admin changes a person, and nobody is removed", by_admin)
+  }
+}
