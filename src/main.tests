@@ -1,4 +1,5 @@
 // These tests run the real server on a simulated network, disk and clock.
+import json
 import server/scenarios { Reply, TestClient, anonymous, as_user, kill, start }
 
 const admin_token = "the-admin-token-for-these-tests"
@@ -12,6 +13,15 @@ fn holding(token: Str, name: Str) -> TestClient {
 }
 
 fn admin() -> TestClient { holding(admin_token, "admin") }
+
+fn enroll(name: Str, roles: List<Text>) -> TestClient {
+  reply = admin().post("/people", json.object().put("name", name).put("roles", roles).finish())
+  holding(reply.text_at("token"), name)
+}
+
+fn with_new_token(name: Str) -> TestClient {
+  holding(admin().post("/people/{name}/token", "").text_at("token"), name)
+}
 
 fn is_refused(reply: Reply, status: Int, code: Str) -> Bool {
   reply.status() == status and reply.text_at("error") == code
@@ -37,5 +47,41 @@ test "a name has one spelling, and can't be the admin's" with scenarios {
     for name in ["", "Ann", "ann ", "änn", "..", "a/b", admin_id, "a".repeat(65)] {
       expect admin().post("/people", "\{\"name\":\"{name}\",\"roles\":[]}").status() == 400
     }
+  })
+}
+
+test "a token works until it's replaced or revoked" with scenarios {
+  with_server(() => {
+    ann = enroll("ann", ["planner"])
+    expect ann.get("/me").body == `{"name":"ann","roles":["planner"],"has_token":true}`
+
+    renewed = with_new_token("ann")
+    expect ann.get("/me").status() == 401
+    expect renewed.get("/me").text_at("name") == "ann"
+
+    expect admin().delete("/people/ann/token").status() == 204
+    kill()
+    start([])
+    expect renewed.get("/me").status() == 401
+    expect admin().delete("/people/nobody/token").status() == 404
+  })
+}
+
+test "only the admin manages people" with scenarios {
+  with_server(() => {
+    ann = enroll("ann", ["owner", "planner", "approver"])
+    bo = enroll("bo", ["planner"])
+    expect ann.get("/people").status() == 403
+    expect ann.post("/people", `{"name":"ann2","roles":["approver"]}`).status() == 403
+    expect ann.post("/people/bo/token", "").status() == 403
+    expect ann.delete("/people/bo/token").status() == 403
+    expect bo.put("/people/bo/roles", `{"roles":["approver"]}`).status() == 403
+
+    expect admin().put("/people/bo/roles", `{"roles":["owner"]}`).status() == 200
+    expect bo.get("/me").json_at("roles") == `["owner"]`
+
+    first = admin().get("/people?limit=1")
+    expect first.json_at("people.0") == ann.get("/me").body
+    expect admin().get("/people?from={first.text_at("next")}").text_at("people.0.name") == "bo"
   })
 }

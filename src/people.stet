@@ -1,13 +1,21 @@
-// The routes by which the admin enrolls people.
+// The routes by which the admin enrolls people, and gives them roles and tokens.
 import codec
 import error
 import json { Json }
 import server/auth
-import server/http { Created, Reply, Request, Response, Staff }
+import server/http { Created, Reply, Request, Response, SignedIn, Staff }
 import server/verbs { Verbs }
+import ./paging
 import ./state { database, Person, PersonName, Role }
 
-pub fn add_routes(edit router: http.Router<Text>) { router.write("POST /people", enroll) }
+pub fn add_routes(edit router: http.Router<Text>) {
+  router.read("GET /me", show_self)
+  router.read("GET /people", list)
+  router.write("POST /people", enroll)
+  router.write("PUT /people/:name/roles", set_roles)
+  router.write("POST /people/:name/token", replace_token)
+  router.write("DELETE /people/:name/token", revoke_token)
+}
 
 data PersonView is Json { name: Text, roles: List<Role>, has_token: Bool }
 
@@ -16,6 +24,19 @@ fn view(name: Str, person: Person) -> PersonView {
 }
 
 fn without_repeats(roles: [Role]) -> List<Role> { Role.all.filter(role => roles.has(role)) }
+
+fn show_self(caller: SignedIn<Text>) -> PersonView {
+  view(caller.id, error.found(database.state().people.get(caller.id)))
+}
+
+data PeoplePage is Json { people: List<PersonView>, next: Text? }
+
+fn list(_: Staff<Text>, request: Request, wanted: paging.Wanted) -> PeoplePage {
+  database.read(request, state => {
+    page = state.people.all().page(wanted.from, wanted.limit, (name, person) => view(name, person))
+    PeoplePage { people: page.items, next: page.next }
+  })
+}
 
 data NewPerson is Json { name: PersonName, roles: List<Role> }
 
@@ -29,5 +50,32 @@ fn enroll(admin: Staff<Text>, request: Request, new: NewPerson) -> Response {
     person = Person { roles: without_repeats(new.roles), token_hash: codec.hex(token.hash) }
     state.people.insert(new.name, person)
     Created(view(new.name, person)).respond().with_token("token", token)
+  })
+}
+
+data NewRoles is Json { roles: List<Role> }
+
+fn set_roles(admin: Staff<Text>, request: Request, name: Str, new: NewRoles) -> Response {
+  database.write(request, admin, (state, _) => {
+    person = Person { ..error.found(state.people.get(name)), roles: without_repeats(new.roles) }
+    state.people.put(name, person)
+    http.json_of(200, view(name, person))
+  })
+}
+
+// The person keeps their name, so a new token never makes them a second approver.
+fn replace_token(admin: Staff<Text>, request: Request, name: Str) -> Response {
+  token = auth.new_token()
+  database.write(request, admin, (state, _) => {
+    person = Person { ..error.found(state.people.get(name)), token_hash: codec.hex(token.hash) }
+    state.people.put(name, person)
+    http.json_of(200, view(name, person)).with_token("token", token)
+  })
+}
+
+fn revoke_token(admin: Staff<Text>, request: Request, name: Str) -> Response {
+  database.write(request, admin, (state, _) => {
+    state.people.put(name, Person { ..error.found(state.people.get(name)), token_hash: none })
+    http.empty(204)
   })
 }

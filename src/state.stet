@@ -1,4 +1,5 @@
 // The stored data, and the rules that every change to it has to pass.
+import error
 import server/saved_state { Tx }
 import server/store
 
@@ -21,12 +22,29 @@ pub type Role = owner | planner | approver
 // that an approver is also the requester.
 pub data Person { roles: List<Role>, token_hash: Text? }
 
-pub type State { pub people: store.Table<Text, Person> = store.Table() }  // by name
+pub data PersonIndexes { token_hash: store.Index<Text> }
+
+pub PersonIndexes is store.Indexes<Text, Person> {
+  fn add_keys(edit self, _name: Text, person: Person) {
+    if person.token_hash is some(hash) { @token_hash.add_unique(hash) }
+  }
+}
+
+pub type State {
+  pub people: store.Table<Text, Person, store.InMemory, PersonIndexes> = store.Table(),  // by name
+}
+
 pub State is store.Tables
 
 pub const database = saved_state.Database<State>.new()
 
 pub State is saved_state.Stored {
+  // A token can be revoked while a request that used it is waiting for its turn.
+  fn check_caller(self, user: saved_state.AppUser, _now: Moment) {
+    hash = user.key_hash else return
+    if @people.get(user.id)?.token_hash != hash { fail error.new(401, code: "token_revoked") }
+  }
+
   fn rules(before: State, after: State, edit tx: Tx) {
     State { people } = after  // A new table won't compile until it's listed here.
 
