@@ -1,9 +1,11 @@
 // Who is calling, and what they may do.
 import codec
+import error
 import server/auth
 import server/config
 import server/http
-import ./state { database }
+import server/saved_state { Tx }
+import ./state { Crane, database, Role, State }
 
 // The library's rank for the admin. Everyone else has rank 0.
 pub const admin_rank = 1
@@ -18,4 +20,18 @@ pub fn sign_in(admin_token: config.Tokens, request: http.SignInRequest) -> auth.
       database.state().people.find(it => it.token_hash, codec.hex(hash)) else return :unknown
     :found(name, 0)
   })
+}
+
+// Roles are read inside the change, so one that has just been taken away no longer counts.
+pub fn check_role(state: State, tx: Tx, role: Role) {
+  if not state.has_role(tx.user_id, role) {
+    fail error.forbidden("this needs the {role} role", code: "missing_role")
+  }
+}
+
+pub fn check_owns(state: State, tx: Tx, crane: Crane) {
+  check_role(state, tx, :owner)
+  if crane.owner != tx.user_id {
+    fail error.forbidden("this crane isn't yours", code: "not_owner")
+  }
 }

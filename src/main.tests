@@ -85,3 +85,65 @@ test "only the admin manages people" with scenarios {
     expect admin().get("/people?from={first.text_at("next")}").text_at("people.0.name") == "bo"
   })
 }
+
+// Its capacity is 10 t at 5 m, and `far_kg` at 20 m.
+fn table_json(far_kg: Int = 4_000, percent: Int = 80) -> Text {
+  rows = `[{"radius_m":20,"capacity_kg":FAR},{"radius_m":5,"capacity_kg":10000}]`
+  "\{\"rows\":{rows.replace("FAR", "{far_kg}")},\"second_approver_percent\":{percent}}"
+}
+
+fn register(owner: TestClient, name: Str, chart: Str = table_json()) -> Reply {
+  owner.post("/cranes", "\{\"name\":{json.quote(name)},\"table\":{chart}}")
+}
+
+test "an owner enters a crane, and everyone on the site can read its table" with scenarios {
+  with_server(() => {
+    (olga, pat) = (enroll("olga", ["owner"]), enroll("pat", ["planner", "approver"]))
+    expect is_refused(register(pat, "Tower"), 403, "missing_role")
+    expect is_refused(register(admin(), "Tower"), 403, "missing_role")
+
+    id = register(olga, "Tower").text_at("id")
+    expect is_refused(register(olga, " tower"), 409, "name_taken")
+    expect pat.get("/cranes").json_at("cranes")
+      == "[\{\"id\":\"{id}\",\"name\":\"Tower\",\"owner\":\"olga\"}]"
+    expect pat.get("/cranes/{id}").json_at("table.rows")
+      == `[{"radius_m":5.000,"capacity_kg":10000},{"radius_m":20.000,"capacity_kg":4000}]`
+    expect anonymous().get("/cranes/{id}").status() == 401
+    expect pat.get("/cranes/unknown").status() == 404
+  })
+}
+
+test "only its owner replaces a table, and the same table keeps its version" with scenarios {
+  with_server(() => {
+    (olga, otto) = (enroll("olga", ["owner"]), enroll("otto", ["owner"]))
+    path = "/cranes/{register(olga, "Tower").text_at("id")}/table"
+    expect is_refused(otto.put(path, table_json(9_000)), 403, "not_owner")
+    expect olga.put(path, table_json()).int_at("table.version") == 1
+    expect olga.put(path, table_json(3_000)).int_at("table.version") == 2
+    expect olga.put(path, table_json(3_000, 75)).int_at("table.version") == 3
+
+    _ = admin().put("/people/olga/roles", `{"roles":[]}`)
+    expect is_refused(olga.put(path, table_json()), 403, "missing_role")
+  })
+}
+
+test "a table that makes no sense is refused" with scenarios {
+  with_server(() => {
+    olga = enroll("olga", ["owner"])
+    repeated = table_json().replace(`"radius_m":20`, `"radius_m":5.0`)
+    expect is_refused(register(olga, "Tower", repeated), 400, "repeated_radius")
+
+    charts: List<Text> = [
+      table_json(far_kg: -1),
+      table_json(percent: 101),
+      table_json(percent: -1),
+      table_json().replace(`"radius_m":20`, `"radius_m":-20`),
+      `{"rows":[],"second_approver_percent":80}`,
+      `{"rows":[{"radius_m":5,"capacity_kg":1}]}`,
+    ]
+    for chart in charts { expect register(olga, "Tower", chart).status() == 400 }
+
+    expect register(olga, " ").status() == 400
+    expect olga.get("/cranes").int_at("cranes.size") == 0
+  })
+}

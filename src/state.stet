@@ -1,7 +1,9 @@
 // The stored data, and the rules that every change to it has to pass.
 import error
+import unicode
 import server/saved_state { Tx }
 import server/store
+import ./capacity { CapacityTable }
 
 // A person's name is their identity, so it has one spelling. It has no colon, unlike `admin_id`.
 pub type PersonName = Text
@@ -30,11 +32,34 @@ pub PersonIndexes is store.Indexes<Text, Person> {
   }
 }
 
+pub type CraneName = Text
+  where it.size <= 200 and not unicode.trim(it).is_empty(), "must be 1 to 200 bytes, and not blank"
+
+// `table_version` goes up each time that the table is replaced.
+pub data Crane { owner: Text, name: CraneName, chart: CapacityTable, table_version: Int }
+
+pub data CraneIndexes { owner: store.Index<Text>, name: store.Index<(Text, Text)> }
+
+pub CraneIndexes is store.Indexes<Text, Crane> {
+  fn add_keys(edit self, _id: Text, crane: Crane) {
+    @owner.add(crane.owner)
+
+    // Otherwise an owner who entered a crane again, with a lower table, would leave the old one in
+    // use.
+    @name.add_unique((crane.owner, unicode.name_key(crane.name)))
+  }
+}
+
 pub type State {
   pub people: store.Table<Text, Person, store.InMemory, PersonIndexes> = store.Table(),  // by name
+  pub cranes: store.Table<Text, Crane, store.InMemory, CraneIndexes> = store.Table(),    // by id
 }
 
 pub State is store.Tables
+
+pub fn State.has_role(self, name: Str, role: Role) -> Bool {
+  @people.get(name) is some(person) and person.roles.has(role)
+}
 
 pub const database = saved_state.Database<State>.new()
 
@@ -46,11 +71,37 @@ pub State is saved_state.Stored {
   }
 
   fn rules(before: State, after: State, edit tx: Tx) {
-    State { people } = after  // A new table won't compile until it's listed here.
+    State { people, cranes } = after  // A new table won't compile until it's listed here.
 
     // A name that was freed could be given to someone else, along with all that it had signed.
     by_admin =
       people.all_changes(before.people, (_, _, new) => tx.user_id == admin_id and new is not none)
     tx.guard_rule("only the admin changes a person, and nobody is removed", by_admin)
+
+    by_owner = cranes.all_changes(before.cranes, (_, old_crane, new_crane) => {
+      before.has_role(tx.user_id, :owner)
+        and new_crane?.owner == tx.user_id
+        and (old_crane is none or old_crane?.owner == tx.user_id)
+    })
+
+    tx.guard_rule("only its owner changes a crane, and none is removed", by_owner)
+
+    is_versioned = cranes.all_changes(before.cranes, (_, old_crane, new_crane) => {
+      (some(was), some(now)) = (old_crane, new_crane) else return true
+      now.table_version == was.table_version + (if now.chart == was.chart { 0 } else { 1 })
+    })
+
+    tx.guard_rule("a table's version goes up just when it changes", is_versioned)
+
+    within_crane_quota = cranes.all_new_values(
+      before.cranes,
+      crane => crane.owner,
+      owner => cranes.count_by(it => it.owner, owner) <= 1_000,
+    )
+    tx.guard_rule(
+      "an owner's quota of cranes",
+      within_crane_quota,
+      message: "An owner can have at most 1,000 cranes.",
+    )
   }
 }

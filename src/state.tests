@@ -1,9 +1,22 @@
 // These tests break each rule in `State.rules` on purpose. The routes never do, so nothing else
 // would notice if a rule were weakened or removed.
 
+import ./capacity { Kilograms, Row }
+
+fn chart_for(capacity_kg: Kilograms) -> CapacityTable {
+  CapacityTable { rows: [Row { radius_m: 10, capacity_kg }], second_approver_percent: 80 }
+}
+
+fn tower() -> Crane {
+  Crane { owner: "olga", name: "Tower", chart: chart_for(1_000), table_version: 1 }
+}
+
 fn site() -> State {
   var state = State {}
   state.people.insert("olga", Person { roles: [:owner], token_hash: none })
+  state.people.insert("otto", Person { roles: [:owner], token_hash: none })
+  state.people.insert("pat", Person { roles: [:planner, :approver], token_hash: none })
+  state.cranes.insert("tower", tower())
   state
 }
 
@@ -20,4 +33,31 @@ test "only the admin changes a person, and nobody is removed" {
   expect is_allowed(site(), admin_id, state => state.people.put(name, approver))
   expect not is_allowed(site(), "olga", state => state.people.put(name, approver))
   expect not is_allowed(site(), admin_id, state => state.people.remove("olga"))
+}
+
+fn may_save_crane(user_id: Str, id: Str, crane: Crane) -> Bool {
+  is_allowed(site(), user_id, state => state.cranes.put(id, crane))
+}
+
+test "only its owner changes a crane, and none is removed" {
+  changed = Crane { ..tower(), chart: chart_for(2_000), table_version: 2 }
+  expect may_save_crane("olga", "tower", changed)
+  expect not may_save_crane(each("otto", admin_id), "tower", changed)
+  expect not may_save_crane(each("otto", "olga"), "tower", Crane { ..changed, owner: "otto" })
+  expect not may_save_crane("pat", "new", Crane { ..tower(), owner: "pat" })
+  expect not is_allowed(site(), "olga", state => state.cranes.remove("tower"))
+}
+
+test "a table's version goes up just when it changes" {
+  expect not may_save_crane("olga", "tower", Crane { ..tower(), chart: chart_for(500) })
+  expect not may_save_crane("olga", "tower", Crane { ..tower(), table_version: each(0, 2) })
+}
+
+test "an owner has at most 1,000 cranes" {
+  count = each(1_000, 1_001)
+  expect (count == 1_000) == is_allowed(site(), "otto", state => {
+    for i in 0..count {
+      state.cranes.insert("{i}", Crane { ..tower(), owner: "otto", name: "{i}" })
+    }
+  })
 }

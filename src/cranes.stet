@@ -1,0 +1,86 @@
+// The routes for cranes and their capacity tables.
+import error
+import json { Json }
+import server/http { Created, Reply, Request, Response, SignedIn }
+import server/verbs { Verbs }
+import ./access
+import ./capacity { CapacityTable, Percent, Row }
+import ./paging
+import ./state { Crane, CraneName, database }
+
+pub fn add_routes(edit router: http.Router<Text>) {
+  router.read("GET /cranes", list)
+  router.read("GET /cranes/:id", show)
+  router.write("POST /cranes", register)
+  router.write("PUT /cranes/:id/table", replace_table)
+}
+
+data TableView is Json { version: Int, second_approver_percent: Percent, rows: List<Row> }
+data CraneView { id: Text, name: Text, owner: Text, chart: TableView }
+CraneView is Json { chart as "table" }
+
+fn view(id: Str, crane: Crane) -> CraneView {
+  CapacityTable { rows, second_approver_percent } = crane.chart
+  chart = TableView { version: crane.table_version, second_approver_percent, rows }
+  CraneView { id, name: crane.name, owner: crane.owner, chart }
+}
+
+fn show(_: SignedIn<Text>, id: Str) -> CraneView {
+  view(id, error.found(database.state().cranes.get(id)))
+}
+
+data CraneSummary is Json { id: Text, name: Text, owner: Text }
+data CranesPage is Json { cranes: List<CraneSummary>, next: Text? }
+
+fn list(_: SignedIn<Text>, request: Request, wanted: paging.Wanted) -> CranesPage {
+  database.read(request, state => {
+    page = state.cranes.all().page(wanted.from, wanted.limit, (id, crane) => {
+      CraneSummary { id, name: crane.name, owner: crane.owner }
+    })
+
+    CranesPage { cranes: page.items, next: page.next }
+  })
+}
+
+type Rows = List<Row> where 1 <= it.size <= 1_000, "must have 1 to 1000 rows"
+
+data NewTable is Json { rows: Rows, second_approver_percent: Percent }
+
+fn NewTable.checked(self) -> CapacityTable {
+  CapacityTable.from_rows(@rows, @second_approver_percent)
+    else fail error.bad_request("two rows have the same radius", code: "repeated_radius")
+}
+
+data NewCrane { name: CraneName, chart: NewTable }
+NewCrane is Json { chart as "table" }
+
+fn register(caller: SignedIn<Text>, request: Request, new: NewCrane) -> Response {
+  chart = new.chart.checked()
+  database.write(request, caller, (state, tx) => {
+    access.check_role(state, tx, :owner)
+    id = tx.new_id()
+    crane = Crane { owner: tx.user_id, name: new.name, chart, table_version: 1 }
+    if state.cranes.has_conflict(id, crane) {
+      fail error.conflict("you already have a crane with that name", code: "name_taken")
+    }
+
+    state.cranes.insert(id, crane)
+    Created(view(id, crane)).respond()
+  })
+}
+
+fn replace_table(caller: SignedIn<Text>, request: Request, id: Str, new: NewTable) -> Response {
+  chart = new.checked()
+  database.write(request, caller, (state, tx) => {
+    var crane = error.found(state.cranes.get(id))
+    access.check_owns(state, tx, crane)
+    if chart != crane.chart {
+      tx.allow_when_full()  // An owner has to be able to lower a capacity at any time.
+      crane.chart = chart
+      crane.table_version += 1
+      state.cranes.put(id, crane)
+    }
+
+    http.json_of(200, view(id, crane))
+  })
+}
