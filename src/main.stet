@@ -11,11 +11,13 @@ import server/saved_state
 import ./access
 import ./cranes
 import ./people
+import ./permits
 import ./state { admin_id, database }
 
 fn add_routes(edit router: http.Router<Text>) {
   people.add_routes(edit router)
   cranes.add_routes(edit router)
+  permits.add_routes(edit router)
   router.health("/healthz", () => true)
 }
 

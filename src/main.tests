@@ -147,3 +147,76 @@ test "a table that makes no sense is refused" with scenarios {
     expect olga.get("/cranes").int_at("cranes.size") == 0
   })
 }
+
+// Pat is an approver as well as a planner. `crane` is the path of Olga's crane.
+data Site { olga: TestClient, pat: TestClient, ann: TestClient, bo: TestClient, crane: Text }
+
+fn open_site() -> Site {
+  olga = enroll("olga", ["owner"])
+  Site {
+    olga,
+    pat: enroll("pat", ["planner", "approver"]),
+    ann: enroll("ann", ["approver"]),
+    bo: enroll("bo", ["approver"]),
+    crane: "/cranes/{register(olga, "Tower").text_at("id")}",
+  }
+}
+
+fn lift_json(object_kg: Int, rigging_kg: Int = 200, radius_m: Str = "12.5") -> Text {
+  "\{\"radius_m\":{radius_m},\"object_kg\":{object_kg},\"rigging_kg\":{rigging_kg}}"
+}
+
+fn Site.ask(self, lift: Str) -> Reply { @pat.post("{@crane}/permits", lift) }
+
+fn path_of(reply: Reply) -> Text { "/permits/{reply.text_at("id")}" }
+
+test "a request is checked with its rigging, against the lower of two rows" with scenarios {
+  with_server(() => {
+    site = open_site()
+    reply = site.ask(lift_json(2_999))
+    expect reply.status() == 201 and reply.text_at("status") == "pending"
+    expect reply.int_at("load_kg") == 3_199 and reply.int_at("capacity_kg") == 4_000
+    expect reply.int_at("object_kg") == 2_999 and reply.int_at("rigging_kg") == 200
+    expect reply.text_at("verdict") == "needs_one_approver"
+      and reply.text_at("requested.by") == "pat"
+    expect site.ann.get(path_of(reply)).body == reply.body
+
+    expect site.ask(lift_json(3_000)).text_at("verdict") == "needs_two_approvers"
+    expect site.ask(lift_json(3_800)).text_at("verdict") == "needs_two_approvers"
+    expect is_refused(site.ann.post("{site.crane}/permits", lift_json(1)), 403, "missing_role")
+    expect site.pat.post("/cranes/unknown/permits", lift_json(1)).status() == 404
+  })
+}
+
+test "a lift that's overweight or outside the table is refused, and stays on record"
+    with scenarios {
+  with_server(() => {
+    site = open_site()
+    for (lift, verdict) in [
+      (lift_json(3_801), "overweight"),
+      (lift_json(1, radius_m: "4.999"), "outside_table"),
+      (lift_json(1, radius_m: "20.001"), "outside_table"),
+    ] {
+      reply = site.ask(lift)
+      expect reply.status() == 201 and reply.text_at("status") == "refused"
+      expect reply.text_at("verdict") == verdict
+      expect site.olga.get(path_of(reply)).body == reply.body
+    }
+  })
+}
+
+test "a request's numbers are never assumed or rounded" with scenarios {
+  with_server(() => {
+    site = open_site()
+    lifts: List<Text> = [
+      `{"radius_m":10,"object_kg":100}`,
+      `{"radius_m":10,"object_kg":100,"rigging_kg":null}`,
+      `{"radius_m":10,"object_kg":4000.4,"rigging_kg":0}`,
+      lift_json(5_000, rigging_kg: -2_000),
+      lift_json(0),
+      lift_json(Int.max_value()),
+      lift_json(100, radius_m: "20.0004"),
+    ]
+    for lift in lifts { expect site.ask(lift).status() == 400 }
+  })
+}

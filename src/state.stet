@@ -1,9 +1,11 @@
 // The stored data, and the rules that every change to it has to pass.
 import error
+import time
 import unicode
 import server/saved_state { Tx }
 import server/store
 import ./capacity { CapacityTable }
+import ./permit { Application, Permit }
 
 // A person's name is their identity, so it has one spelling. It has no colon, unlike `admin_id`.
 pub type PersonName = Text
@@ -50,9 +52,22 @@ pub CraneIndexes is store.Indexes<Text, Crane> {
   }
 }
 
+pub data PermitIndexes { requester_and_day: store.Index<(Text, time.Date)> }
+
+pub PermitIndexes is store.Indexes<Text, Permit> {
+  fn add_keys(edit self, _id: Text, stored: Permit) {
+    @requester_and_day.add(quota_key(stored.application))
+  }
+}
+
+fn quota_key(application: Application) -> (Text, time.Date) {
+  (application.requested.by, time.date(application.requested.at))
+}
+
 pub type State {
-  pub people: store.Table<Text, Person, store.InMemory, PersonIndexes> = store.Table(),  // by name
-  pub cranes: store.Table<Text, Crane, store.InMemory, CraneIndexes> = store.Table(),    // by id
+  pub people: store.Table<Text, Person, store.InMemory, PersonIndexes> = store.Table(),   // by name
+  pub cranes: store.Table<Text, Crane, store.InMemory, CraneIndexes> = store.Table(),     // by id
+  pub permits: store.Table<Text, Permit, store.InMemory, PermitIndexes> = store.Table(),  // by id
 }
 
 pub State is store.Tables
@@ -71,7 +86,7 @@ pub State is saved_state.Stored {
   }
 
   fn rules(before: State, after: State, edit tx: Tx) {
-    State { people, cranes } = after  // A new table won't compile until it's listed here.
+    State { people, cranes, permits } = after  // A new table won't compile until it's listed here.
 
     // A name that was freed could be given to someone else, along with all that it had signed.
     by_admin =
@@ -102,6 +117,40 @@ pub State is saved_state.Stored {
       "an owner's quota of cranes",
       within_crane_quota,
       message: "An owner can have at most 1,000 cranes.",
+    )
+
+    is_checked = permits.all_new_values(
+      before.permits,
+      row => row.application,
+      application => {
+        application.requested.by == tx.user_id
+          and before.has_role(tx.user_id, :planner)
+          and cranes.get(application.crane_id) is some(crane)
+          and application.table_version == crane.table_version
+          and application.is_checked_against(crane.chart)
+      },
+    )
+    tx.guard_rule(
+      "a request is a planner's own, and is checked against the current table",
+      is_checked,
+    )
+
+    is_kept = permits.all_changes(before.permits, (_, old_permit, new_permit) => {
+      was = old_permit else return true
+      new_permit?.application == was.application
+    })
+
+    tx.guard_rule("a request is never edited or removed", is_kept)
+
+    within_request_quota = permits.all_new_values(
+      before.permits,
+      row => quota_key(row.application),
+      key => permits.count_by(it => it.requester_and_day, key) <= 1_000,
+    )
+    tx.guard_rule(
+      "a planner's quota of requests",
+      within_request_quota,
+      message: "A planner can make at most 1,000 requests a day.",
     )
   }
 }

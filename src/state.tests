@@ -1,7 +1,8 @@
 // These tests break each rule in `State.rules` on purpose. The routes never do, so nothing else
 // would notice if a rule were weakened or removed.
 
-import ./capacity { Kilograms, Row }
+import ./capacity { Kilograms, Lift, Row }
+import ./permit { Signature }
 
 fn chart_for(capacity_kg: Kilograms) -> CapacityTable {
   CapacityTable { rows: [Row { radius_m: 10, capacity_kg }], second_approver_percent: 80 }
@@ -11,12 +12,28 @@ fn tower() -> Crane {
   Crane { owner: "olga", name: "Tower", chart: chart_for(1_000), table_version: 1 }
 }
 
+fn signed(by: Str) -> Signature { Signature { by, at: Moment.epoch() } }
+
+// Pat's request for 90% of the tower's capacity.
+fn heavy_lift() -> Application {
+  Application {
+    crane_id: "tower",
+    lift: Lift { radius_m: 10, object_kg: 700, rigging_kg: 200 },
+    requested: signed("pat"),
+    table_version: 1,
+    capacity_kg: 1_000,
+    second_approver_percent: 80,
+    verdict: :needs_two_approvers,
+  }
+}
+
 fn site() -> State {
   var state = State {}
   state.people.insert("olga", Person { roles: [:owner], token_hash: none })
   state.people.insert("otto", Person { roles: [:owner], token_hash: none })
   state.people.insert("pat", Person { roles: [:planner, :approver], token_hash: none })
   state.cranes.insert("tower", tower())
+  state.permits.insert("heavy", Permit { application: heavy_lift() })
   state
 }
 
@@ -60,4 +77,47 @@ test "an owner has at most 1,000 cranes" {
       state.cranes.insert("{i}", Crane { ..tower(), owner: "otto", name: "{i}" })
     }
   })
+}
+
+fn may_request(user_id: Str, application: Application, id: Str = "new") -> Bool {
+  is_allowed(site(), user_id, state => state.permits.put(id, Permit { application }))
+}
+
+test "a request is a planner's own, and is checked against the current table" {
+  expect may_request("pat", heavy_lift())
+  expect not may_request("olga", Application { ..heavy_lift(), requested: signed("olga") })
+  expect not may_request(
+    "pat",
+    each(
+      Application { ..heavy_lift(), requested: signed("olga") },
+      Application { ..heavy_lift(), verdict: :needs_one_approver },
+      Application { ..heavy_lift(), capacity_kg: 1_100 },
+      Application { ..heavy_lift(), second_approver_percent: 85 },
+      Application { ..heavy_lift(), table_version: 2 },
+      Application { ..heavy_lift(), crane_id: "unknown" },
+    ),
+  )
+}
+
+test "a request is never edited or removed" {
+  heavier = Application { ..heavy_lift(), lift: Lift { ..heavy_lift().lift, object_kg: 800 } }
+  expect may_request("pat", heavier)
+  expect not may_request("pat", heavier, id: "heavy")
+  expect not is_allowed(site(), "pat", state => state.permits.remove("heavy"))
+}
+
+test "a planner makes at most 1,000 requests a day" {
+  var busy = site()
+  for i in 2..1_000 {
+    busy.permits.insert("{i}", Permit { application: heavy_lift() })
+  }
+
+  today = Permit { application: heavy_lift() }
+  expect is_allowed(busy, "pat", state => state.permits.insert("last", today))
+  busy.permits.insert("last", today)
+  expect not is_allowed(busy, "pat", state => state.permits.insert("extra", today))
+
+  requested = Signature { by: "pat", at: Moment.epoch() + 24h }
+  tomorrow = Permit { application: Application { ..heavy_lift(), requested } }
+  expect is_allowed(busy, "pat", state => state.permits.insert("extra", tomorrow))
 }

@@ -1,0 +1,78 @@
+// The routes for lift permits.
+import error
+import json { Json }
+import server/http { Created, Reply, Request, Response, SignedIn }
+import server/verbs { Verbs }
+import ./access
+import ./capacity { Kilograms, Lift, ObjectWeight, Percent, Radius, Verdict }
+import ./permit { Application, approvals_needed, Permit, Signature, Status }
+import ./state { database }
+
+pub fn add_routes(edit router: http.Router<Text>) {
+  router.read("GET /permits/:id", show)
+  router.write("POST /cranes/:id/permits", request_permit)
+}
+
+data SignatureView is Json { by: Text, at: Moment }
+
+fn signature_view(signature: Signature) -> SignatureView {
+  SignatureView { by: signature.by, at: signature.at }
+}
+
+data PermitView is Json {
+  id: Text,
+  status: Status,
+  verdict: Verdict,
+  crane_id: Text,
+  radius_m: Radius,
+  object_kg: ObjectWeight,
+  rigging_kg: Kilograms,
+  load_kg: Int,
+  table_version: Int,
+  capacity_kg: Kilograms?,
+  second_approver_percent: Percent,
+  requested: SignatureView,
+}
+
+fn view(id: Str, stored: Permit) -> PermitView {
+  application = stored.application
+  PermitView {
+    id,
+    status: stored.status(),
+    verdict: application.verdict,
+    crane_id: application.crane_id,
+    radius_m: application.lift.radius_m,
+    object_kg: application.lift.object_kg,
+    rigging_kg: application.lift.rigging_kg,
+    load_kg: application.lift.load_kg(),
+    table_version: application.table_version,
+    capacity_kg: application.capacity_kg,
+    second_approver_percent: application.second_approver_percent,
+    requested: signature_view(application.requested),
+  }
+}
+
+fn show(_: SignedIn<Text>, id: Str) -> PermitView {
+  view(id, error.found(database.state().permits.get(id)))
+}
+
+// `id` is the crane's. A refused lift is saved for the record, so it gets 201 too.
+fn request_permit(caller: SignedIn<Text>, request: Request, id: Str, lift: Lift) -> Response {
+  database.write(request, caller, (state, tx) => {
+    access.check_role(state, tx, :planner)
+    crane = error.found(state.cranes.get(id))
+    application = Application {
+      crane_id: id,
+      lift,
+      requested: Signature { by: tx.user_id, at: tx.now },
+      table_version: crane.table_version,
+      capacity_kg: crane.chart.capacity_at(lift.radius_m),
+      second_approver_percent: crane.chart.second_approver_percent,
+      verdict: crane.chart.assess(lift),
+    }
+
+    (permit_id, new) = (tx.new_id(), Permit { application })
+    state.permits.insert(permit_id, new)
+    Created(view(permit_id, new)).respond()
+  })
+}
