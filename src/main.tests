@@ -1,5 +1,6 @@
 // These tests run the real server on a simulated network, disk and clock.
 import json
+import tasks
 import server/scenarios { Reply, TestClient, anonymous, as_user, kill, start }
 
 const admin_token = "the-admin-token-for-these-tests"
@@ -218,5 +219,101 @@ test "a request's numbers are never assumed or rounded" with scenarios {
       lift_json(100, radius_m: "20.0004"),
     ]
     for lift in lifts { expect site.ask(lift).status() == 400 }
+  })
+}
+
+fn Site.light_permit(self) -> Text { path_of(@ask(lift_json(2_999))) }
+
+fn Site.heavy_permit(self) -> Text { path_of(@ask(lift_json(3_000))) }
+
+fn Site.status_of(self, path: Str) -> Text { @pat.get(path).text_at("status") }
+
+fn approve(client: TestClient, path: Str) -> Reply { client.post("{path}/approve", "") }
+
+test "a light lift needs one approver, who isn't its requester" with scenarios {
+  with_server(() => {
+    site = open_site()
+    path = site.light_permit()
+    expect is_refused(approve(site.pat, path), 403, "own_request")
+    expect is_refused(approve(site.olga, path), 403, "missing_role")
+    expect is_refused(approve(admin(), path), 403, "missing_role")
+    expect site.status_of(path) == "pending"
+
+    reply = approve(site.ann, path)
+    expect reply.text_at("status") == "approved" and reply.int_at("approvals_needed") == 1
+    expect is_refused(approve(site.bo, path), 409, "not_pending")
+  })
+}
+
+test "a lift at the owner's share needs a second, different approver" with scenarios {
+  with_server(() => {
+    site = open_site()
+    path = site.heavy_permit()
+    expect approve(site.ann, path).text_at("status") == "pending"
+    expect is_refused(approve(site.ann, path), 409, "already_approved")
+    expect is_refused(approve(with_new_token("ann"), path), 409, "already_approved")
+    expect is_refused(approve(site.pat, path), 403, "own_request")
+    expect site.status_of(path) == "pending"
+
+    reply = approve(site.bo, path)
+    expect reply.text_at("status") == "approved" and reply.int_at("approvals_needed") == 2
+    expect reply.text_at("approvals.0.by") == "ann" and reply.text_at("approvals.1.by") == "bo"
+  })
+}
+
+test "a refused lift can't be approved" with scenarios {
+  with_server(() => {
+    site = open_site()
+    for lift in [lift_json(3_801), lift_json(1, radius_m: "21")] {
+      path = path_of(site.ask(lift))
+      expect is_refused(approve(site.ann, path), 409, "not_pending")
+      expect site.status_of(path) == "refused"
+    }
+  })
+}
+
+test "losing the role stops new approvals, and leaves those already given" with scenarios {
+  with_server(() => {
+    site = open_site()
+    (first, second) = (site.heavy_permit(), site.heavy_permit())
+    _ = approve(site.ann, first)
+    _ = admin().put("/people/ann/roles", `{"roles":[]}`)
+    expect is_refused(approve(site.ann, second), 403, "missing_role")
+    expect approve(site.bo, first).text_at("status") == "approved"
+  })
+}
+
+test "one approver who sends two approvals at once is counted once" with scenarios {
+  with_server(() => {
+    site = open_site()
+    path = site.heavy_permit()
+    statuses = simulate(only: [], () => tasks.map_index(2, _ => approve(site.ann, path).status()))
+    expect statuses.sorted() == [200, 409] and site.status_of(path) == "pending"
+  })
+}
+
+test "of three approvers at once, two are counted" with scenarios {
+  with_server(() => {
+    site = open_site()
+    (path, approvers) = (site.heavy_permit(), [site.ann, site.bo, enroll("cy", ["approver"])])
+    statuses =
+      simulate(only: [], () => tasks.map_index(3, i => approve(approvers[i], path).status()))
+    expect statuses.sorted() == [200, 200, 409]
+    expect site.status_of(path) == "approved" and site.pat.get(path).int_at("approvals.size") == 2
+  })
+}
+
+test "an approval that races with its token's revocation isn't saved after it" with scenarios {
+  with_server(() => {
+    site = open_site()
+    path = site.light_permit()
+    seen = simulate(only: [], () => tasks.map_index(2, i => {
+      if i == 0 { return "{approve(site.ann, path).status()}" }
+      expect admin().delete("/people/ann/token").status() == 204
+      site.status_of(path)
+    }))
+
+    expect seen == ["200", "approved"] or seen == ["401", "pending"]
+    expect site.status_of(path) == seen[1]
   })
 }

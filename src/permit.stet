@@ -1,4 +1,5 @@
 // A permit, from its request on.
+import server/store
 import ./capacity { CapacityTable, Kilograms, Lift, Percent, Verdict }
 
 pub data Signature { by: Text, at: Moment }
@@ -27,10 +28,41 @@ pub table approvals_needed(verdict: Verdict) -> Int? {
   :needs_two_approvers          => 2
 }
 
-pub data Permit { application: Application }
+pub type Permit {
+  pub readonly application: Application,
+  pub readonly approvals: List<Signature> = [],
+}
+  // Nobody approves their own request.
+  claim every approval in @approvals { approval.by != @application.requested.by }
+  // A second approver is a different person.
+  claim if @approvals.size == 2 { @approvals[0].by != @approvals[1].by }
+  claim @approvals.size <= (approvals_needed(@application.verdict) else 0)
 
-pub type Status = refused | pending
+pub Permit is store.Row
+
+pub fn Permit.new(take application: Application) -> Permit { Permit { application } }
+
+pub type Status = refused | pending | approved
 
 pub fn Permit.status(self) -> Status {
-  if approvals_needed(@application.verdict) is none { :refused } else { :pending }
+  needed = approvals_needed(@application.verdict) else return :refused
+  if @approvals.size == needed { :approved } else { :pending }
+}
+
+pub type Refusal = own_request | already_approved | not_pending(Status)
+
+pub fn Permit.approve(edit self, approval: Signature) {
+  claim succeeds
+    == (old @status() is :pending
+      and approval.by != @application.requested.by
+      and (old @approvals).all(earlier => earlier.by != approval.by))
+  claim if succeeds { @approvals == old @approvals + [approval] } else { identical(self, old self) }
+
+  if approval.by == @application.requested.by { fail Refusal.own_request }
+  if @approvals.any(earlier => earlier.by == approval.by) { fail Refusal.already_approved }
+
+  status = @status()
+  if status is not :pending { fail Refusal.not_pending(status) }
+
+  @approvals.push(approval)
 }

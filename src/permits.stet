@@ -2,15 +2,17 @@
 import error
 import json { Json }
 import server/http { Created, Reply, Request, Response, SignedIn }
+import server/rules
 import server/verbs { Verbs }
 import ./access
 import ./capacity { Kilograms, Lift, ObjectWeight, Percent, Radius, Verdict }
-import ./permit { Application, approvals_needed, Permit, Signature, Status }
+import ./permit { Application, approvals_needed, Permit, Refusal, Signature, Status }
 import ./state { database }
 
 pub fn add_routes(edit router: http.Router<Text>) {
   router.read("GET /permits/:id", show)
   router.write("POST /cranes/:id/permits", request_permit)
+  router.write("POST /permits/:id/approve", approve)
 }
 
 data SignatureView is Json { by: Text, at: Moment }
@@ -32,6 +34,8 @@ data PermitView is Json {
   capacity_kg: Kilograms?,
   second_approver_percent: Percent,
   requested: SignatureView,
+  approvals_needed: Int?,
+  approvals: List<SignatureView>,
 }
 
 fn view(id: Str, stored: Permit) -> PermitView {
@@ -49,6 +53,8 @@ fn view(id: Str, stored: Permit) -> PermitView {
     capacity_kg: application.capacity_kg,
     second_approver_percent: application.second_approver_percent,
     requested: signature_view(application.requested),
+    approvals_needed: approvals_needed(application.verdict),
+    approvals: stored.approvals.map(signature_view),
   }
 }
 
@@ -71,8 +77,28 @@ fn request_permit(caller: SignedIn<Text>, request: Request, id: Str, lift: Lift)
       verdict: crane.chart.assess(lift),
     }
 
-    (permit_id, new) = (tx.new_id(), Permit { application })
+    (permit_id, new) = (tx.new_id(), Permit(application))
     state.permits.insert(permit_id, new)
     Created(view(permit_id, new)).respond()
+  })
+}
+
+fn explain(refusal: Refusal) -> error.Error {
+  match refusal {
+    :own_request => error.forbidden("you can't approve your own request", code: "own_request")
+    :already_approved =>
+      error.conflict("you have already approved this permit", code: "already_approved")
+    :not_pending(status) => error.conflict("this permit is {status}", code: "not_pending")
+  }
+}
+
+fn approve(caller: SignedIn<Text>, request: Request, id: Str) -> Response {
+  // A stored reply could say "approved" of a permit that no longer is. A repeat gets 409 instead.
+  database.write(request, rules.caller(caller).ignore_idempotency_key(), (state, tx) => {
+    access.check_role(state, tx, :approver)
+    var stored = error.found(state.permits.get(id))
+    stored.approve(Signature { by: tx.user_id, at: tx.now }) catch refusal { fail explain(refusal) }
+    state.permits.put(id, stored)
+    http.json_of(200, view(id, stored))
   })
 }

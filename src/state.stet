@@ -5,7 +5,7 @@ import unicode
 import server/saved_state { Tx }
 import server/store
 import ./capacity { CapacityTable }
-import ./permit { Application, Permit }
+import ./permit { Application, Permit, Signature }
 
 // A person's name is their identity, so it has one spelling. It has no colon, unlike `admin_id`.
 pub type PersonName = Text
@@ -141,6 +141,20 @@ pub State is saved_state.Stored {
     })
 
     tx.guard_rule("a request is never edited or removed", is_kept)
+
+    is_own_approval = permits.all_changes(before.permits, (_, old_permit, new_permit) => {
+      now = new_permit else return true
+      was = old_permit else return now.approvals.is_empty()
+      now.approvals == was.approvals
+        or (before.has_role(tx.user_id, :approver)
+          and was.status() is :pending
+          and now.approvals == was.approvals + [Signature { by: tx.user_id, at: tx.now }])
+    })
+
+    tx.guard_rule(
+      "approvals are only added, by an approver in their own name, while pending",
+      is_own_approval,
+    )
 
     within_request_quota = permits.all_new_values(
       before.permits,

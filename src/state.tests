@@ -2,7 +2,6 @@
 // would notice if a rule were weakened or removed.
 
 import ./capacity { Kilograms, Lift, Row }
-import ./permit { Signature }
 
 fn chart_for(capacity_kg: Kilograms) -> CapacityTable {
   CapacityTable { rows: [Row { radius_m: 10, capacity_kg }], second_approver_percent: 80 }
@@ -32,8 +31,10 @@ fn site() -> State {
   state.people.insert("olga", Person { roles: [:owner], token_hash: none })
   state.people.insert("otto", Person { roles: [:owner], token_hash: none })
   state.people.insert("pat", Person { roles: [:planner, :approver], token_hash: none })
+  state.people.insert("ann", Person { roles: [:approver], token_hash: none })
+  state.people.insert("bo", Person { roles: [:approver], token_hash: none })
   state.cranes.insert("tower", tower())
-  state.permits.insert("heavy", Permit { application: heavy_lift() })
+  state.permits.insert("heavy", Permit(heavy_lift()))
   state
 }
 
@@ -80,7 +81,7 @@ test "an owner has at most 1,000 cranes" {
 }
 
 fn may_request(user_id: Str, application: Application, id: Str = "new") -> Bool {
-  is_allowed(site(), user_id, state => state.permits.put(id, Permit { application }))
+  is_allowed(site(), user_id, state => state.permits.put(id, Permit(application)))
 }
 
 test "a request is a planner's own, and is checked against the current table" {
@@ -108,16 +109,41 @@ test "a request is never edited or removed" {
 
 test "a planner makes at most 1,000 requests a day" {
   var busy = site()
-  for i in 2..1_000 {
-    busy.permits.insert("{i}", Permit { application: heavy_lift() })
-  }
+  for i in 2..1_000 { busy.permits.insert("{i}", Permit(heavy_lift())) }
 
-  today = Permit { application: heavy_lift() }
+  today = Permit(heavy_lift())
   expect is_allowed(busy, "pat", state => state.permits.insert("last", today))
   busy.permits.insert("last", today)
   expect not is_allowed(busy, "pat", state => state.permits.insert("extra", today))
 
   requested = Signature { by: "pat", at: Moment.epoch() + 24h }
-  tomorrow = Permit { application: Application { ..heavy_lift(), requested } }
+  tomorrow = Permit(Application { ..heavy_lift(), requested })
   expect is_allowed(busy, "pat", state => state.permits.insert("extra", tomorrow))
+}
+
+fn approved_by(names: [Str]) -> Permit {
+  var made = Permit(heavy_lift())
+  for name in names {
+    made.approve(signed(name)) catch _ { panic("{name} can approve") }
+  }
+
+  made
+}
+
+fn may_save_permit(before: State, user_id: Str, saved: Permit, id: Str = "heavy") -> Bool {
+  is_allowed(before, user_id, state => state.permits.put(id, saved))
+}
+
+test "approvals are only added, by an approver in their own name" {
+  expect may_save_permit(site(), "ann", approved_by(["ann"]))
+  expect not may_save_permit(site(), "bo", approved_by(["ann"]))
+  expect not may_save_permit(site(), "olga", approved_by(["olga"]))
+  expect not may_save_permit(site(), each("ann", "bo"), approved_by(["ann", "bo"]))
+  expect not may_save_permit(site(), "pat", approved_by(["ann"]), id: "new")
+
+  var halfway = site()
+  halfway.permits.put("heavy", approved_by(["ann"]))
+  expect may_save_permit(halfway, "bo", approved_by(["ann", "bo"]))
+  expect not may_save_permit(halfway, "bo", approved_by(["bo"]))
+  expect not may_save_permit(halfway, "ann", approved_by([]))
 }
