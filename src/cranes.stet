@@ -69,6 +69,7 @@ fn register(caller: SignedIn<Text>, request: Request, new: NewCrane) -> Response
   })
 }
 
+// A different table supersedes all of the crane's pending and approved permits.
 fn replace_table(caller: SignedIn<Text>, request: Request, id: Str, new: NewTable) -> Response {
   chart = new.checked()
   database.write(request, caller, (state, tx) => {

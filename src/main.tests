@@ -317,3 +317,74 @@ test "an approval that races with its token's revocation isn't saved after it" w
     expect site.status_of(path) == seen[1]
   })
 }
+
+fn Site.set_table(self, chart: Str) { expect @olga.put("{@crane}/table", chart).status() == 200 }
+
+test "a new table supersedes its crane's pending and approved permits, for good" with scenarios {
+  with_server(() => {
+    site = open_site()
+    (pending, approved) = (site.heavy_permit(), site.light_permit())
+    refused = path_of(site.ask(lift_json(9_000)))
+    other = register(site.olga, "Crawler").text_at("id")
+    elsewhere = path_of(site.pat.post("/cranes/{other}/permits", lift_json(1)))
+    for path in [pending, approved, elsewhere] { _ = approve(site.ann, path) }
+
+    site.set_table(table_json())  // This one is the same, so it ends nothing.
+    expect site.status_of(approved) == "approved"
+
+    // Going back to the first table doesn't bring its permits back.
+    for chart in [
+      each(table_json(3_000), table_json(5_000), table_json(percent: 50)),
+      table_json(),
+    ] {
+      site.set_table(chart)
+      expect site.status_of(pending) == "superseded" and site.status_of(approved) == "superseded"
+      expect is_refused(approve(site.bo, pending), 409, "not_pending")
+    }
+
+    expect site.status_of(refused) == "refused" and site.status_of(elsewhere) == "approved"
+    record = site.pat.get(approved)
+    expect record.text_at("approvals.0.by") == "ann" and record.int_at("table_version") == 1
+  })
+}
+
+test "a request after a table's change is checked against the new table" with scenarios {
+  with_server(() => {
+    site = open_site()
+    site.set_table(table_json(3_000, 50))
+    expect site.ask(lift_json(2_999)).text_at("verdict") == "overweight"
+
+    path = path_of(site.ask(lift_json(1_300)))
+    expect approve(site.ann, path).text_at("status") == "pending"
+    expect approve(site.bo, path).text_at("status") == "approved"
+  })
+}
+
+test "a repeated approval doesn't say that a superseded permit is approved" with scenarios {
+  with_server(() => {
+    site = open_site()
+    (path, ann) = (site.light_permit(), site.ann.with_header("idempotency-key", "k"))
+    expect approve(ann, path).text_at("status") == "approved"
+    site.set_table(table_json(3_000))
+    expect is_refused(approve(ann, path), 409, "already_approved")
+  })
+}
+
+test "nothing that races with a lower table is left standing" with scenarios {
+  with_server(() => {
+    site = open_site()
+    path = site.light_permit()
+    replies = simulate(only: [], () => tasks.map_index(3, i => match i {
+      0 => site.ask(lift_json(2_999))
+      1 => approve(site.ann, path)
+      else => site.olga.put("{site.crane}/table", table_json(3_000))
+    }))
+
+    expect site.status_of(path) == "superseded"
+    expect site.pat.get(path).int_at("approvals.size")
+      == (if replies[1].status() == 200 { 1 } else { 0 })
+
+    was_first = replies[0].int_at("table_version") == 1
+    expect site.status_of(path_of(replies[0])) == (if was_first { "superseded" } else { "refused" })
+  })
+}

@@ -42,18 +42,21 @@ pub Permit is store.Row
 
 pub fn Permit.new(take application: Application) -> Permit { Permit { application } }
 
-pub type Status = refused | pending | approved
+pub type Status = refused | pending | approved | superseded
 
-pub fn Permit.status(self) -> Status {
+// `current_version` is that of the crane's table. The status is worked out and never stored, so
+// replacing a table ends all of its permits in one step, however many there are.
+pub fn Permit.status(self, current_version: Int) -> Status {
   needed = approvals_needed(@application.verdict) else return :refused
+  if @application.table_version != current_version { return :superseded }
   if @approvals.size == needed { :approved } else { :pending }
 }
 
 pub type Refusal = own_request | already_approved | not_pending(Status)
 
-pub fn Permit.approve(edit self, approval: Signature) {
+pub fn Permit.approve(edit self, approval: Signature, current_version: Int) {
   claim succeeds
-    == (old @status() is :pending
+    == (old @status(current_version) is :pending
       and approval.by != @application.requested.by
       and (old @approvals).all(earlier => earlier.by != approval.by))
   claim if succeeds { @approvals == old @approvals + [approval] } else { identical(self, old self) }
@@ -61,7 +64,7 @@ pub fn Permit.approve(edit self, approval: Signature) {
   if approval.by == @application.requested.by { fail Refusal.own_request }
   if @approvals.any(earlier => earlier.by == approval.by) { fail Refusal.already_approved }
 
-  status = @status()
+  status = @status(current_version)
   if status is not :pending { fail Refusal.not_pending(status) }
 
   @approvals.push(approval)

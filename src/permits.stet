@@ -7,7 +7,7 @@ import server/verbs { Verbs }
 import ./access
 import ./capacity { Kilograms, Lift, ObjectWeight, Percent, Radius, Verdict }
 import ./permit { Application, approvals_needed, Permit, Refusal, Signature, Status }
-import ./state { database }
+import ./state { database, State }
 
 pub fn add_routes(edit router: http.Router<Text>) {
   router.read("GET /permits/:id", show)
@@ -38,11 +38,11 @@ data PermitView is Json {
   approvals: List<SignatureView>,
 }
 
-fn view(id: Str, stored: Permit) -> PermitView {
+fn view(state: State, id: Str, stored: Permit) -> PermitView {
   application = stored.application
   PermitView {
     id,
-    status: stored.status(),
+    status: state.status_of(stored),
     verdict: application.verdict,
     crane_id: application.crane_id,
     radius_m: application.lift.radius_m,
@@ -59,7 +59,8 @@ fn view(id: Str, stored: Permit) -> PermitView {
 }
 
 fn show(_: SignedIn<Text>, id: Str) -> PermitView {
-  view(id, error.found(database.state().permits.get(id)))
+  state = database.state()
+  view(state, id, error.found(state.permits.get(id)))
 }
 
 // `id` is the crane's. A refused lift is saved for the record, so it gets 201 too.
@@ -79,7 +80,7 @@ fn request_permit(caller: SignedIn<Text>, request: Request, id: Str, lift: Lift)
 
     (permit_id, new) = (tx.new_id(), Permit(application))
     state.permits.insert(permit_id, new)
-    Created(view(permit_id, new)).respond()
+    Created(view(state, permit_id, new)).respond()
   })
 }
 
@@ -97,8 +98,9 @@ fn approve(caller: SignedIn<Text>, request: Request, id: Str) -> Response {
   database.write(request, rules.caller(caller).ignore_idempotency_key(), (state, tx) => {
     access.check_role(state, tx, :approver)
     var stored = error.found(state.permits.get(id))
-    stored.approve(Signature { by: tx.user_id, at: tx.now }) catch refusal { fail explain(refusal) }
+    approval = Signature { by: tx.user_id, at: tx.now }
+    stored.approve(approval, state.current_version(stored)) catch refusal { fail explain(refusal) }
     state.permits.put(id, stored)
-    http.json_of(200, view(id, stored))
+    http.json_of(200, view(state, id, stored))
   })
 }

@@ -5,7 +5,7 @@ import unicode
 import server/saved_state { Tx }
 import server/store
 import ./capacity { CapacityTable }
-import ./permit { Application, Permit, Signature }
+import ./permit { Application, Permit, Signature, Status }
 
 // A person's name is their identity, so it has one spelling. It has no colon, unlike `admin_id`.
 pub type PersonName = Text
@@ -75,6 +75,14 @@ pub State is store.Tables
 pub fn State.has_role(self, name: Str, role: Role) -> Bool {
   @people.get(name) is some(person) and person.roles.has(role)
 }
+
+// The version of the table that a permit's crane has now.
+pub fn State.current_version(self, stored: Permit) -> Int {
+  @cranes.read(stored.application.crane_id, crane => crane.table_version)
+    else panic("a permit's crane is never removed")
+}
+
+pub fn State.status_of(self, stored: Permit) -> Status { stored.status(@current_version(stored)) }
 
 pub const database = saved_state.Database<State>.new()
 
@@ -147,7 +155,7 @@ pub State is saved_state.Stored {
       was = old_permit else return now.approvals.is_empty()
       now.approvals == was.approvals
         or (before.has_role(tx.user_id, :approver)
-          and was.status() is :pending
+          and before.status_of(was) is :pending
           and now.approvals == was.approvals + [Signature { by: tx.user_id, at: tx.now }])
     })
 

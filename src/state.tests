@@ -124,7 +124,7 @@ test "a planner makes at most 1,000 requests a day" {
 fn approved_by(names: [Str]) -> Permit {
   var made = Permit(heavy_lift())
   for name in names {
-    made.approve(signed(name)) catch _ { panic("{name} can approve") }
+    made.approve(signed(name), 1) catch _ { panic("{name} can approve") }
   }
 
   made
@@ -146,4 +146,10 @@ test "approvals are only added, by an approver in their own name" {
   expect may_save_permit(halfway, "bo", approved_by(["ann", "bo"]))
   expect not may_save_permit(halfway, "bo", approved_by(["bo"]))
   expect not may_save_permit(halfway, "ann", approved_by([]))
+}
+
+test "no approval is added once the table has been replaced" {
+  var replaced = site()
+  replaced.cranes.put("tower", Crane { ..tower(), chart: chart_for(2_000), table_version: 2 })
+  expect not may_save_permit(replaced, "ann", approved_by(["ann"]))
 }
