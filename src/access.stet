@@ -5,6 +5,7 @@ import server/auth
 import server/config
 import server/http
 import server/saved_state { Tx }
+import ./permit { Permit }
 import ./state { Crane, database, Role, State }
 
 // The library's rank for the admin. Everyone else has rank 0.
@@ -33,5 +34,11 @@ pub fn check_owns(state: State, tx: Tx, crane: Crane) {
   check_role(state, tx, :owner)
   if crane.owner != tx.user_id {
     fail error.forbidden("this crane isn't yours", code: "not_owner")
+  }
+}
+
+pub fn check_may_cancel(state: State, tx: Tx, stored: Permit) {
+  if not state.may_cancel(tx.user_id, stored) {
+    fail error.forbidden("only its requester, an approver or the crane's owner can cancel a permit")
   }
 }

@@ -388,3 +388,26 @@ test "nothing that races with a lower table is left standing" with scenarios {
     expect site.status_of(path_of(replies[0])) == (if was_first { "superseded" } else { "refused" })
   })
 }
+
+fn cancel(client: TestClient, path: Str) -> Reply { client.post("{path}/cancel", "") }
+
+test "its requester, an approver or the crane's owner can cancel a permit" with scenarios {
+  with_server(() => {
+    site = open_site()
+    _ = admin().put("/people/pat/roles", `{"roles":["planner"]}`)
+    outsider = enroll("otto", ["owner", "planner"])
+    for client in [site.pat, site.bo, site.olga] {
+      (pending, approved) = (site.light_permit(), site.light_permit())
+      _ = approve(site.ann, approved)
+      for path in [pending, approved] {
+        expect cancel(outsider, path).status() == 403 and cancel(admin(), path).status() == 403
+        expect cancel(client, path).text_at("canceled.by") == client.name
+        expect is_refused(cancel(client, path), 409, "already_ended")
+        expect is_refused(approve(site.bo, path), 409, "not_pending")
+        expect site.status_of(path) == "canceled"
+      }
+    }
+
+    expect is_refused(cancel(site.pat, path_of(site.ask(lift_json(9_000)))), 409, "already_ended")
+  })
+}

@@ -31,6 +31,7 @@ pub table approvals_needed(verdict: Verdict) -> Int? {
 pub type Permit {
   pub readonly application: Application,
   pub readonly approvals: List<Signature> = [],
+  pub readonly canceled: Signature? = none,
 }
   // Nobody approves their own request.
   claim every approval in @approvals { approval.by != @application.requested.by }
@@ -42,17 +43,18 @@ pub Permit is store.Row
 
 pub fn Permit.new(take application: Application) -> Permit { Permit { application } }
 
-pub type Status = refused | pending | approved | superseded
+pub type Status = refused | pending | approved | canceled | superseded
 
 // `current_version` is that of the crane's table. The status is worked out and never stored, so
 // replacing a table ends all of its permits in one step, however many there are.
 pub fn Permit.status(self, current_version: Int) -> Status {
   needed = approvals_needed(@application.verdict) else return :refused
+  if @canceled is not none { return :canceled }
   if @application.table_version != current_version { return :superseded }
   if @approvals.size == needed { :approved } else { :pending }
 }
 
-pub type Refusal = own_request | already_approved | not_pending(Status)
+pub type Refusal = own_request | already_approved | not_pending(Status) | already_ended(Status)
 
 pub fn Permit.approve(edit self, approval: Signature, current_version: Int) {
   claim succeeds
@@ -68,4 +70,11 @@ pub fn Permit.approve(edit self, approval: Signature, current_version: Int) {
   if status is not :pending { fail Refusal.not_pending(status) }
 
   @approvals.push(approval)
+}
+
+pub fn Permit.cancel(edit self, signature: Signature, current_version: Int) {
+  status = @status(current_version)
+  if status is not :pending | :approved { fail Refusal.already_ended(status) }
+
+  @canceled = signature
 }

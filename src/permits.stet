@@ -13,6 +13,7 @@ pub fn add_routes(edit router: http.Router<Text>) {
   router.read("GET /permits/:id", show)
   router.write("POST /cranes/:id/permits", request_permit)
   router.write("POST /permits/:id/approve", approve)
+  router.write("POST /permits/:id/cancel", cancel)
 }
 
 data SignatureView is Json { by: Text, at: Moment }
@@ -36,6 +37,7 @@ data PermitView is Json {
   requested: SignatureView,
   approvals_needed: Int?,
   approvals: List<SignatureView>,
+  canceled: SignatureView?,
 }
 
 fn view(state: State, id: Str, stored: Permit) -> PermitView {
@@ -55,6 +57,7 @@ fn view(state: State, id: Str, stored: Permit) -> PermitView {
     requested: signature_view(application.requested),
     approvals_needed: approvals_needed(application.verdict),
     approvals: stored.approvals.map(signature_view),
+    canceled: stored.canceled.map(signature_view),
   }
 }
 
@@ -90,6 +93,7 @@ fn explain(refusal: Refusal) -> error.Error {
     :already_approved =>
       error.conflict("you have already approved this permit", code: "already_approved")
     :not_pending(status) => error.conflict("this permit is {status}", code: "not_pending")
+    :already_ended(status) => error.conflict("this permit is {status}", code: "already_ended")
   }
 }
 
@@ -100,6 +104,18 @@ fn approve(caller: SignedIn<Text>, request: Request, id: Str) -> Response {
     var stored = error.found(state.permits.get(id))
     approval = Signature { by: tx.user_id, at: tx.now }
     stored.approve(approval, state.current_version(stored)) catch refusal { fail explain(refusal) }
+    state.permits.put(id, stored)
+    http.json_of(200, view(state, id, stored))
+  })
+}
+
+fn cancel(caller: SignedIn<Text>, request: Request, id: Str) -> Response {
+  database.write(request, caller, (state, tx) => {
+    var stored = error.found(state.permits.get(id))
+    access.check_may_cancel(state, tx, stored)
+    signature = Signature { by: tx.user_id, at: tx.now }
+    stored.cancel(signature, state.current_version(stored)) catch refusal { fail explain(refusal) }
+    tx.allow_when_full()  // It has to be possible to stop a lift at any time.
     state.permits.put(id, stored)
     http.json_of(200, view(state, id, stored))
   })

@@ -84,6 +84,13 @@ pub fn State.current_version(self, stored: Permit) -> Int {
 
 pub fn State.status_of(self, stored: Permit) -> Status { stored.status(@current_version(stored)) }
 
+// Stopping a lift is the safe direction, so anyone with a say in it may.
+pub fn State.may_cancel(self, name: Str, stored: Permit) -> Bool {
+  stored.application.requested.by == name
+    or @has_role(name, :approver)
+    or (@has_role(name, :owner) and @cranes.get(stored.application.crane_id)?.owner == name)
+}
+
 pub const database = saved_state.Database<State>.new()
 
 pub State is saved_state.Stored {
@@ -163,6 +170,17 @@ pub State is saved_state.Stored {
       "approvals are only added, by an approver in their own name, while pending",
       is_own_approval,
     )
+
+    is_own_cancellation = permits.all_changes(before.permits, (_, old_permit, new_permit) => {
+      now = new_permit else return true
+      was = old_permit else return now.canceled is none
+      now.canceled == was.canceled
+        or (was.canceled is none
+          and before.may_cancel(tx.user_id, was)
+          and now.canceled?.by == tx.user_id)
+    })
+
+    tx.guard_rule("a cancellation is final, and is by someone who may", is_own_cancellation)
 
     within_request_quota = permits.all_new_values(
       before.permits,

@@ -153,3 +153,19 @@ test "no approval is added once the table has been replaced" {
   replaced.cranes.put("tower", Crane { ..tower(), chart: chart_for(2_000), table_version: 2 })
   expect not may_save_permit(replaced, "ann", approved_by(["ann"]))
 }
+
+fn canceled_by(name: Str) -> Permit {
+  var made = Permit(heavy_lift())
+  made.cancel(signed(name), 1) catch _ { panic("it's pending") }
+  made
+}
+
+test "a cancellation is final, and is by someone who may" {
+  for name in ["pat", "ann", "olga"] { expect may_save_permit(site(), name, canceled_by(name)) }
+  expect not may_save_permit(site(), "otto", canceled_by("otto"))
+  expect not may_save_permit(site(), "ann", canceled_by("bo"))
+
+  var ended = site()
+  ended.permits.put("heavy", canceled_by("ann"))
+  expect not may_save_permit(ended, "bo", each(Permit(heavy_lift()), canceled_by("bo")))
+}
