@@ -411,3 +411,30 @@ test "its requester, an approver or the crane's owner can cancel a permit" with 
     expect is_refused(cancel(site.pat, path_of(site.ask(lift_json(9_000)))), 409, "already_ended")
   })
 }
+
+fn paths_in(page: Reply) -> List<Text> {
+  List.filled_by(page.int_at("permits.size"), i => "/permits/{page.text_at("permits.{i}.id")}")
+}
+
+test "permits are listed newest first, by crane and by status" with scenarios {
+  with_server(() => {
+    site = open_site()
+    (first, second) = (site.light_permit(), site.heavy_permit())
+    other = register(site.olga, "Crawler").text_at("id")
+    third = path_of(site.pat.post("/cranes/{other}/permits", lift_json(1)))
+    _ = approve(site.ann, first)
+
+    page = site.ann.get("/permits?limit=2")
+    expect paths_in(page) == [third, second]
+    expect paths_in(site.ann.get("/permits?from={page.text_at("next")}")) == [first]
+    expect paths_in(site.ann.get("/permits?status=pending")) == [third, second]
+    expect paths_in(site.ann.get("/permits?status=approved")) == [first]
+    expect paths_in(site.ann.get("/permits?crane_id={other}")) == [third]
+    expect paths_in(site.ann.get("/permits?crane_id={other}&status=approved")).is_empty()
+    expect site.ann.get("/permits?status=granted").status() == 400
+
+    site.set_table(table_json(3_000))
+    expect paths_in(site.ann.get("/permits?status=approved")).is_empty()
+    expect paths_in(site.ann.get("/permits?status=superseded")) == [second, first]
+  })
+}

@@ -6,10 +6,12 @@ import server/rules
 import server/verbs { Verbs }
 import ./access
 import ./capacity { Kilograms, Lift, ObjectWeight, Percent, Radius, Verdict }
+import ./paging { default_page_size, PageSize }
 import ./permit { Application, approvals_needed, Permit, Refusal, Signature, Status }
 import ./state { database, State }
 
 pub fn add_routes(edit router: http.Router<Text>) {
+  router.read("GET /permits", list)
   router.read("GET /permits/:id", show)
   router.write("POST /cranes/:id/permits", request_permit)
   router.write("POST /permits/:id/approve", approve)
@@ -64,6 +66,34 @@ fn view(state: State, id: Str, stored: Permit) -> PermitView {
 fn show(_: SignedIn<Text>, id: Str) -> PermitView {
   state = database.state()
   view(state, id, error.found(state.permits.get(id)))
+}
+
+data Search is http.Query {
+  crane_id: Text?,
+  status: Status?,
+  from: Text = "",
+  limit: PageSize = default_page_size,
+}
+
+data PermitsPage is Json { permits: List<PermitView>, next: Text? }
+
+fn Search.view_if_found(self, state: State, id: Str, stored: Permit) -> PermitView? {
+  if @status is none or @status == state.status_of(stored) { view(state, id, stored) } else { none }
+}
+
+// The newest come first.
+fn list(_: SignedIn<Text>, request: Request, search: Search) -> PermitsPage {
+  database.read(request, state => {
+    page = if search.crane_id is some(crane_id) {
+      rows = state.permits.all_with_key(it => it.crane_id, crane_id).reversed()
+      rows.page(search.from, search.limit, (id, stored) => search.view_if_found(state, id, stored))
+    } else {
+      rows = state.permits.all().reversed()
+      rows.page(search.from, search.limit, (id, stored) => search.view_if_found(state, id, stored))
+    }
+
+    PermitsPage { permits: page.items, next: page.next }
+  })
 }
 
 // `id` is the crane's. A refused lift is saved for the record, so it gets 201 too.

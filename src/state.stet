@@ -52,10 +52,14 @@ pub CraneIndexes is store.Indexes<Text, Crane> {
   }
 }
 
-pub data PermitIndexes { requester_and_day: store.Index<(Text, time.Date)> }
+pub data PermitIndexes {
+  crane_id: store.Index<Text>,
+  requester_and_day: store.Index<(Text, time.Date)>,
+}
 
 pub PermitIndexes is store.Indexes<Text, Permit> {
   fn add_keys(edit self, _id: Text, stored: Permit) {
+    @crane_id.add(stored.application.crane_id)
     @requester_and_day.add(quota_key(stored.application))
   }
 }
