@@ -1,6 +1,8 @@
 // These tests run the real server on a simulated network, disk and clock.
 import json
 import tasks
+import server/access_test { Customer }
+import server/request_search
 import server/scenarios { Reply, TestClient, anonymous, as_user, kill, start }
 
 const admin_token = "the-admin-token-for-these-tests"
@@ -437,4 +439,88 @@ test "permits are listed newest first, by crane and by status" with scenarios {
     expect paths_in(site.ann.get("/permits?status=approved")).is_empty()
     expect paths_in(site.ann.get("/permits?status=superseded")) == [second, first]
   })
+}
+
+fn Site.ask_with_key(self, key: Int) -> Reply {
+  @pat.with_header("idempotency-key", "key-{key}").post("{@crane}/permits", lift_json(100))
+}
+
+// This and the next run many times, with a crash, a power loss, a full disk or a failed sync at
+// each write in turn. A call that was cut off has no status, so they match on how it ended.
+test "whatever fails, an acknowledged request is kept and a retry doesn't save it twice"
+    with scenarios {
+  with_server(() => {
+    site = open_site()
+    for reply in simulate(() => tasks.map_index(2, key => site.ask_with_key(key))) {
+      if reply.end is :status(201) { expect site.pat.get(path_of(reply)).body == reply.body }
+    }
+
+    for key in 0..2 { expect site.ask_with_key(key).status() == 201 }
+    expect site.pat.get("/permits").int_at("permits.size") == 2
+  })
+}
+
+test "whatever fails, an acknowledged approval, cancellation or table is kept" with scenarios {
+  with_server(() => {
+    site = open_site()
+    (wanted, unwanted) = (site.light_permit(), site.light_permit())
+    replies = simulate(() => [
+      approve(site.ann, wanted),
+      cancel(site.ann, unwanted),
+      site.olga.put("{site.crane}/table", table_json(3_000)),
+    ])
+
+    if replies[0].end is :status(200) {
+      expect site.pat.get(wanted).text_at("approvals.0.by") == "ann"
+    }
+
+    if replies[1].end is :status(200) { expect site.status_of(unwanted) == "canceled" }
+
+    is_replaced = site.pat.get(site.crane).int_at("table.version") == 2
+    if replies[2].end is :status(200) { expect is_replaced }
+    expect is_replaced == (site.status_of(wanted) == "superseded")
+  })
+}
+
+// A crew with one person in each role, whose set-up passes through each status. The next two tests
+// find the routes by themselves, including any that are added later.
+fn set_up_crew(name: Str) -> Customer {
+  owner = enroll("{name}-owner", ["owner"])
+  planner = enroll("{name}-planner", ["planner"])
+  approver = enroll("{name}-approver", ["approver"])
+  all_rounder = enroll("{name}-all", ["owner", "planner", "approver"])
+  leaver = enroll("{name}-leaver", ["owner", "planner", "approver"])
+  _ = admin().delete("/people/{name}-leaver/token")
+
+  crane = "/cranes/{register(owner, "{name} tower").text_at("id")}"
+  _ = planner.post("{crane}/permits", lift_json(100))
+  _ = owner.put("{crane}/table", table_json(5_000))
+  _ = planner.post("{crane}/permits", lift_json(9_000))
+  _ = cancel(planner, path_of(planner.post("{crane}/permits", lift_json(100))))
+  _ = approve(approver, path_of(planner.post("{crane}/permits", lift_json(100))))
+  _ = approve(approver, path_of(all_rounder.post("{crane}/permits", lift_json(4_500))))
+  _ = planner.post("{crane}/permits", lift_json(4_500))
+
+  Customer {
+    people: [all_rounder, owner, planner, approver],
+    staff: [admin()],
+    staff_only: ["/people/*"],
+    refused: [
+      (owner, "POST /cranes/:id/permits /permits/:id/approve"),
+      (planner, "POST PUT /cranes /cranes/:id/table /permits/:id/approve"),
+      (approver, "POST PUT /cranes/*"),
+      (leaver, "/* except /healthz"),
+    ],
+  }
+}
+
+// Everyone on a site shares its cranes and permits, so this tests the roles and strangers.
+test "each route refuses those who may not use it" with scenarios {
+  set_time_limit(5m)
+  access_test.run(with_server, set_up_crew, [:shared("/*")])
+}
+
+test "no sequence of requests breaks a rule or causes a panic" (seed: request_search.Seed)
+    with scenarios {
+  request_search.run(with_server, seed, set_up_crew)
 }
