@@ -6,7 +6,7 @@ import server/config
 import server/http
 import server/saved_state { Tx }
 import ./permit { Permit }
-import ./state { Crane, database, Role, State }
+import ./state { admin_id, Crane, database, Role, State }
 
 // The library's rank for the admin. Everyone else has rank 0.
 pub const admin_rank = 1
@@ -21,6 +21,11 @@ pub fn sign_in(admin_token: config.Tokens, request: http.SignInRequest) -> auth.
       database.state().people.find(it => it.token_hash, codec.hex(hash)) else return :unknown
     :found(name, 0)
   })
+}
+
+// A route that takes `Staff` has tested the caller's rank, but the rules go by their id.
+pub fn check_admin(tx: Tx) {
+  if tx.user_id != admin_id { fail error.forbidden("only the admin can do this") }
 }
 
 // Roles are read inside the change, so one that has just been taken away no longer counts.

@@ -5,6 +5,7 @@ import json { Json }
 import server/auth
 import server/http { Created, Reply, Request, Response, SignedIn, Staff }
 import server/verbs { Verbs }
+import ./access
 import ./paging
 import ./state { database, Person, PersonName, Role }
 
@@ -42,7 +43,8 @@ data NewPerson is Json { name: PersonName, roles: List<Role> }
 
 fn enroll(admin: Staff<Text>, request: Request, new: NewPerson) -> Response {
   token = auth.new_token()
-  database.write(request, admin, (state, _) => {
+  database.write(request, admin, (state, tx) => {
+    access.check_admin(tx)
     if state.people.has(new.name) {
       fail error.conflict("that name is taken", code: "name_taken")
     }
@@ -56,7 +58,8 @@ fn enroll(admin: Staff<Text>, request: Request, new: NewPerson) -> Response {
 data NewRoles is Json { roles: List<Role> }
 
 fn set_roles(admin: Staff<Text>, request: Request, name: Str, new: NewRoles) -> Response {
-  database.write(request, admin, (state, _) => {
+  database.write(request, admin, (state, tx) => {
+    access.check_admin(tx)
     person = Person { ..error.found(state.people.get(name)), roles: without_repeats(new.roles) }
     state.people.put(name, person)
     http.json_of(200, view(name, person))
@@ -66,7 +69,8 @@ fn set_roles(admin: Staff<Text>, request: Request, name: Str, new: NewRoles) -> 
 // The person keeps their name, so a new token never makes them a second approver.
 fn replace_token(admin: Staff<Text>, request: Request, name: Str) -> Response {
   token = auth.new_token()
-  database.write(request, admin, (state, _) => {
+  database.write(request, admin, (state, tx) => {
+    access.check_admin(tx)
     person = Person { ..error.found(state.people.get(name)), token_hash: codec.hex(token.hash) }
     state.people.put(name, person)
     http.json_of(200, view(name, person)).with_token("token", token)
@@ -74,7 +78,8 @@ fn replace_token(admin: Staff<Text>, request: Request, name: Str) -> Response {
 }
 
 fn revoke_token(admin: Staff<Text>, request: Request, name: Str) -> Response {
-  database.write(request, admin, (state, _) => {
+  database.write(request, admin, (state, tx) => {
+    access.check_admin(tx)
     state.people.put(name, Person { ..error.found(state.people.get(name)), token_hash: none })
     http.empty(204)
   })

@@ -48,6 +48,15 @@ pub type Status = refused | pending | approved | canceled | superseded
 // `current_version` is that of the crane's table. The status is worked out and never stored, so
 // replacing a table ends all of its permits in one step, however many there are.
 pub fn Permit.status(self, current_version: Int) -> Status {
+  // A lift that passed its check is approved as soon as it has its approvals, and until it's ended.
+  spec is_open = @canceled is none and @application.table_version == current_version
+  spec needs_one = @application.verdict is :needs_one_approver
+  spec needs_two = @application.verdict is :needs_two_approvers
+  claim (result is :approved)
+    == (is_open and ((needs_one and @approvals.size == 1) or (needs_two and @approvals.size == 2)))
+  claim (result is :pending)
+    == (is_open and ((needs_one and @approvals.size < 1) or (needs_two and @approvals.size < 2)))
+
   needed = approvals_needed(@application.verdict) else return :refused
   if @canceled is not none { return :canceled }
   if @application.table_version != current_version { return :superseded }

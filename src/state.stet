@@ -110,7 +110,9 @@ pub State is saved_state.Stored {
     // A name that was freed could be given to someone else, along with all that it had signed.
     by_admin =
       people.all_changes(before.people, (_, _, new) => tx.user_id == admin_id and new is not none)
-    tx.guard_rule("only the admin changes a person, and nobody is removed", by_admin)
+    kept_by_admin =
+      tx.keeps_rule("only the admin changes a person, and nobody is removed", by_admin)
+    proved require kept_by_admin
 
     by_owner = cranes.all_changes(before.cranes, (_, old_crane, new_crane) => {
       before.has_role(tx.user_id, :owner)
@@ -118,14 +120,17 @@ pub State is saved_state.Stored {
         and (old_crane is none or old_crane?.owner == tx.user_id)
     })
 
-    tx.guard_rule("only its owner changes a crane, and none is removed", by_owner)
+    kept_by_owner = tx.keeps_rule("only its owner changes a crane, and none is removed", by_owner)
+    proved require kept_by_owner
 
     is_versioned = cranes.all_changes(before.cranes, (_, old_crane, new_crane) => {
       (some(was), some(now)) = (old_crane, new_crane) else return true
       now.table_version == was.table_version + (if now.chart == was.chart { 0 } else { 1 })
     })
 
-    tx.guard_rule("a table's version goes up just when it changes", is_versioned)
+    kept_is_versioned =
+      tx.keeps_rule("a table's version goes up just when it changes", is_versioned)
+    proved require kept_is_versioned
 
     within_crane_quota = cranes.all_new_values(
       before.cranes,
@@ -149,17 +154,19 @@ pub State is saved_state.Stored {
           and application.is_checked_against(crane.chart)
       },
     )
-    tx.guard_rule(
+    kept_is_checked = tx.keeps_rule(
       "a request is a planner's own, and is checked against the current table",
       is_checked,
     )
+    proved require kept_is_checked
 
     is_kept = permits.all_changes(before.permits, (_, old_permit, new_permit) => {
       was = old_permit else return true
       new_permit?.application == was.application
     })
 
-    tx.guard_rule("a request is never edited or removed", is_kept)
+    kept_is_kept = tx.keeps_rule("a request is never edited or removed", is_kept)
+    proved require kept_is_kept
 
     is_own_approval = permits.all_changes(before.permits, (_, old_permit, new_permit) => {
       now = new_permit else return true
@@ -170,10 +177,11 @@ pub State is saved_state.Stored {
           and now.approvals == was.approvals + [Signature { by: tx.user_id, at: tx.now }])
     })
 
-    tx.guard_rule(
+    kept_is_own_approval = tx.keeps_rule(
       "approvals are only added, by an approver in their own name, while pending",
       is_own_approval,
     )
+    proved require kept_is_own_approval
 
     is_own_cancellation = permits.all_changes(before.permits, (_, old_permit, new_permit) => {
       now = new_permit else return true
@@ -184,7 +192,9 @@ pub State is saved_state.Stored {
           and now.canceled?.by == tx.user_id)
     })
 
-    tx.guard_rule("a cancellation is final, and is by someone who may", is_own_cancellation)
+    kept_is_own_cancellation =
+      tx.keeps_rule("a cancellation is final, and is by someone who may", is_own_cancellation)
+    proved require kept_is_own_cancellation
 
     within_request_quota = permits.all_new_values(
       before.permits,
@@ -196,5 +206,46 @@ pub State is saved_state.Stored {
       within_request_quota,
       message: "A planner can make at most 1,000 requests a day.",
     )
+
+    // Only the tests that break a rule on purpose skip the proof.
+    if not tx.skips_proof {
+      proved require if before.is_valid() { after.is_valid() }
+    }
   }
+}
+
+// Every permit has a crane, and one that names the current version was checked against the table
+// that the crane has now.
+spec fn State.is_valid(self) -> Bool {
+  every id: Text {
+    if @permits.row(id) is some(stored) {
+      @cranes.row(stored.application.crane_id) is some(crane)
+        and stored.application.table_version <= crane.table_version
+        and if stored.application.table_version == crane.table_version {
+          stored.application.is_checked_against(crane.chart)
+        }
+    }
+  }
+}
+
+pub proof fn new_state_is_valid() { claim State {}.is_valid() }
+
+// What someone who reads "approved" relies on, whatever has happened since the request.
+pub proof fn approved_is_safe_to_lift(state: State, id: Text, stored: Permit, crane: Crane) {
+  require state.is_valid()
+  require state.permits.row(id) == stored and state.cranes.row(stored.application.crane_id) == crane
+  require state.status_of(stored) is :approved
+
+  spec lift = stored.application.lift
+  spec load = lift.object_kg + lift.rigging_kg
+  spec approvals = stored.approvals
+
+  claim stored.canceled is none and stored.application.table_version == crane.table_version
+  claim approvals.size >= 1
+    and approvals.all(approval => approval.by != stored.application.requested.by)
+  claim crane.chart.capacity_at(lift.radius_m) is some(limit)
+    and load <= limit
+    and if load * 100 >= limit * crane.chart.second_approver_percent {
+      approvals.size == 2 and approvals[0].by != approvals[1].by
+    }
 }
