@@ -105,113 +105,133 @@ pub State is saved_state.Stored {
   }
 
   fn rules(before: State, after: State, edit tx: Tx) {
-    State { people, cranes, permits } = after  // A new table won't compile until it's listed here.
+    // A new table won't compile until it's listed here.
+    State { people: _, cranes: _, permits: _ } = after
 
-    // A name that was freed could be given to someone else, along with all that it had signed.
     by_admin =
-      people.all_changes(before.people, (_, _, new) => tx.user_id == admin_id and new is not none)
-    kept_by_admin =
-      tx.keeps_rule("only the admin changes a person, and nobody is removed", by_admin)
-    proved require kept_by_admin
+      tx.keeps_rule("only the admin changes people", admin_changes_people(before, after, tx))
+    proved require by_admin
 
-    by_owner = cranes.all_changes(before.cranes, (_, old_crane, new_crane) => {
-      before.has_role(tx.user_id, :owner)
-        and new_crane?.owner == tx.user_id
-        and (old_crane is none or old_crane?.owner == tx.user_id)
-    })
+    by_owner =
+      tx.keeps_rule("only its owner changes a crane", owners_change_cranes(before, after, tx))
+    proved require by_owner
 
-    kept_by_owner = tx.keeps_rule("only its owner changes a crane, and none is removed", by_owner)
-    proved require kept_by_owner
+    versioned =
+      tx.keeps_rule("each new table has a new version", tables_are_versioned(before, after))
+    proved require versioned
 
-    is_versioned = cranes.all_changes(before.cranes, (_, old_crane, new_crane) => {
-      (some(was), some(now)) = (old_crane, new_crane) else return true
-      now.table_version == was.table_version + (if now.chart == was.chart { 0 } else { 1 })
-    })
+    checked = tx.keeps_rule("each request is checked", requests_are_checked(before, after, tx))
+    proved require checked
 
-    kept_is_versioned =
-      tx.keeps_rule("a table's version goes up just when it changes", is_versioned)
-    proved require kept_is_versioned
+    kept = tx.keeps_rule("no request is edited or removed", requests_are_kept(before, after))
+    proved require kept
 
-    within_crane_quota = cranes.all_new_values(
-      before.cranes,
-      crane => crane.owner,
-      owner => cranes.count_by(it => it.owner, owner) <= 1_000,
-    )
-    tx.guard_rule(
-      "an owner's quota of cranes",
-      within_crane_quota,
-      message: "An owner can have at most 1,000 cranes.",
-    )
+    approved = tx.keeps_rule("approvals are genuine", approvals_are_genuine(before, after, tx))
+    proved require approved
 
-    is_checked = permits.all_new_values(
-      before.permits,
-      row => row.application,
-      application => {
-        application.requested.by == tx.user_id
-          and before.has_role(tx.user_id, :planner)
-          and cranes.get(application.crane_id) is some(crane)
-          and application.table_version == crane.table_version
-          and application.is_checked_against(crane.chart)
-      },
-    )
-    kept_is_checked = tx.keeps_rule(
-      "a request is a planner's own, and is checked against the current table",
-      is_checked,
-    )
-    proved require kept_is_checked
-
-    is_kept = permits.all_changes(before.permits, (_, old_permit, new_permit) => {
-      was = old_permit else return true
-      new_permit?.application == was.application
-    })
-
-    kept_is_kept = tx.keeps_rule("a request is never edited or removed", is_kept)
-    proved require kept_is_kept
-
-    is_own_approval = permits.all_changes(before.permits, (_, old_permit, new_permit) => {
-      now = new_permit else return true
-      was = old_permit else return now.approvals.is_empty()
-      now.approvals == was.approvals
-        or (before.has_role(tx.user_id, :approver)
-          and before.status_of(was) is :pending
-          and now.approvals == was.approvals + [Signature { by: tx.user_id, at: tx.now }])
-    })
-
-    kept_is_own_approval = tx.keeps_rule(
-      "approvals are only added, by an approver in their own name, while pending",
-      is_own_approval,
-    )
-    proved require kept_is_own_approval
-
-    is_own_cancellation = permits.all_changes(before.permits, (_, old_permit, new_permit) => {
-      now = new_permit else return true
-      was = old_permit else return now.canceled is none
-      now.canceled == was.canceled
-        or (was.canceled is none
-          and before.may_cancel(tx.user_id, was)
-          and now.canceled?.by == tx.user_id)
-    })
-
-    kept_is_own_cancellation =
-      tx.keeps_rule("a cancellation is final, and is by someone who may", is_own_cancellation)
-    proved require kept_is_own_cancellation
-
-    within_request_quota = permits.all_new_values(
-      before.permits,
-      row => quota_key(row.application),
-      key => permits.count_by(it => it.requester_and_day, key) <= 1_000,
-    )
-    tx.guard_rule(
-      "a planner's quota of requests",
-      within_request_quota,
-      message: "A planner can make at most 1,000 requests a day.",
-    )
+    canceled =
+      tx.keeps_rule("cancellations are genuine", cancellations_are_genuine(before, after, tx))
+    proved require canceled
 
     // Only the tests that break a rule on purpose skip the proof.
     if not tx.skips_proof {
       proved require if before.is_valid() { after.is_valid() }
     }
+
+    guard_quotas(before, after, edit tx)
   }
+}
+
+// Nobody is removed, since their name could then go to someone else, with all that it had signed.
+fn admin_changes_people(before: State, after: State, tx: Tx) -> Bool {
+  after.people.all_changes(before.people, (_, _, new) => tx.user_id == admin_id and new is not none)
+}
+
+// A crane is never removed or given away, either.
+fn owners_change_cranes(before: State, after: State, tx: Tx) -> Bool {
+  after.cranes.all_changes(before.cranes, (_, old_crane, new_crane) => {
+    before.has_role(tx.user_id, :owner)
+      and new_crane?.owner == tx.user_id
+      and (old_crane is none or old_crane?.owner == tx.user_id)
+  })
+}
+
+fn tables_are_versioned(before: State, after: State) -> Bool {
+  after.cranes.all_changes(before.cranes, (_, old_crane, new_crane) => {
+    (some(was), some(now)) = (old_crane, new_crane) else return true
+    now.table_version == was.table_version + (if now.chart == was.chart { 0 } else { 1 })
+  })
+}
+
+// A request is a planner's own, and records what the crane's current table says about it.
+fn requests_are_checked(before: State, after: State, tx: Tx) -> Bool {
+  after.permits.all_new_values(
+    before.permits,
+    row => row.application,
+    application => {
+      application.requested.by == tx.user_id
+        and before.has_role(tx.user_id, :planner)
+        and after.cranes.get(application.crane_id) is some(crane)
+        and application.table_version == crane.table_version
+        and application.is_checked_against(crane.chart)
+    },
+  )
+}
+
+fn requests_are_kept(before: State, after: State) -> Bool {
+  after.permits.all_changes(before.permits, (_, old_permit, new_permit) => {
+    was = old_permit else return true
+    new_permit?.application == was.application
+  })
+}
+
+// Approvals are only ever added, to a pending permit, by an approver in their own name.
+fn approvals_are_genuine(before: State, after: State, tx: Tx) -> Bool {
+  after.permits.all_changes(before.permits, (_, old_permit, new_permit) => {
+    now = new_permit else return true
+    was = old_permit else return now.approvals.is_empty()
+    now.approvals == was.approvals
+      or (before.has_role(tx.user_id, :approver)
+        and before.status_of(was) is :pending
+        and now.approvals == was.approvals + [Signature { by: tx.user_id, at: tx.now }])
+  })
+}
+
+// A cancellation is final, and is by someone who may, in their own name.
+fn cancellations_are_genuine(before: State, after: State, tx: Tx) -> Bool {
+  after.permits.all_changes(before.permits, (_, old_permit, new_permit) => {
+    now = new_permit else return true
+    was = old_permit else return now.canceled is none
+    now.canceled == was.canceled
+      or (was.canceled is none
+        and before.may_cancel(tx.user_id, was)
+        and now.canceled?.by == tx.user_id)
+  })
+}
+
+// A request may run into these, and then gets 409 with the message.
+fn guard_quotas(before: State, after: State, edit tx: Tx) {
+  within_crane_quota = after.cranes.all_new_values(
+    before.cranes,
+    crane => crane.owner,
+    owner => after.cranes.count_by(it => it.owner, owner) <= 1_000,
+  )
+  tx.guard_rule(
+    "an owner's quota of cranes",
+    within_crane_quota,
+    message: "An owner can have at most 1,000 cranes.",
+  )
+
+  within_request_quota = after.permits.all_new_values(
+    before.permits,
+    row => quota_key(row.application),
+    key => after.permits.count_by(it => it.requester_and_day, key) <= 1_000,
+  )
+  tx.guard_rule(
+    "a planner's quota of requests",
+    within_request_quota,
+    message: "A planner can make at most 1,000 requests a day.",
+  )
 }
 
 // Every permit has a crane, and one that names the current version was checked against the table
