@@ -23,3 +23,24 @@ SPEC.md is silent on these. Each says what the service does until its owner deci
 4. Nobody approves their own request, and nobody approves in another's name.
 5. Only its owner changes a crane's table, and no permit stands on a table that has been replaced.
 6. A request or an approval that was acknowledged is never lost or rewritten.
+
+## Other rules
+- A radius is 0 to 10,000 m, with at most three decimals. Weights are whole kilograms, up to a
+  billion, and an object weighs at least 1. The share is a whole percentage, from 0 to 100. Anything
+  else gets 400, and nothing is rounded.
+- `rigging_kg` has to be sent, even when it's 0.
+- A load exactly at capacity is allowed, with two approvers.
+- A table has 1 to 1,000 rows, in any order, and no radius twice. Capacity may rise with the radius.
+- A capacity of 0 refuses every lift there, which is how an owner takes a crane out of service.
+  Cranes can't be deleted, renamed or handed over.
+- Sending the same table again changes nothing. Going back to an earlier one revives no permit.
+- Only a crane's current table is kept. Each permit keeps the version, capacity and share that it was
+  checked against.
+- A permit takes no more approvals than it needs.
+- An approval ignores `Idempotency-Key`, so a repeat gets 409, and never an "approved" that's stale.
+- A person's name is 1 to 64 of a-z, 0-9, '.', '-' and '_', and begins with a letter. It never
+  changes and is never freed. Someone who leaves has their token revoked.
+- A crane's name is up to 200 bytes. One owner's cranes have different names, ignoring case and
+  spaces at either end.
+- An owner has at most 1,000 cranes, and a planner makes at most 1,000 requests in a UTC day,
+  counting refused ones. Past either, they get 409. A body is at most 64 KiB.
