@@ -44,3 +44,7 @@ SPEC.md is silent on these. Each says what the service does until its owner deci
   spaces at either end.
 - An owner has at most 1,000 cranes, and a planner makes at most 1,000 requests in a UTC day,
   counting refused ones. Past either, they get 409. A body is at most 64 KiB.
+- When the memory or the disk is full, new cranes, requests and approvals get 507. Canceling a permit,
+  lowering a table's capacities and taking away a token or a role still work, until the store's small
+  reserve is used up. A table that gains many rows may get 507, and so may every write on a file
+  system that can't reuse the reserve, such as one that copies on write.

@@ -3,7 +3,8 @@ import json
 import tasks
 import server/access_test { Customer }
 import server/request_search
-import server/scenarios { Reply, TestClient, anonymous, as_user, kill, start }
+import server/scenarios { Reply, TestClient, anonymous, as_user, kill, power_loss, start }
+import ./capacity { Kilograms }
 
 const admin_token = "the-admin-token-for-these-tests"
 
@@ -479,6 +480,49 @@ test "whatever fails, an acknowledged approval, cancellation or table is kept" w
     is_replaced = site.pat.get(site.crane).int_at("table.version") == 2
     if replies[2].end is :status(200) { expect is_replaced }
     expect is_replaced == (site.status_of(wanted) == "superseded")
+  })
+}
+
+// The store still has the room that it set aside. `set_disk_fault(:full)` would take that too.
+fn Site.fill_disk(self) {
+  scenarios.main_host().edit_disk(disk => { disk.free_bytes = 0 })
+  expect is_refused(@ask(lift_json(1)), 507, "full")
+}
+
+fn longest_table_json(capacity_kg: Kilograms) -> Text {
+  rows = List.filled_by(1_000, i => "\{\"radius_m\":{i},\"capacity_kg\":{capacity_kg}}")
+  "\{\"rows\":[{rows.join(",")}],\"second_approver_percent\":80}"
+}
+
+test "on a full disk, a lift can still be canceled and a capacity lowered" with scenarios {
+  with_server(() => {
+    site = open_site()
+    site.set_table(longest_table_json(10_000))
+    (first, second) = (site.light_permit(), site.light_permit())
+    for path in [first, second] { _ = approve(site.ann, path) }
+
+    site.fill_disk()
+    expect cancel(site.bo, first).status() == 200
+    site.set_table(longest_table_json(3_000))
+
+    power_loss()
+    start([])
+    expect site.status_of(first) == "canceled" and site.status_of(second) == "superseded"
+  })
+}
+
+test "on a full disk, the admin can still take away a token or a role" with scenarios {
+  with_server(() => {
+    site = open_site()
+    site.fill_disk()
+    expect admin().delete("/people/ann/token").status() == 204
+    expect admin().post("/people/pat/token", "").status() == 200
+    expect admin().put("/people/bo/roles", `{"roles":[]}`).status() == 200
+
+    power_loss()
+    start([])
+    expect site.ann.get("/me").status() == 401 and site.pat.get("/me").status() == 401
+    expect site.bo.get("/me").json_at("roles") == "[]"
   })
 }
 

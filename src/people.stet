@@ -1,4 +1,5 @@
-// The routes by which the admin enrolls people, and gives them roles and tokens.
+// The routes by which the admin enrolls people, and gives them roles and tokens. They need no
+// `allow_when_full`, since a full store still takes small changes from `Staff`.
 import codec
 import error
 import json { Json }

@@ -1,48 +1,11 @@
 #!/usr/bin/env python3
 """Runs the built server on real sockets and files, with the largest inputs that it allows."""
-import http.client
-import json
-import os
-import secrets
-import subprocess
 import time
 from concurrent.futures import ThreadPoolExecutor
 
-ADMIN = secrets.token_hex(16)
+from desk import call, enroll, send, start
+
 HEAVIEST = 1_000_000_000
-
-
-def start():
-    """Starts the server, and waits until it says that it's ready."""
-    with open("server.log", "a") as log:
-        server = subprocess.Popen(
-            [os.environ["PROGRAM"]],
-            env={**os.environ, "ADMIN_TOKEN": ADMIN},
-            stdout=subprocess.PIPE,
-            stderr=log,
-        )
-    assert server.stdout.readline(), "the server didn't start"
-    return server
-
-
-def send(token, method, path, body=None):
-    connection = http.client.HTTPConnection("127.0.0.1", int(os.environ["PORT"]), timeout=60)
-    headers = {"authorization": f"Bearer {token}", "content-type": "application/json"}
-    connection.request(method, path, None if body is None else json.dumps(body), headers)
-    reply = connection.getresponse()
-    answer = (reply.status, json.load(reply))
-    connection.close()
-    return answer
-
-
-def call(status, *request):
-    got, body = send(*request)
-    assert got == status, (request[1:3], got, body)
-    return body
-
-
-def enroll(name, role):
-    return call(201, ADMIN, "POST", "/people", {"name": name, "roles": [role]})["token"]
 
 
 def table(row_count, percent):
