@@ -29,6 +29,10 @@ fn is_ascending(rows: [Row]) -> Bool {
 
 // Takes the rows in any order. Returns none if two have the same radius.
 pub fn CapacityTable.from_rows(rows: [Row], second_approver_percent: Percent) -> CapacityTable? {
+  claim (result is not none) == every i in 0..rows.size {
+    every j in i + 1..rows.size { rows[i].radius_m != rows[j].radius_m }
+  }
+
   claim if result is some(made) {
     is_permutation(made.rows, rows) and made.second_approver_percent == second_approver_percent
   }

@@ -41,7 +41,13 @@ pub type Permit {
 
 pub Permit is store.Row
 
-pub fn Permit.new(take application: Application) -> Permit { Permit { application } }
+pub fn Permit.new(take application: Application) -> Permit {
+  claim result.application == application
+    and result.approvals.is_empty()
+    and result.canceled is none
+
+  Permit { application }
+}
 
 pub type Status = refused | pending | approved | canceled | superseded
 
@@ -57,6 +63,14 @@ pub fn Permit.status(self, current_version: Int) -> Status {
   claim (result is :pending)
     == (is_open and ((needs_one and @approvals.size < 1) or (needs_two and @approvals.size < 2)))
 
+  // A refusal outranks a cancellation, and that outranks a new table.
+  claim (result is :refused) == (@application.verdict is :outside_table | :overweight)
+  claim (result is :canceled) == ((needs_one or needs_two) and @canceled is not none)
+  claim (result is :superseded)
+    == ((needs_one or needs_two)
+      and @canceled is none
+      and @application.table_version != current_version)
+
   needed = approvals_needed(@application.verdict) else return :refused
   if @canceled is not none { return :canceled }
   if @application.table_version != current_version { return :superseded }
@@ -71,6 +85,7 @@ pub fn Permit.approve(edit self, approval: Signature, current_version: Int) {
       and approval.by != @application.requested.by
       and (old @approvals).all(earlier => earlier.by != approval.by))
   claim if succeeds { @approvals == old @approvals + [approval] } else { identical(self, old self) }
+  claim @application == old @application and @canceled == old @canceled
 
   if approval.by == @application.requested.by { fail Refusal.own_request }
   if @approvals.any(earlier => earlier.by == approval.by) { fail Refusal.already_approved }
@@ -82,6 +97,15 @@ pub fn Permit.approve(edit self, approval: Signature, current_version: Int) {
 }
 
 pub fn Permit.cancel(edit self, signature: Signature, current_version: Int) {
+  claim succeeds == (old @status(current_version) is :pending | :approved)
+  claim if succeeds { @canceled == signature } else { identical(self, old self) }
+  claim @application == old @application and @approvals == old @approvals
+
+  // No later table brings a canceled lift back.
+  claim if succeeds {
+    every version: Int { @status(version) is :canceled }
+  }
+
   status = @status(current_version)
   if status is not :pending | :approved { fail Refusal.already_ended(status) }
 
