@@ -25,17 +25,23 @@ pub fn sign_in(admin_token: config.Tokens, request: http.SignInRequest) -> auth.
 
 // A route that takes `Staff` has tested the caller's rank, but the rules go by their id.
 pub fn check_admin(tx: Tx) {
+  claim succeeds == (tx.user_id == admin_id)
+
   if tx.user_id != admin_id { fail error.forbidden("only the admin can do this") }
 }
 
 // Roles are read inside the change, so one that has just been taken away no longer counts.
 pub fn check_role(state: State, tx: Tx, role: Role) {
+  claim succeeds == state.was_given(tx.user_id, role)
+
   if not state.has_role(tx.user_id, role) {
     fail error.forbidden("this needs the {role} role", code: "missing_role")
   }
 }
 
 pub fn check_owns(state: State, tx: Tx, crane: Crane) {
+  claim succeeds == (state.was_given(tx.user_id, :owner) and crane.owner == tx.user_id)
+
   check_role(state, tx, :owner)
   if crane.owner != tx.user_id {
     fail error.forbidden("this crane isn't yours", code: "not_owner")
@@ -43,6 +49,8 @@ pub fn check_owns(state: State, tx: Tx, crane: Crane) {
 }
 
 pub fn check_may_cancel(state: State, tx: Tx, stored: Permit) {
+  claim succeeds == state.has_a_say_in(tx.user_id, stored)
+
   if not state.may_cancel(tx.user_id, stored) {
     fail error.forbidden("only its requester, an approver or the crane's owner can cancel a permit")
   }

@@ -76,20 +76,47 @@ pub type State {
 
 pub State is store.Tables
 
+// The routes and the rules both call `has_role` and `may_cancel`, so neither would catch a slip in
+// them. Their claims say the same in these terms, which no code shares.
+pub spec fn State.was_given(self, name: Str, role: Role) -> Bool {
+  @people.row(name) is some(person) and any given in person.roles { given == role }
+}
+
+pub spec fn State.is_owner_of(self, name: Str, crane_id: Str) -> Bool {
+  @was_given(name, :owner) and @cranes.row(crane_id) is some(crane) and crane.owner == name
+}
+
+pub spec fn State.has_a_say_in(self, name: Str, stored: Permit) -> Bool {
+  name == stored.application.requested.by
+    or @was_given(name, :approver)
+    or @is_owner_of(name, stored.application.crane_id)
+}
+
 pub fn State.has_role(self, name: Str, role: Role) -> Bool {
+  claim result == @was_given(name, role)
+
   @people.get(name) is some(person) and person.roles.has(role)
 }
 
 // The version of the table that a permit's crane has now.
 pub fn State.current_version(self, stored: Permit) -> Int {
+  claim @cranes.row(stored.application.crane_id) is some(crane) and result == crane.table_version
+
   @cranes.read(stored.application.crane_id, crane => crane.table_version)
     else panic("a permit's crane is never removed")
 }
 
-pub fn State.status_of(self, stored: Permit) -> Status { stored.status(@current_version(stored)) }
+pub fn State.status_of(self, stored: Permit) -> Status {
+  claim @cranes.row(stored.application.crane_id) is some(crane)
+    and result == stored.status(crane.table_version)
+
+  stored.status(@current_version(stored))
+}
 
 // Stopping a lift is the safe direction, so anyone with a say in it may.
 pub fn State.may_cancel(self, name: Str, stored: Permit) -> Bool {
+  claim result == @has_a_say_in(name, stored)
+
   stored.application.requested.by == name
     or @has_role(name, :approver)
     or (@has_role(name, :owner) and @cranes.get(stored.application.crane_id)?.owner == name)

@@ -169,3 +169,18 @@ test "a cancellation is final, and is by someone who may" {
   ended.permits.put("heavy", canceled_by("ann"))
   expect not may_save_permit(ended, "bo", each(Permit(heavy_lift()), canceled_by("bo")))
 }
+
+test "each role counts only for itself, and a stranger has none" {
+  var state = site()
+  (given, asked) = (each(Role.all), each(Role.all))
+  state.people.insert("cy", Person { roles: [given], token_hash: none })
+  expect state.has_role("cy", asked) == (given == asked)
+  expect not state.has_role("nobody", asked) and not state.has_role(admin_id, asked)
+}
+
+test "without their roles, only the requester may still cancel" {
+  var state = site()
+  name = each("pat", "ann", "olga")
+  state.people.put(name, Person { roles: [], token_hash: none })
+  expect may_save_permit(state, name, canceled_by(name)) == (name == "pat")
+}
