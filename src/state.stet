@@ -143,6 +143,9 @@ pub State is saved_state.Stored {
       tx.keeps_rule("only its owner changes a crane", owners_change_cranes(before, after, tx))
     proved require by_owner
 
+    named = tx.keeps_rule("no crane is renamed", cranes_keep_their_names(before, after))
+    proved require named
+
     versioned =
       tx.keeps_rule("each new table has a new version", tables_are_versioned(before, after))
     proved require versioned
@@ -163,6 +166,7 @@ pub State is saved_state.Stored {
     // Only the tests that break a rule on purpose skip the proof.
     if not tx.skips_proof {
       proved require if before.is_valid() { after.is_valid() }
+      proved require if before.is_valid() { ended_permits_stay_ended(before, after) }
     }
 
     guard_quotas(before, after, edit tx)
@@ -183,6 +187,14 @@ fn owners_change_cranes(before: State, after: State, tx: Tx) -> Bool {
   })
 }
 
+// People tell cranes apart by name, so a new one could pass a crane's permits off as another's.
+fn cranes_keep_their_names(before: State, after: State) -> Bool {
+  after.cranes.all_changes(before.cranes, (_, old_crane, new_crane) => {
+    (some(was), some(now)) = (old_crane, new_crane) else return true
+    now.name == was.name
+  })
+}
+
 fn tables_are_versioned(before: State, after: State) -> Bool {
   after.cranes.all_changes(before.cranes, (_, old_crane, new_crane) => {
     (some(was), some(now)) = (old_crane, new_crane) else return true
@@ -190,13 +202,14 @@ fn tables_are_versioned(before: State, after: State) -> Bool {
   })
 }
 
-// A request is a planner's own, and records what the crane's current table says about it.
+// A request is a planner's own, and records what the crane's current table says about it. Its time
+// has to be true, since the daily quota goes by that.
 fn requests_are_checked(before: State, after: State, tx: Tx) -> Bool {
   after.permits.all_new_values(
     before.permits,
     row => row.application,
     application => {
-      application.requested.by == tx.user_id
+      application.requested == Signature { by: tx.user_id, at: tx.now }
         and before.has_role(tx.user_id, :planner)
         and after.cranes.get(application.crane_id) is some(crane)
         and application.table_version == crane.table_version
@@ -224,15 +237,16 @@ fn approvals_are_genuine(before: State, after: State, tx: Tx) -> Bool {
   })
 }
 
-// A cancellation is final, and is by someone who may, in their own name.
+// A cancellation is final. It ends a pending or approved permit, and is by someone who may, in
+// their own name.
 fn cancellations_are_genuine(before: State, after: State, tx: Tx) -> Bool {
   after.permits.all_changes(before.permits, (_, old_permit, new_permit) => {
     now = new_permit else return true
     was = old_permit else return now.canceled is none
     now.canceled == was.canceled
-      or (was.canceled is none
+      or (before.status_of(was) is :pending | :approved
         and before.may_cancel(tx.user_id, was)
-        and now.canceled?.by == tx.user_id)
+        and now.canceled == Signature { by: tx.user_id, at: tx.now })
   })
 }
 
@@ -271,6 +285,21 @@ spec fn State.is_valid(self) -> Bool {
         and if stored.application.table_version == crane.table_version {
           stored.application.is_checked_against(crane.chart)
         }
+    }
+  }
+}
+
+// Its status is none if there's no such permit.
+pub spec fn State.status_by_id(self, id: Str) -> Status? {
+  stored = try @permits.row(id)
+  stored.status((try @cranes.row(stored.application.crane_id)).table_version)
+}
+
+// A lift that was refused or stopped never becomes one that may go ahead, whatever else changes.
+spec fn ended_permits_stay_ended(before: State, after: State) -> Bool {
+  every id: Text {
+    if before.status_by_id(id) is some(:refused | :canceled | :superseded) {
+      after.status_by_id(id) == before.status_by_id(id)
     }
   }
 }

@@ -38,8 +38,13 @@ fn site() -> State {
   state
 }
 
-fn is_allowed(before: State, user_id: Str, make_edit: fn(edit State)) -> Bool {
-  var after = copy before, tx = saved_state.fake_tx(user_id, Moment.epoch())
+fn is_allowed(
+  before: State,
+  user_id: Str,
+  now: Moment = Moment.epoch(),
+  make_edit: fn(edit State),
+) -> Bool {
+  var after = copy before, tx = saved_state.fake_tx(user_id, now)
   make_edit(edit after)
   saved_state.run_rules(before, after, edit tx)
   tx.broken_rule is none
@@ -64,6 +69,11 @@ test "only its owner changes a crane, and none is removed" {
   expect not may_save_crane(each("otto", "olga"), "tower", Crane { ..changed, owner: "otto" })
   expect not may_save_crane("pat", "new", Crane { ..tower(), owner: "pat" })
   expect not is_allowed(site(), "olga", state => state.cranes.remove("tower"))
+}
+
+test "a crane keeps its name" {
+  expect may_save_crane("olga", "new", Crane { ..tower(), name: "Crawler" })
+  expect not may_save_crane("olga", "tower", Crane { ..tower(), name: "Crawler" })
 }
 
 test "a table's version goes up just when it changes" {
@@ -118,7 +128,13 @@ test "a planner makes at most 1,000 requests a day" {
 
   requested = Signature { by: "pat", at: Moment.epoch() + 24h }
   tomorrow = Permit(Application { ..heavy_lift(), requested })
-  expect is_allowed(busy, "pat", state => state.permits.insert("extra", tomorrow))
+  expect is_allowed(
+    busy,
+    "pat",
+    now: requested.at,
+    state => state.permits.insert("extra", tomorrow),
+  )
+  expect not is_allowed(busy, "pat", state => state.permits.insert("extra", tomorrow))
 }
 
 fn approved_by(names: [Str]) -> Permit {
@@ -168,6 +184,28 @@ test "a cancellation is final, and is by someone who may" {
   var ended = site()
   ended.permits.put("heavy", canceled_by("ann"))
   expect not may_save_permit(ended, "bo", each(Permit(heavy_lift()), canceled_by("bo")))
+}
+
+test "a superseded permit isn't canceled, and a new one doesn't begin as canceled" {
+  var replaced = site()
+  replaced.cranes.put("tower", Crane { ..tower(), chart: chart_for(2_000), table_version: 2 })
+  expect not may_save_permit(replaced, "ann", canceled_by("ann"))
+  expect not may_save_permit(site(), "pat", canceled_by("pat"), id: "new")
+}
+
+test "no signature is backdated" {
+  (user_id, id, saved) = each(
+    ("pat", "new", Permit(heavy_lift())),
+    ("ann", "heavy", approved_by(["ann"])),
+    ("ann", "heavy", canceled_by("ann")),
+  )
+  expect is_allowed(site(), user_id, state => state.permits.put(id, saved))
+  expect not is_allowed(
+    site(),
+    user_id,
+    now: Moment.epoch() + 1ms,
+    state => state.permits.put(id, saved),
+  )
 }
 
 test "each role counts only for itself, and a stranger has none" {
