@@ -19,7 +19,17 @@ data TableView is Json { version: Int, second_approver_percent: Percent, rows: L
 data CraneView { id: Text, name: Text, owner: Text, chart: TableView }
 CraneView is Json { chart as "table" }
 
+spec fn CraneView.shows(self, crane: Crane) -> Bool {
+  @name == crane.name
+    and @owner == crane.owner
+    and @chart.version == crane.table_version
+    and @chart.second_approver_percent == crane.chart.second_approver_percent
+    and @chart.rows == crane.chart.rows
+}
+
 fn view(id: Str, crane: Crane) -> CraneView {
+  claim result.id == id and result.shows(crane)
+
   CapacityTable { rows, second_approver_percent } = crane.chart
   chart = TableView { version: crane.table_version, second_approver_percent, rows }
   CraneView { id, name: crane.name, owner: crane.owner, chart }

@@ -3,7 +3,9 @@ import json
 import tasks
 import server/access_test { Customer }
 import server/request_search
-import server/scenarios { Reply, TestClient, anonymous, as_user, kill, power_loss, start }
+import server/scenarios {
+  Reply, TestClient, anonymous, as_user, kill, move_clock, power_loss, start,
+}
 import ./capacity { Kilograms }
 
 const admin_token = "the-admin-token-for-these-tests"
@@ -110,8 +112,10 @@ test "an owner enters a crane, and everyone on the site can read its table" with
     expect is_refused(register(olga, " tower"), 409, "name_taken")
     expect pat.get("/cranes").json_at("cranes")
       == "[\{\"id\":\"{id}\",\"name\":\"Tower\",\"owner\":\"olga\"}]"
-    expect pat.get("/cranes/{id}").json_at("table.rows")
-      == `[{"radius_m":5.000,"capacity_kg":10000},{"radius_m":20.000,"capacity_kg":4000}]`
+    rows = `[{"radius_m":5.000,"capacity_kg":10000},{"radius_m":20.000,"capacity_kg":4000}]`
+    chart = "\{\"version\":1,\"second_approver_percent\":80,\"rows\":{rows}}"
+    expect pat.get("/cranes/{id}").body
+      == "\{\"id\":\"{id}\",\"name\":\"Tower\",\"owner\":\"olga\",\"table\":{chart}}"
     expect anonymous().get("/cranes/{id}").status() == 401
     expect pat.get("/cranes/unknown").status() == 404
   })
@@ -412,6 +416,49 @@ test "its requester, an approver or the crane's owner can cancel a permit" with 
     }
 
     expect is_refused(cancel(site.pat, path_of(site.ask(lift_json(9_000)))), 409, "already_ended")
+  })
+}
+
+// No two of its numbers are the same, so none could be shown in another's place.
+test "a permit shows all that was asked and signed, and when" with scenarios {
+  with_server(() => {
+    site = open_site()
+    site.set_table(table_json(4_100, 75))
+    asked = site.ask(lift_json(3_000, 250, "12.345"))
+    expect asked.is_time_near("requested.at", 0s)
+
+    path = path_of(asked)
+    move_clock(1h)
+    first = approve(site.ann, path)
+    expect first.is_time_near("approvals.0.at", 0s)
+
+    move_clock(1h)
+    second = approve(site.bo, path)
+    expect second.is_time_near("approvals.1.at", 0s)
+
+    move_clock(1h)
+    canceled = cancel(site.olga, path)
+    expect canceled.is_time_near("canceled.at", 0s)
+
+    whole = """
+      \{"id":{asked.json_at("id")},"status":"canceled","verdict":"needs_two_approvers",
+      "crane_id":"{site.crane.trim_prefix("/cranes/")}",
+      "radius_m":12.345,"object_kg":3000,"rigging_kg":250,"load_kg":3250,
+      "table_version":2,"capacity_kg":4100,"second_approver_percent":75,
+      "requested":\{"by":"pat","at":{asked.json_at("requested.at")}},
+      "approvals_needed":2,
+      "approvals":[\{"by":"ann","at":{first.json_at("approvals.0.at")}},
+      \{"by":"bo","at":{second.json_at("approvals.1.at")}}],
+      "canceled":\{"by":"olga","at":{canceled.json_at("canceled.at")}}}
+      """.replace("\n", "")
+    expect canceled.body == whole
+
+    // It goes on showing the table that it was checked against.
+    site.set_table(table_json(5_000, 90))
+    power_loss()
+    start([])
+    expect site.ann.get(path).body == whole
+    expect site.ann.get("/permits").json_at("permits.0") == whole
   })
 }
 

@@ -42,7 +42,39 @@ data PermitView is Json {
   canceled: SignatureView?,
 }
 
+spec fn SignatureView.shows(self, signature: Signature) -> Bool {
+  @by == signature.by and @at == signature.at
+}
+
+// An approver signs for what the permit shows, so every field has to be the stored permit's.
+spec fn PermitView.shows(self, state: State, stored: Permit) -> Bool {
+  application = stored.application
+  lift = application.lift
+  state.cranes.row(application.crane_id) is some(crane)
+    and @status == stored.status(crane.table_version)
+    and @verdict == application.verdict
+    and @crane_id == application.crane_id
+    and (@radius_m, @object_kg, @rigging_kg) == (lift.radius_m, lift.object_kg, lift.rigging_kg)
+    and @load_kg == lift.object_kg + lift.rigging_kg
+    and @table_version == application.table_version
+    and @capacity_kg == application.capacity_kg
+    and @second_approver_percent == application.second_approver_percent
+    and @requested.shows(application.requested)
+    and (@approvals_needed == 1) == (@verdict is :needs_one_approver)
+    and (@approvals_needed == 2) == (@verdict is :needs_two_approvers)
+    and (@approvals_needed is none) == (@verdict is :outside_table | :overweight)
+    and @approvals.size == stored.approvals.size
+    and every i in 0..@approvals.size { @approvals[i].shows(stored.approvals[i]) }
+    and match (@canceled, stored.canceled) {
+      (some(shown), some(signature)) => shown.shows(signature)
+      (none, none) => true
+      else => false
+    }
+}
+
 fn view(state: State, id: Str, stored: Permit) -> PermitView {
+  claim result.id == id and result.shows(state, stored)
+
   application = stored.application
   PermitView {
     id,
@@ -78,6 +110,9 @@ data Search is http.Query {
 data PermitsPage is Json { permits: List<PermitView>, next: Text? }
 
 fn Search.view_if_found(self, state: State, id: Str, stored: Permit) -> PermitView? {
+  claim (result is not none) == (@status is none or @status == state.status_of(stored))
+  claim if result is some(found) { found.id == id and found.shows(state, stored) }
+
   if @status is none or @status == state.status_of(stored) { view(state, id, stored) } else { none }
 }
 
