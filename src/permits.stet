@@ -3,6 +3,7 @@ import error
 import json { Json }
 import server/http { Created, Reply, Request, Response, SignedIn }
 import server/rules
+import server/saved_state { Tx }
 import server/verbs { Verbs }
 import ./access
 import ./capacity { Kilograms, Lift, ObjectWeight, Percent, Radius, Verdict }
@@ -134,22 +135,39 @@ fn list(_: SignedIn<Text>, request: Request, search: Search) -> PermitsPage {
 // `id` is the crane's. A refused lift is saved for the record, so it gets 201 too.
 fn request_permit(caller: SignedIn<Text>, request: Request, id: Str, lift: Lift) -> Response {
   database.write(request, caller, (state, tx) => {
-    access.check_role(state, tx, :planner)
-    crane = error.found(state.cranes.get(id))
-    application = Application {
-      crane_id: id,
-      lift,
-      requested: Signature { by: tx.user_id, at: tx.now },
-      table_version: crane.table_version,
-      capacity_kg: crane.chart.capacity_at(lift.radius_m),
-      second_approver_percent: crane.chart.second_approver_percent,
-      verdict: crane.chart.assess(lift),
-    }
-
-    (permit_id, new) = (tx.new_id(), Permit(application))
-    state.permits.insert(permit_id, new)
-    Created(view(state, permit_id, new)).respond()
+    Created(save_request(edit state, edit tx, id, lift)).respond()
   })
+}
+
+// The rules in state.stet would be kept by a desk that refused everything, or saved other numbers
+// than it was sent. The claims on each `save_` function rule that out.
+fn save_request(edit state: State, edit tx: Tx, crane_id: Str, lift: Lift) -> PermitView {
+  claim succeeds
+    == (old state.was_given(tx.user_id, :planner) and state.cranes.row(crane_id) is not none)
+  claim if succeeds {
+    state.permits.row(result.id) is some(saved)
+      and saved.application.crane_id == crane_id
+      and saved.application.lift == lift
+      and result.shows(state, saved)
+      and (old state.permits).row(result.id) is none
+      and state.permits.differs_only_at(old state.permits, result.id)
+  }
+
+  access.check_role(state, tx, :planner)
+  crane = error.found(state.cranes.get(crane_id))
+  application = Application {
+    crane_id,
+    lift,
+    requested: Signature { by: tx.user_id, at: tx.now },
+    table_version: crane.table_version,
+    capacity_kg: crane.chart.capacity_at(lift.radius_m),
+    second_approver_percent: crane.chart.second_approver_percent,
+    verdict: crane.chart.assess(lift),
+  }
+
+  (id, new) = (tx.new_id(), Permit(application))
+  state.permits.insert(id, new)
+  view(state, id, new)
 }
 
 fn explain(refusal: Refusal) -> error.Error {
@@ -165,23 +183,60 @@ fn explain(refusal: Refusal) -> error.Error {
 fn approve(caller: SignedIn<Text>, request: Request, id: Str) -> Response {
   // A stored reply could say "approved" of a permit that no longer is. A repeat gets 409 instead.
   database.write(request, rules.caller(caller).ignore_idempotency_key(), (state, tx) => {
-    access.check_role(state, tx, :approver)
-    var stored = error.found(state.permits.get(id))
-    approval = Signature { by: tx.user_id, at: tx.now }
-    stored.approve(approval, state.current_version(stored)) catch refusal { fail explain(refusal) }
-    state.permits.put(id, stored)
-    http.json_of(200, view(state, id, stored))
+    http.json_of(200, save_approval(edit state, tx, id))
   })
+}
+
+fn save_approval(edit state: State, tx: Tx, id: Str) -> PermitView {
+  spec before = old state
+  claim succeeds
+    == (before.was_given(tx.user_id, :approver)
+      and before.status_by_id(id) == :pending
+      and before.permits.row(id) is some(was)
+      and was.application.requested.by != tx.user_id
+      and was.approvals.all(earlier => earlier.by != tx.user_id))
+  claim if succeeds {
+    before.permits.row(id) is some(was)
+      and state.permits.row(id) is some(saved)
+      and saved.approvals == was.approvals + [Signature { by: tx.user_id, at: tx.now }]
+      and result.id == id
+      and result.shows(state, saved)
+      and state.permits.differs_only_at(before.permits, id)
+  }
+
+  access.check_role(state, tx, :approver)
+  var stored = error.found(state.permits.get(id))
+  approval = Signature { by: tx.user_id, at: tx.now }
+  stored.approve(approval, state.current_version(stored)) catch refusal { fail explain(refusal) }
+  state.permits.put(id, stored)
+  view(state, id, stored)
 }
 
 fn cancel(caller: SignedIn<Text>, request: Request, id: Str) -> Response {
   database.write(request, caller, (state, tx) => {
-    var stored = error.found(state.permits.get(id))
-    access.check_may_cancel(state, tx, stored)
-    signature = Signature { by: tx.user_id, at: tx.now }
-    stored.cancel(signature, state.current_version(stored)) catch refusal { fail explain(refusal) }
     tx.allow_when_full()  // It has to be possible to stop a lift at any time.
-    state.permits.put(id, stored)
-    http.json_of(200, view(state, id, stored))
+    http.json_of(200, save_cancellation(edit state, tx, id))
   })
+}
+
+fn save_cancellation(edit state: State, tx: Tx, id: Str) -> PermitView {
+  spec before = old state
+  claim succeeds
+    == (before.status_by_id(id) is some(:pending | :approved)
+      and before.permits.row(id) is some(was)
+      and before.has_a_say_in(tx.user_id, was))
+  claim if succeeds {
+    state.status_by_id(id) == :canceled
+      and state.permits.row(id) is some(saved)
+      and result.id == id
+      and result.shows(state, saved)
+      and state.permits.differs_only_at(before.permits, id)
+  }
+
+  var stored = error.found(state.permits.get(id))
+  access.check_may_cancel(state, tx, stored)
+  signature = Signature { by: tx.user_id, at: tx.now }
+  stored.cancel(signature, state.current_version(stored)) catch refusal { fail explain(refusal) }
+  state.permits.put(id, stored)
+  view(state, id, stored)
 }
