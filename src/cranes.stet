@@ -2,11 +2,12 @@
 import error
 import json { Json }
 import server/http { Created, Reply, Request, Response, SignedIn }
+import server/saved_state { Tx }
 import server/verbs { Verbs }
 import ./access
 import ./capacity { CapacityTable, Percent, Row }
 import ./paging
-import ./state { Crane, CraneName, database }
+import ./state { Crane, CraneName, database, State }
 
 pub fn add_routes(edit router: http.Router<Text>) {
   router.read("GET /cranes", list)
@@ -57,6 +58,15 @@ type Rows = List<Row> where 1 <= it.size <= 1_000, "must have 1 to 1000 rows"
 data NewTable is Json { rows: Rows, second_approver_percent: Percent }
 
 fn NewTable.checked(self) -> CapacityTable {
+  claim succeeds == every i in 0..@rows.size {
+    every j in i + 1..@rows.size { @rows[i].radius_m != @rows[j].radius_m }
+  }
+
+  claim if succeeds {
+    is_permutation(result.rows, @rows)
+      and result.second_approver_percent == @second_approver_percent
+  }
+
   CapacityTable.from_rows(@rows, @second_approver_percent)
     else fail error.bad_request("two rows have the same radius", code: "repeated_radius")
 }
@@ -67,31 +77,69 @@ NewCrane is Json { chart as "table" }
 fn register(caller: SignedIn<Text>, request: Request, new: NewCrane) -> Response {
   chart = new.chart.checked()
   database.write(request, caller, (state, tx) => {
-    access.check_role(state, tx, :owner)
-    id = tx.new_id()
-    crane = Crane { owner: tx.user_id, name: new.name, chart, table_version: 1 }
-    if state.cranes.has_conflict(id, crane) {
-      fail error.conflict("you already have a crane with that name", code: "name_taken")
-    }
-
-    state.cranes.insert(id, crane)
-    Created(view(id, crane)).respond()
+    Created(save_crane(edit state, edit tx, new.name, chart)).respond()
   })
 }
 
-// A different table supersedes all of the crane's pending and approved permits.
+fn save_crane(edit state: State, edit tx: Tx, name: CraneName, chart: CapacityTable) -> CraneView {
+  claim if succeeds {
+    state.cranes.row(result.id) is some(saved)
+      and saved == Crane { owner: tx.user_id, name, chart, table_version: 1 }
+      and result.shows(saved)
+      and state.cranes.differs_only_at(old state.cranes, result.id)
+  }
+
+  access.check_role(state, tx, :owner)
+  id = tx.new_id()
+  crane = Crane { owner: tx.user_id, name, chart, table_version: 1 }
+  if state.cranes.has_conflict(id, crane) {
+    fail error.conflict("you already have a crane with that name", code: "name_taken")
+  }
+
+  state.cranes.insert(id, crane)
+  view(id, crane)
+}
+
 fn replace_table(caller: SignedIn<Text>, request: Request, id: Str, new: NewTable) -> Response {
   chart = new.checked()
   database.write(request, caller, (state, tx) => {
-    var crane = error.found(state.cranes.get(id))
-    access.check_owns(state, tx, crane)
-    if chart != crane.chart {
-      tx.allow_when_full()  // An owner has to be able to lower a capacity at any time.
-      crane.chart = chart
-      crane.table_version += 1
-      state.cranes.put(id, crane)
-    }
-
-    http.json_of(200, view(id, crane))
+    http.json_of(200, save_table(edit state, edit tx, id, chart))
   })
+}
+
+fn save_table(edit state: State, edit tx: Tx, id: Str, chart: CapacityTable) -> CraneView {
+  spec before = old state
+  claim succeeds == before.is_owner_of(tx.user_id, id)
+  claim if succeeds {
+    state.cranes.row(id) is some(saved)
+      and saved.chart == chart
+      and result.id == id
+      and result.shows(saved)
+      and state.cranes.differs_only_at(before.cranes, id)
+  }
+
+  // A different table supersedes the crane's pending and approved permits, and no others.
+  claim if succeeds and before.is_valid() {
+    every permit_id: Text {
+      state.status_by_id(permit_id)
+        == if before.permits.row(permit_id)?.application.crane_id == id
+            and before.cranes.row(id)?.chart != chart
+            and before.status_by_id(permit_id) is some(:pending | :approved) {
+              :superseded
+            } else {
+              before.status_by_id(permit_id)
+            }
+    }
+  }
+
+  var crane = error.found(state.cranes.get(id))
+  access.check_owns(state, tx, crane)
+  if chart != crane.chart {
+    tx.allow_when_full()  // An owner has to be able to lower a capacity at any time.
+    crane.chart = chart
+    crane.table_version += 1
+    state.cranes.put(id, crane)
+  }
+
+  view(id, crane)
 }

@@ -277,7 +277,7 @@ fn guard_quotas(before: State, after: State, edit tx: Tx) {
 
 // Every permit has a crane, and one that names the current version was checked against the table
 // that the crane has now.
-spec fn State.is_valid(self) -> Bool {
+pub spec fn State.is_valid(self) -> Bool {
   every id: Text {
     if @permits.row(id) is some(stored) {
       @cranes.row(stored.application.crane_id) is some(crane)
