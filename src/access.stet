@@ -17,10 +17,19 @@ pub fn sign_in(admin_token: config.Tokens, request: http.SignInRequest) -> auth.
   }
 
   auth.by_hash(request.bearer(), hash => {
-    (name, _) =
-      database.state().people.find(it => it.token_hash, codec.hex(hash)) else return :unknown
+    name = holder_of(database.state(), codec.hex(hash)) else return :unknown
     :found(name, 0)
   })
+}
+
+// Nobody is signed in under another's name, or by a token that has been replaced or revoked.
+fn holder_of(state: State, token_hash: Text) -> Text? {
+  claim if result is some(name) {
+    state.people.row(name) is some(person) and person.token_hash == token_hash
+  }
+
+  (name, _) = try state.people.find(it => it.token_hash, token_hash)
+  name
 }
 
 // A route that takes `Staff` has tested the caller's rank, but the rules go by their id.

@@ -325,6 +325,21 @@ test "an approval that races with its token's revocation isn't saved after it" w
   })
 }
 
+test "an approval that races with the loss of its role isn't saved after it" with scenarios {
+  with_server(() => {
+    site = open_site()
+    path = site.light_permit()
+    seen = simulate(only: [], () => tasks.map_index(2, i => {
+      if i == 0 { return "{approve(site.ann, path).status()}" }
+      expect admin().put("/people/ann/roles", `{"roles":[]}`).status() == 200
+      site.status_of(path)
+    }))
+
+    expect seen == ["200", "approved"] or seen == ["403", "pending"]
+    expect site.status_of(path) == seen[1]
+  })
+}
+
 fn Site.set_table(self, chart: Str) { expect @olga.put("{@crane}/table", chart).status() == 200 }
 
 test "a new table supersedes its crane's pending and approved permits, for good" with scenarios {
@@ -493,7 +508,7 @@ fn Site.ask_with_key(self, key: Int) -> Reply {
   @pat.with_header("idempotency-key", "key-{key}").post("{@crane}/permits", lift_json(100))
 }
 
-// This and the next run many times, with a crash, a power loss, a full disk or a failed sync at
+// These three run many times, with a crash, a power loss, a full disk or a failed sync at
 // each write in turn. A call that was cut off has no status, so they match on how it ended.
 test "whatever fails, an acknowledged request is kept and a retry doesn't save it twice"
     with scenarios {
@@ -527,6 +542,22 @@ test "whatever fails, an acknowledged approval, cancellation or table is kept" w
     is_replaced = site.pat.get(site.crane).int_at("table.version") == 2
     if replies[2].end is :status(200) { expect is_replaced }
     expect is_replaced == (site.status_of(wanted) == "superseded")
+  })
+}
+
+test "whatever fails, a token or a role that was taken away stays away" with scenarios {
+  with_server(() => {
+    site = open_site()
+    path = site.heavy_permit()
+    replies = simulate(() => [
+      admin().delete("/people/ann/token"),
+      admin().put("/people/bo/roles", `{"roles":[]}`),
+    ])
+
+    if replies[0].end is :status(204) { expect approve(site.ann, path).status() == 401 }
+    if replies[1].end is :status(200) {
+      expect is_refused(approve(site.bo, path), 403, "missing_role")
+    }
   })
 }
 

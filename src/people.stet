@@ -5,10 +5,11 @@ import error
 import json { Json }
 import server/auth
 import server/http { Created, Reply, Request, Response, SignedIn, Staff }
+import server/saved_state { Tx }
 import server/verbs { Verbs }
 import ./access
 import ./paging
-import ./state { database, Person, PersonName, Role }
+import ./state { admin_id, database, Person, PersonName, Role, State }
 
 pub fn add_routes(edit router: http.Router<Text>) {
   router.read("GET /me", show_self)
@@ -22,10 +23,17 @@ pub fn add_routes(edit router: http.Router<Text>) {
 data PersonView is Json { name: Text, roles: List<Role>, has_token: Bool }
 
 fn view(name: Str, person: Person) -> PersonView {
+  claim result.name == name and result.roles == person.roles
+  claim result.has_token == (person.token_hash is not none)
+
   PersonView { name, roles: person.roles, has_token: person.token_hash is not none }
 }
 
-fn without_repeats(roles: [Role]) -> List<Role> { Role.all.filter(role => roles.has(role)) }
+fn without_repeats(roles: [Role]) -> List<Role> {
+  claim every role: Role { result.has(role) == roles.has(role) }
+
+  Role.all.filter(role => roles.has(role))
+}
 
 fn show_self(caller: SignedIn<Text>) -> PersonView {
   view(caller.id, error.found(database.state().people.get(caller.id)))
@@ -60,28 +68,51 @@ data NewRoles is Json { roles: List<Role> }
 
 fn set_roles(admin: Staff<Text>, request: Request, name: Str, new: NewRoles) -> Response {
   database.write(request, admin, (state, tx) => {
-    access.check_admin(tx)
-    person = Person { ..error.found(state.people.get(name)), roles: without_repeats(new.roles) }
-    state.people.put(name, person)
-    http.json_of(200, view(name, person))
+    http.json_of(200, save_roles(edit state, tx, name, new.roles))
   })
+}
+
+// The person is left with just these roles, and the token that they had.
+fn save_roles(edit state: State, tx: Tx, name: Str, roles: [Role]) -> PersonView {
+  claim succeeds == (tx.user_id == admin_id and (old state.people).row(name) is not none)
+  claim if succeeds {
+    every role: Role { state.was_given(name, role) == roles.has(role) }
+      and state.people.row(name)?.token_hash == (old state.people).row(name)?.token_hash
+      and state.people.differs_only_at(old state.people, name)
+  }
+
+  access.check_admin(tx)
+  person = Person { ..error.found(state.people.get(name)), roles: without_repeats(roles) }
+  state.people.put(name, person)
+  view(name, person)
 }
 
 // The person keeps their name, so a new token never makes them a second approver.
 fn replace_token(admin: Staff<Text>, request: Request, name: Str) -> Response {
   token = auth.new_token()
   database.write(request, admin, (state, tx) => {
-    access.check_admin(tx)
-    person = Person { ..error.found(state.people.get(name)), token_hash: codec.hex(token.hash) }
-    state.people.put(name, person)
-    http.json_of(200, view(name, person)).with_token("token", token)
+    shown = save_token(edit state, tx, name, codec.hex(token.hash))
+    http.json_of(200, shown).with_token("token", token)
   })
 }
 
 fn revoke_token(admin: Staff<Text>, request: Request, name: Str) -> Response {
   database.write(request, admin, (state, tx) => {
-    access.check_admin(tx)
-    state.people.put(name, Person { ..error.found(state.people.get(name)), token_hash: none })
+    _ = save_token(edit state, tx, name, none)
     http.empty(204)
   })
+}
+
+fn save_token(edit state: State, tx: Tx, name: Str, token_hash: Text?) -> PersonView {
+  claim succeeds == (tx.user_id == admin_id and (old state.people).row(name) is not none)
+  claim if succeeds {
+    (old state.people).row(name) is some(was)
+      and state.people.row(name) == Person { roles: was.roles, token_hash }
+      and state.people.differs_only_at(old state.people, name)
+  }
+
+  access.check_admin(tx)
+  person = Person { ..error.found(state.people.get(name)), token_hash }
+  state.people.put(name, person)
+  view(name, person)
 }
