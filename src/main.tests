@@ -10,7 +10,7 @@ import ./capacity { Kilograms }
 
 const admin_token = "the-admin-token-for-these-tests"
 
-fn with_server(scene: fn()) {
+pub fn with_server(scene: fn()) {
   scenarios.run(main, settings: ["ADMIN_TOKEN={admin_token}"], scene)
 }
 
@@ -18,14 +18,14 @@ fn holding(token: Str, name: Str) -> TestClient {
   as_user(name).with_header("authorization", "Bearer {token}")
 }
 
-fn admin() -> TestClient { holding(admin_token, "admin") }
+pub fn admin() -> TestClient { holding(admin_token, "admin") }
 
-fn enroll(name: Str, roles: List<Text>) -> TestClient {
+pub fn enroll(name: Str, roles: List<Text>) -> TestClient {
   reply = admin().post("/people", json.object().put("name", name).put("roles", roles).finish())
   holding(reply.text_at("token"), name)
 }
 
-fn with_new_token(name: Str) -> TestClient {
+pub fn with_new_token(name: Str) -> TestClient {
   holding(admin().post("/people/{name}/token", "").text_at("token"), name)
 }
 
@@ -98,7 +98,7 @@ fn table_json(far_kg: Int = 4_000, percent: Int = 80) -> Text {
   "\{\"rows\":{rows.replace("FAR", "{far_kg}")},\"second_approver_percent\":{percent}}"
 }
 
-fn register(owner: TestClient, name: Str, chart: Str = table_json()) -> Reply {
+pub fn register(owner: TestClient, name: Str, chart: Str = table_json()) -> Reply {
   owner.post("/cranes", "\{\"name\":{json.quote(name)},\"table\":{chart}}")
 }
 

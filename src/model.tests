@@ -1,0 +1,246 @@
+// Runs generated actions on the real server and on a plain model of SPEC.md and NOTES.md, and
+// compares them after each one. The model shares no code with the server. It leaves rows unsorted,
+// and stores each permit's status, which the server works out.
+import json { Json }
+import server/scenarios { Reply, TestClient, power_loss, start }
+import ./main { admin, enroll, register, with_new_token, with_server }
+
+// There are few of everything, so that actions meet and loads land on the limits.
+type Who = olga | otto | pat | ann
+type Which = tower | crawler
+type Radius = Int where 0 <= it <= 5
+type Weight = Int where 0 <= it <= 4
+type Capacity = Int where 0 <= it <= 10
+
+table Share | percent: Int {
+  always    | 0
+  half      | 50
+  most      | 80
+  at_limit  | 100
+}
+
+data Row is Json { radius_m: Radius, capacity_kg: Capacity }
+data Rows { first: Row, second: Row?, third: Row? }
+data Roles { owner: Bool, planner: Bool, approver: Bool }
+data Lift is Json { radius_m: Radius, object_kg: Weight, rigging_kg: Weight }
+
+// A permit is picked by how many are newer.
+type Age = Int where 0 <= it <= 2
+
+type Action =
+  | ask(Who, Which, Lift)
+  | approve(Who, Age)
+  | cancel(Who, Age)
+  | set_table(Who, Which, Rows, Share)
+  | resend_table(Which)
+  | set_roles(Who, Roles)
+  | revoke_token(Who)
+  | replace_token(Who)
+  | lose_power
+
+type Actions = List<Action> where 8 <= it.size <= 24
+
+data Person { client: TestClient, roles: Roles, has_token: Bool = true }
+data Crane { id: Text, owner: Who, rows: List<Row>, percent: Int, version: Int = 1 }
+
+data Permit {
+  id: Text,
+  crane: Which,
+  lift: Lift,
+  by: Who,
+  table_version: Int,
+  capacity_kg: Int?,
+  percent: Int,
+  needed: Int,
+  status: Text,
+  approvers: List<Who> = [],
+  canceled_by: Who? = none,
+}
+
+fn Permit.is_open(self) -> Bool { @status == "pending" or @status == "approved" }
+
+fn Crane.capacity_at(self, radius_m: Int) -> Int? {
+  inner = try @rows.filter(row => row.radius_m <= radius_m).max_by(row => row.radius_m)
+  outer = try @rows.filter(row => row.radius_m >= radius_m).min_by(row => row.radius_m)
+  min(inner.capacity_kg, outer.capacity_kg)
+}
+
+fn Rows.list(self) -> List<Row> { [some(@first), @second, @third].filter_map(row => row) }
+
+fn table_json(rows: [Row], percent: Int) -> Text {
+  "\{\"rows\":{json.encode(copy rows)},\"second_approver_percent\":{percent}}"
+}
+
+// Each method sends one request, follows it in the model, and expects the model's status code.
+data Desk { people: List<Person>, cranes: List<Crane>, permits: List<Permit> = [] }
+
+fn Desk.ask(edit self, who: Who, which: Which, lift: Lift) {
+  (person, crane) = (@people[Int(who)], @cranes[Int(which)])
+  reply = person.client.post("/cranes/{crane.id}/permits", json.encode(lift))
+  if not person.has_token { return expect_status(reply, 401) }
+  if lift.object_kg == 0 { return expect_status(reply, 400) }
+  if not person.roles.planner { return expect_status(reply, 403) }
+
+  expect_status(reply, 201)
+  load = lift.object_kg + lift.rigging_kg
+  capacity_kg = crane.capacity_at(lift.radius_m)
+  limit = capacity_kg else 0
+  @permits.push(Permit {
+    id: reply.text_at("id"),
+    crane: which,
+    lift,
+    by: who,
+    table_version: crane.version,
+    capacity_kg,
+    percent: crane.percent,
+    needed: if load * 100 < limit * crane.percent { 1 } else { 2 },
+    status: if load <= limit { "pending" } else { "refused" },
+  })
+}
+
+fn Desk.approve(edit self, who: Who, age: Age) {
+  person = @people[Int(who)]
+  edit permit = @permits[@permits.size - 1 - age]
+  reply = person.client.post("/permits/{permit.id}/approve", "")
+  if not person.has_token { return expect_status(reply, 401) }
+  if not person.roles.approver or who == permit.by { return expect_status(reply, 403) }
+  if permit.status != "pending" or permit.approvers.has(who) { return expect_status(reply, 409) }
+
+  expect_status(reply, 200)
+  permit.approvers.push(who)
+  if permit.approvers.size == permit.needed { permit.status = "approved" }
+}
+
+fn Desk.cancel(edit self, who: Who, age: Age) {
+  person = @people[Int(who)]
+  edit permit = @permits[@permits.size - 1 - age]
+  reply = person.client.post("/permits/{permit.id}/cancel", "")
+  owns_crane = person.roles.owner and @cranes[Int(permit.crane)].owner == who
+  if not person.has_token { return expect_status(reply, 401) }
+  if not (who == permit.by or person.roles.approver or owns_crane) {
+    return expect_status(reply, 403)
+  }
+
+  if not permit.is_open() { return expect_status(reply, 409) }
+
+  expect_status(reply, 200)
+  permit.status = "canceled"
+  permit.canceled_by = who
+}
+
+fn Desk.set_table(edit self, who: Who, which: Which, rows: [Row], percent: Int) {
+  person = @people[Int(who)]
+  edit crane = @cranes[Int(which)]
+  reply = person.client.put("/cranes/{crane.id}/table", table_json(rows, percent))
+  repeats_radius = rows.any(row => rows.count(other => other.radius_m == row.radius_m) > 1)
+  if not person.has_token { return expect_status(reply, 401) }
+  if repeats_radius { return expect_status(reply, 400) }
+  if not person.roles.owner or who != crane.owner { return expect_status(reply, 403) }
+
+  expect_status(reply, 200)
+  if percent == crane.percent
+      and rows.size == crane.rows.size
+      and rows.all(row => crane.rows.has(row)) {
+    return
+  }
+
+  crane.rows = copy rows
+  crane.percent = percent
+  crane.version += 1
+  for edit permit in @permits {
+    if permit.crane == which and permit.is_open() { permit.status = "superseded" }
+  }
+}
+
+fn Desk.set_roles(edit self, who: Who, roles: Roles) {
+  var names = List<Text>()
+  if roles.owner { names.push("owner") }
+  if roles.planner { names.push("planner") }
+  if roles.approver { names.push("approver") }
+
+  body = json.object().put("roles", names).finish()
+  expect_status(admin().put("/people/{who}/roles", body), 200)
+  @people[Int(who)].roles = roles
+}
+
+fn Desk.act(edit self, action: Action) {
+  match action {
+    :ask(who, which, lift) => @ask(who, which, lift)
+    :approve(who, age) => @approve(who, age)
+    :cancel(who, age) => @cancel(who, age)
+    :set_table(who, which, rows, share) => @set_table(who, which, rows.list(), share.percent)
+    :resend_table(which) => {
+      crane = copy @cranes[Int(which)]
+      @set_table(crane.owner, which, crane.rows.reversed(), crane.percent)
+    }
+    :set_roles(who, roles) => @set_roles(who, roles)
+    :revoke_token(who) => {
+      expect_status(admin().delete("/people/{who}/token"), 204)
+      @people[Int(who)].has_token = false
+    }
+    :replace_token(who) => {
+      @people[Int(who)].client = with_new_token(who.name)
+      @people[Int(who)].has_token = true
+    }
+    :lose_power => {
+      power_loss()
+      start([])
+    }
+  }
+}
+
+fn expect_status(reply: Reply, status: Int) { expect reply.status() == status }
+
+fn Desk.expect_same_permits(self) {
+  listed = json.parse(admin().get("/permits").body)
+  shown_permits = listed.at("permits").items().list()
+  expect shown_permits.size == @permits.size
+  for at, permit in @permits.reversed() {
+    shown = shown_permits[at]
+    expect shown.at("id").text() == permit.id
+    expect shown.at("status").text() == permit.status
+    expect shown.at("crane_id").text() == @cranes[Int(permit.crane)].id
+    expect shown.at("radius_m").float() == F64(permit.lift.radius_m)
+    expect shown.at("object_kg").int() == permit.lift.object_kg
+    expect shown.at("rigging_kg").int() == permit.lift.rigging_kg
+    expect shown.at("table_version").int() == permit.table_version
+    expect shown.at("capacity_kg").opt_int() == permit.capacity_kg
+    expect shown.at("second_approver_percent").int() == permit.percent
+    expect shown.at("requested").at("by").text() == permit.by.name
+    expect shown.at("approvals").items().map(approval => approval.at("by").text())
+      == permit.approvers.map(who => "{who}")
+    expect shown.at("canceled").at("by").opt_text() == permit.canceled_by.map(who => "{who}")
+  }
+}
+
+// Everyone starts with every role. Of the three permits, one is light, one is heavy, and one is
+// heavy and has its first approval.
+fn open_desk() -> Desk {
+  roles = Roles { owner: true, planner: true, approver: true }
+  people =
+    Who.all.map(who => Person { client: enroll(who.name, ["owner", "planner", "approver"]), roles })
+
+  rows: List<Row> = [Row { radius_m: 4, capacity_kg: 5 }, Row { radius_m: 1, capacity_kg: 8 }]
+  cranes = [Who.olga, :otto].map(owner => {
+    id = register(people[Int(owner)].client, "Crane", table_json(rows, 80)).text_at("id")
+    Crane { id, owner, rows, percent: 80 }
+  })
+
+  var desk = Desk { people, cranes }
+  desk.ask(:pat, :tower, Lift { radius_m: 1, object_kg: 3, rigging_kg: 1 })
+  desk.ask(:pat, :crawler, Lift { radius_m: 2, object_kg: 3, rigging_kg: 1 })
+  desk.ask(:pat, :tower, Lift { radius_m: 4, object_kg: 4, rigging_kg: 1 })
+  desk.approve(:ann, 0)
+  desk
+}
+
+test "the server agrees with a plain model of the desk" (actions: Actions) with scenarios {
+  set_time_limit(120s)
+  with_server(() => {
+    var desk = open_desk()
+    for action in actions {
+      desk.act(action)
+      desk.expect_same_permits()
+    }
+  })
+}
