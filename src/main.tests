@@ -3,8 +3,10 @@ import json
 import tasks
 import server/access_test { Customer }
 import server/request_search
+import server/two_worlds
 import server/scenarios {
-  Reply, TestClient, anonymous, as_user, kill, move_clock, power_loss, start,
+  Reply, TestClient, anonymous, as_user, checkpoint, count_writes_containing, kill, move_clock,
+  power_loss, start, wait,
 }
 import ./capacity { Kilograms }
 
@@ -601,6 +603,43 @@ test "on a full disk, the admin can still take away a token or a role" with scen
     start([])
     expect site.ann.get("/me").status() == 401 and site.pat.get("/me").status() == 401
     expect site.bo.get("/me").json_at("roles") == "[]"
+  })
+}
+
+test "only the admin can tell who else is enrolled" with scenarios {
+  two_worlds.run(with_server, worlds => {
+    site = open_site()
+    _ = approve(site.ann, site.heavy_permit())
+    _ = worlds.secretly(
+      owner: admin(),
+      outsiders: [site.olga, site.pat, site.bo, anonymous()],
+      () => admin().post("/people", `{"name":"cy","roles":["owner","planner","approver"]}`),
+    )
+  })
+}
+
+test "a token is shown once, and is never logged or saved" with scenarios {
+  with_server(() => {
+    since = checkpoint()
+    keyed = admin().with_header("idempotency-key", "k")
+    enrollment = `{"name":"cy","roles":["owner"]}`
+    first = keyed.post("/people", enrollment).text_at("token")
+    expect is_refused(keyed.post("/people", enrollment), 409, "already_done")
+    expect register(holding(first, "cy"), "Goliath").status() == 201
+
+    second = admin().post("/people/cy/token", "").text_at("token")
+    expect register(holding(first, "cy"), "Titan").status() == 401
+    expect approve(holding(second, "cy"), "/permits/unknown").status() == 403
+    expect admin().get("/people").json_at("people")
+      == `[{"name":"cy","roles":["owner"],"has_token":true}]`
+
+    wait(10s)
+    for token in [first, second, admin_token] {
+      expect since.places_reached(token).is_empty() and count_writes_containing(token) == 0
+    }
+
+    // Those searches do find what's there.
+    expect since.places_reached(admin_id) == [:log] and count_writes_containing("Goliath") > 0
   })
 }
 
