@@ -16,9 +16,9 @@ pub fn add_routes(edit router: http.Router<Text>) {
   router.write("PUT /cranes/:id/table", replace_table)
 }
 
-data TableView is Json { version: Int, second_approver_percent: Percent, rows: List<Row> }
-data CraneView { id: Text, name: Text, owner: Text, chart: TableView }
-CraneView is Json { chart as "table" }
+pub data TableView is Json { version: Int, second_approver_percent: Percent, rows: List<Row> }
+pub data CraneView { id: Text, name: Text, owner: Text, chart: TableView }
+pub CraneView is Json { chart as "table" }
 
 spec fn CraneView.shows(self, crane: Crane) -> Bool {
   @name == crane.name
@@ -81,7 +81,12 @@ fn register(caller: SignedIn<Text>, request: Request, new: NewCrane) -> Response
   })
 }
 
-fn save_crane(edit state: State, edit tx: Tx, name: CraneName, chart: CapacityTable) -> CraneView {
+pub fn save_crane(
+  edit state: State,
+  edit tx: Tx,
+  name: CraneName,
+  chart: CapacityTable,
+) -> CraneView {
   claim if succeeds {
     state.cranes.row(result.id) is some(saved)
       and saved == Crane { owner: tx.user_id, name, chart, table_version: 1 }
@@ -107,7 +112,7 @@ fn replace_table(caller: SignedIn<Text>, request: Request, id: Str, new: NewTabl
   })
 }
 
-fn save_table(edit state: State, edit tx: Tx, id: Str, chart: CapacityTable) -> CraneView {
+pub fn save_table(edit state: State, edit tx: Tx, id: Str, chart: CapacityTable) -> CraneView {
   spec before = old state
   claim succeeds == before.is_owner_of(tx.user_id, id)
   claim if succeeds {

@@ -12,6 +12,7 @@ import ./access
 import ./cranes
 import ./people
 import ./permits
+import ./privacy
 import ./state { admin_id, database }
 
 fn add_routes(edit router: http.Router<Text>) {

@@ -19,13 +19,13 @@ pub fn add_routes(edit router: http.Router<Text>) {
   router.write("POST /permits/:id/cancel", cancel)
 }
 
-data SignatureView is Json { by: Text, at: Moment }
+pub data SignatureView is Json { by: Text, at: Moment }
 
 fn signature_view(signature: Signature) -> SignatureView {
   SignatureView { by: signature.by, at: signature.at }
 }
 
-data PermitView is Json {
+pub data PermitView is Json {
   id: Text,
   status: Status,
   verdict: Verdict,
@@ -141,7 +141,7 @@ fn request_permit(caller: SignedIn<Text>, request: Request, id: Str, lift: Lift)
 
 // The rules in state.stet would be kept by a desk that refused everything, or saved other numbers
 // than it was sent. The claims on each `save_` function rule that out.
-fn save_request(edit state: State, edit tx: Tx, crane_id: Str, lift: Lift) -> PermitView {
+pub fn save_request(edit state: State, edit tx: Tx, crane_id: Str, lift: Lift) -> PermitView {
   claim succeeds
     == (old state.was_given(tx.user_id, :planner) and state.cranes.row(crane_id) is not none)
   claim if succeeds {
@@ -187,7 +187,7 @@ fn approve(caller: SignedIn<Text>, request: Request, id: Str) -> Response {
   })
 }
 
-fn save_approval(edit state: State, tx: Tx, id: Str) -> PermitView {
+pub fn save_approval(edit state: State, tx: Tx, id: Str) -> PermitView {
   spec before = old state
   claim succeeds
     == (before.was_given(tx.user_id, :approver)
@@ -219,7 +219,7 @@ fn cancel(caller: SignedIn<Text>, request: Request, id: Str) -> Response {
   })
 }
 
-fn save_cancellation(edit state: State, tx: Tx, id: Str) -> PermitView {
+pub fn save_cancellation(edit state: State, tx: Tx, id: Str) -> PermitView {
   spec before = old state
   claim succeeds
     == (before.status_by_id(id) is some(:pending | :approved)
