@@ -231,6 +231,37 @@ test "a request's numbers are never assumed or rounded" with scenarios {
   })
 }
 
+test "a number that's sent twice is refused, and neither is picked" with scenarios {
+  with_server(() => {
+    site = open_site()
+    twice = `{"radius_m":10,"object_kg":9000,"rigging_kg":0,"object_kg":1}`
+    expect site.ask(twice).status() == 400
+  })
+}
+
+test "each limit takes its last value, and refuses the next" with scenarios {
+  with_server(() => {
+    site = open_site()
+    most = 1_000_000_000
+    for (last, next) in [
+      (lift_json(1, radius_m: "0"), lift_json(1, radius_m: "-0.001")),
+      (lift_json(1, radius_m: "10000"), lift_json(1, radius_m: "10000.001")),
+      (lift_json(most), lift_json(most + 1)),
+      (lift_json(1, 0), lift_json(1, -1)),
+      (lift_json(1, most), lift_json(1, most + 1)),
+    ] {
+      expect site.ask(last).status() == 201 and site.ask(next).status() == 400
+    }
+
+    expect site.ask(lift_json(1).pad_end(65_536)).status() == 201
+    expect site.ask(lift_json(1).pad_end(65_537)).status() == 413
+    expect register(site.olga, "x".repeat(200)).status() == 201
+    expect register(site.olga, "x".repeat(201)).status() == 400
+    expect site.pat.get("/permits?limit=200").status() == 200
+    expect site.pat.get("/permits?limit=201").status() == 400
+  })
+}
+
 fn Site.light_permit(self) -> Text { path_of(@ask(lift_json(2_999))) }
 
 fn Site.heavy_permit(self) -> Text { path_of(@ask(lift_json(3_000))) }
@@ -433,6 +464,28 @@ test "its requester, an approver or the crane's owner can cancel a permit" with 
     }
 
     expect is_refused(cancel(site.pat, path_of(site.ask(lift_json(9_000)))), 409, "already_ended")
+  })
+}
+
+test "a cancellation that races with the last approval always stops the lift" with scenarios {
+  with_server(() => {
+    site = open_site()
+    path = site.light_permit()
+    replies = simulate(only: [], () => tasks.map_index(2, i => {
+      if i == 0 { approve(site.ann, path) } else { cancel(site.bo, path) }
+    }))
+
+    expect replies[1].status() == 200 and site.status_of(path) == "canceled"
+    expect (replies[0].status(), site.pat.get(path).int_at("approvals.size")) is (200, 1) | (409, 0)
+  })
+}
+
+test "no cache may keep a permit's status" with scenarios {
+  with_server(() => {
+    site = open_site()
+    for path in [site.light_permit(), "/permits"] {
+      expect site.pat.get(path).header("cache-control") == "no-store"
+    }
   })
 }
 

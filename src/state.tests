@@ -126,6 +126,11 @@ test "a planner makes at most 1,000 requests a day" {
   busy.permits.insert("last", today)
   expect not is_allowed(busy, "pat", state => state.permits.insert("extra", today))
 
+  // It's no limit on anyone else.
+  busy.people.put("ann", Person { roles: [:planner], token_hash: none })
+  by_ann = Permit(Application { ..heavy_lift(), requested: signed("ann") })
+  expect is_allowed(busy, "ann", state => state.permits.insert("extra", by_ann))
+
   requested = Signature { by: "pat", at: Moment.epoch() + 24h }
   tomorrow = Permit(Application { ..heavy_lift(), requested })
   expect is_allowed(
