@@ -50,6 +50,10 @@ test "the admin enrolls each name once" with scenarios {
   })
 }
 
+test "someone who is enrolled with no roles has none" with scenarios {
+  with_server(() => { expect enroll("cy", []).get("/me").json_at("roles") == "[]" })
+}
+
 test "a name has one spelling, and can't be the admin's" with scenarios {
   with_server(() => {
     for name in ["", "Ann", "ann ", "änn", "..", "a/b", admin_id, "a".repeat(65)] {
@@ -663,11 +667,14 @@ test "only the admin can tell who else is enrolled" with scenarios {
   two_worlds.run(with_server, worlds => {
     site = open_site()
     _ = approve(site.ann, site.heavy_permit())
+    otto = enroll("otto", ["owner"])
     _ = worlds.secretly(
       owner: admin(),
-      outsiders: [site.olga, site.pat, site.bo, anonymous()],
+      outsiders: [site.olga, otto, site.pat, site.bo, anonymous()],
       () => admin().post("/people", `{"name":"cy","roles":["owner","planner","approver"]}`),
     )
+
+    expect is_refused(otto.put("{site.crane}/table", table_json()), 403, "not_owner")
   })
 }
 

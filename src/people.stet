@@ -53,15 +53,27 @@ data NewPerson is Json { name: PersonName, roles: List<Role> }
 fn enroll(admin: Staff<Text>, request: Request, new: NewPerson) -> Response {
   token = auth.new_token()
   database.write(request, admin, (state, tx) => {
-    access.check_admin(tx)
-    if state.people.has(new.name) {
-      fail error.conflict("that name is taken", code: "name_taken")
-    }
-
-    person = Person { roles: without_repeats(new.roles), token_hash: codec.hex(token.hash) }
-    state.people.insert(new.name, person)
-    Created(view(new.name, person)).respond().with_token("token", token)
+    shown = save_person(edit state, tx, new, codec.hex(token.hash))
+    Created(shown).respond().with_token("token", token)
   })
+}
+
+fn save_person(edit state: State, tx: Tx, new: NewPerson, token_hash: Text) -> PersonView {
+  claim succeeds == (tx.user_id == admin_id and (old state.people).row(new.name) is none)
+  claim if succeeds {
+    every role: Role { state.was_given(new.name, role) == new.roles.has(role) }
+      and state.people.row(new.name)?.token_hash == token_hash
+      and state.people.differs_only_at(old state.people, new.name)
+  }
+
+  access.check_admin(tx)
+  if state.people.has(new.name) {
+    fail error.conflict("that name is taken", code: "name_taken")
+  }
+
+  person = Person { roles: without_repeats(new.roles), token_hash }
+  state.people.insert(new.name, person)
+  view(new.name, person)
 }
 
 data NewRoles is Json { roles: List<Role> }
