@@ -23,6 +23,9 @@ SPEC.md is silent on these. Each says what the service does until its owner deci
 4. Nobody approves their own request, and nobody approves in another's name.
 5. Only its owner changes a crane's table, and no permit stands on a table that has been replaced.
 6. A request or an approval that was acknowledged is never lost or rewritten.
+7. A permit shows what was asked for and signed, and when.
+8. A permit that's refused, canceled or superseded stays so.
+9. A token is never logged or saved, and only its hash is kept.
 
 ## Other rules
 - A radius is 0 to 10,000 m, with at most three decimals. Weights are whole kilograms, up to a

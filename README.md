@@ -69,22 +69,57 @@ even if the lift would still pass. The approvers judged it by the old table, so 
 
 ## What's proved
 
-These hold for every input and every sequence of changes, trusting the library that stores the rows.
+These hold for every input, trusting the library that stores the rows.
 
+The check of a lift:
+- A table's rows are accepted exactly when their radii differ, and none is lost or altered.
 - The capacity at a radius is that of its row, or the lower of the two rows around it. There's none
   before the first row or past the last.
 - A lift is refused exactly when it's outside the table, or the object and rigging together are over
   capacity. Otherwise it needs two approvers exactly when it's at or above the owner's share.
 - A passed load is within the nearest row on each side, and adding weight never eases the verdict.
+
+After any sequence of changes, by any route, including one that's added later:
 - An approved permit is within its crane's table as it is now, and isn't canceled. It has an approver,
   or two different ones at or above the share, and none of them is its requester.
-- A pending permit takes the approval of anyone who didn't request it and hasn't yet approved it, and
-  is approved as soon as it has enough.
-- Requests, approvals and cancellations are saved in the caller's own name, and no route edits or
-  removes one. Only its owner changes a crane, and only the admin changes people.
+- A permit that's refused, canceled or superseded stays so.
+- Requests, approvals and cancellations are saved in the caller's own name, with the time of the
+  change, and none is edited or removed. Only a planner requests, and only an approver approves.
+- Only its owner changes a crane, and none is renamed. Only the admin changes people.
+
+Of each change that today's routes make:
+- A planner's request for a known crane is saved with the radius and weights that it was given.
+- A pending permit takes the approval of any approver who didn't request it and hasn't yet approved
+  it, and is approved as soon as it has enough.
+- A pending or approved permit can be canceled by its requester, an approver or the crane's owner,
+  and by nobody else.
+- An owner's table is saved as it was given. A different one supersedes that crane's pending and
+  approved permits, and changes no other permit's status.
+- A person has just the roles that the admin last gave them. The hash of a replaced or revoked token
+  is overwritten, and a hash only ever finds the person whose row has it.
+- The reply has the stored permit's or crane's own numbers, names, times and status. `GET` of one,
+  and the list of permits, build theirs by the same function.
+- No reply or refusal of a change to a crane or a permit depends on another person's roles or token,
+  or on whether they're enrolled.
+
+**Where the proofs stop.** That last list is about the `save_` functions, and the values that they
+take and return. Reading a request into those values, passing them on, and writing the reply's JSON
+are only tested. A change that they accept can still be turned away by a quota or a full store. The
+list before it is about data that this server saved, starting from an empty store, and doesn't cover
+files that were edited by hand. No proof says that a call finishes or doesn't panic.
 
 ## What's only tested, or checked at run time
 
-Tests cover matching a token to its person and roles, who may cancel, saving the numbers that were
-sent, what replies and lists show, simultaneous callers, and keeping what was acknowledged through
-crashes and disk faults. Ranges and quotas are checked on every call.
+Tests cover:
+- The whole server against a plain model, on generated actions, and a permit's and a crane's whole JSON.
+- That each stored rule refuses a change that breaks it, since one that allowed too much would be
+  proved too.
+- Hashing a token, that a live one signs in, that a revoked one can't finish a waiting change, and that
+  no token reaches the log or the disk.
+- That a crane with a free name is accepted, which rows a list has and in what order, and that no
+  `GET` tells anyone but the admin who else is enrolled.
+- Simultaneous callers, and keeping what was acknowledged through crashes and disk faults.
+- Canceling, lowering a 1,000-row table, and taking away a token or a role when the store is full. The
+  disk is a simulated one, and the memory is the built server's.
+
+Ranges, quotas and the uniqueness of crane names are checked on every call.
