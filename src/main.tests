@@ -127,6 +127,22 @@ test "an owner enters a crane, and everyone on the site can read its table" with
   })
 }
 
+test "a name that was pasted with unseen characters is still the same name" with scenarios {
+  with_server(() => {
+    olga = enroll("olga", ["owner"])
+    expect register(olga, "Tower 1").status() == 201
+
+    pasted = each("Tower\u{a0}1", "\u{feff}Tower 1", "Tower 1\u{200b}", "Tower  1")
+    expect is_refused(register(olga, pasted, table_json(3_000)), 409, "name_taken")
+  })
+}
+
+test "a name that shows nothing is blank" with scenarios {
+  with_server(() => {
+    expect register(enroll("olga", ["owner"]), each("\u{200b}", "\u{0}")).status() == 400
+  })
+}
+
 test "only its owner replaces a table, and the same table keeps its version" with scenarios {
   with_server(() => {
     (olga, otto) = (enroll("olga", ["owner"]), enroll("otto", ["owner"]))
