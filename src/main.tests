@@ -143,6 +143,63 @@ test "a name that shows nothing is blank" with scenarios {
   })
 }
 
+// Each table has what a reader sees, and a way in which it may have been typed or pasted.
+table Word    | seen: Str | typed: Str {
+  tower       | "tower"   | "Tower"
+  capitals    | "tower"   | "TOWER"
+  hyphenated  | "tower"   | "Tow\u{ad}er"
+  plain       | "kran"    | "Kran"
+  accented    | "krán"    | "Kr\u{e1}n"
+  decomposed  | "krán"    | "Kra\u{301}n"
+  interrupted | "krán"    | "Kra\u{200b}\u{301}n"
+  picture     | "🏗"       | "🏗"
+  in_color    | "🏗"       | "🏗\u{fe0f}"
+}
+
+table Gap    | seen: Str | typed: Str {
+  nothing    | ""        | ""
+  zero_width | ""        | "\u{200b}"
+  byte_order | ""        | "\u{feff}"
+  direction  | ""        | "\u{200e}\u{2060}"
+  control    | ""        | "\u{0}\u{7f}"
+  space      | " "       | " "
+  two_spaces | " "       | " \u{200b} "
+  no_break   | " "       | "\u{a0}"
+  wide       | " "       | "\u{3000}"
+  line_end   | " "       | "\r\n"
+  tab        | " "       | "\t"
+}
+
+// A name such as "Tower 1", or a blank one if it has no word.
+data Spelling { before: Gap, word: Word?, between: Gap, after: Gap }
+
+fn Spelling.typed(self) -> Text {
+  word = @word else return "{@before.typed}{@between.typed}{@after.typed}"
+  "{@before.typed}{word.typed}{@between.typed}1{@after.typed}"
+}
+
+fn Spelling.seen(self) -> Text? { "{(try @word).seen}{@between.seen}1" }
+
+test "a crane is accepted just when a reader can tell its name from its owner's others" (
+  spellings: List<Spelling>,
+) with scenarios {
+  with_server(() => {
+    olga = enroll("olga", ["owner"])
+    var taken = Set<Text>()
+    for spelling in spellings {
+      reply = register(olga, spelling.typed())
+      match spelling.seen() {
+        none => expect reply.status() == 400
+        some(name) if taken.has(name) => expect is_refused(reply, 409, "name_taken")
+        some(name) => {
+          expect reply.status() == 201 and reply.text_at("name") == spelling.typed()
+          taken.add(name)
+        }
+      }
+    }
+  })
+}
+
 test "only its owner replaces a table, and the same table keeps its version" with scenarios {
   with_server(() => {
     (olga, otto) = (enroll("olga", ["owner"]), enroll("otto", ["owner"]))
