@@ -43,8 +43,10 @@ SPEC.md is silent on these. Each says what the service does until its owner deci
 - An approval ignores `Idempotency-Key`, so a repeat gets 409, and never an "approved" that's stale.
 - A person's name is 1 to 64 of a-z, 0-9, '.', '-' and '_', and begins with a letter. It never
   changes and is never freed. Someone who leaves has their token revoked.
-- A crane's name is up to 200 bytes. One owner's cranes have different names, ignoring case and
-  spaces at either end.
+- A crane's name is up to 200 bytes, has to show something, and is kept as it was typed. It has to
+  differ from its owner's other cranes' by more than case, the kind or number of spaces, or
+  characters that don't show. Look-alike letters, such as a Latin and a Cyrillic o, do differ. Cranes
+  that were saved before this rule keep their names.
 - An owner has at most 1,000 cranes, and a planner makes at most 1,000 requests in a UTC day,
   counting refused ones. Past either, they get 409. A body is at most 64 KiB.
 - When the memory or the disk is full, new cranes, requests and approvals get 507. Canceling a permit,

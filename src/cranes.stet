@@ -7,7 +7,7 @@ import server/verbs { Verbs }
 import ./access
 import ./capacity { CapacityTable, Percent, Row }
 import ./paging
-import ./state { Crane, CraneName, database, State }
+import ./state { as_seen, Crane, CraneName, database, State }
 
 pub fn add_routes(edit router: http.Router<Text>) {
   router.read("GET /cranes", list)
@@ -71,7 +71,10 @@ fn NewTable.checked(self) -> CapacityTable {
     else fail error.bad_request("two rows have the same radius", code: "repeated_radius")
 }
 
-data NewCrane { name: CraneName, chart: NewTable }
+// This is stricter than CraneName, which has to go on reading the names that are already saved.
+type NewName = CraneName where not as_seen(it).is_empty(), "can't be blank"
+
+data NewCrane { name: NewName, chart: NewTable }
 NewCrane is Json { chart as "table" }
 
 fn register(caller: SignedIn<Text>, request: Request, new: NewCrane) -> Response {
@@ -95,12 +98,12 @@ pub fn save_crane(
   }
 
   access.check_role(state, tx, :owner)
-  id = tx.new_id()
-  crane = Crane { owner: tx.user_id, name, chart, table_version: 1 }
-  if state.cranes.has_conflict(id, crane) {
+  if state.count_cranes_named(tx.user_id, name) > 0 {
     fail error.conflict("you already have a crane with that name", code: "name_taken")
   }
 
+  id = tx.new_id()
+  crane = Crane { owner: tx.user_id, name, chart, table_version: 1 }
   state.cranes.insert(id, crane)
   view(id, crane)
 }

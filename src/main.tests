@@ -137,6 +137,14 @@ test "a name that was pasted with unseen characters is still the same name" with
   })
 }
 
+test "an owner who enters one crane twice at once gets one" with scenarios {
+  with_server(() => {
+    (olga, names) = (enroll("olga", ["owner"]), ["Tower 1", "Tower\u{a0}1"])
+    statuses = simulate(only: [], () => tasks.map_index(2, i => register(olga, names[i]).status()))
+    expect statuses.sorted() == [201, 409] and olga.get("/cranes").int_at("cranes.size") == 1
+  })
+}
+
 test "a name that shows nothing is blank" with scenarios {
   with_server(() => {
     expect register(enroll("olga", ["owner"]), each("\u{200b}", "\u{0}")).status() == 400

@@ -37,6 +37,18 @@ pub PersonIndexes is store.Indexes<Text, Person> {
 pub type CraneName = Text
   where it.size <= 200 and not unicode.trim(it).is_empty(), "must be 1 to 200 bytes, and not blank"
 
+// What a reader sees of a name, which is how two are compared. Pasted text often has no-break
+// spaces, or characters that don't show at all.
+pub fn as_seen(name: Str) -> Text {
+  var shown = ""
+  for c in name.chars {
+    is_unseen = unicode.is_default_ignorable(c) or unicode.category(c) is :control
+    if c.is_space() or not is_unseen { shown.push_char(c) }
+  }
+
+  unicode.name_key(unicode.words(shown).join(" "))
+}
+
 // `table_version` goes up each time that the table is replaced.
 pub data Crane { owner: Text, name: CraneName, chart: CapacityTable, table_version: Int }
 
@@ -46,9 +58,8 @@ pub CraneIndexes is store.Indexes<Text, Crane> {
   fn add_keys(edit self, _id: Text, crane: Crane) {
     @owner.add(crane.owner)
 
-    // Otherwise an owner who entered a crane again, with a lower table, would leave the old one in
-    // use.
-    @name.add_unique((crane.owner, unicode.name_key(crane.name)))
+    // It isn't a unique index, or a store that already has two such names couldn't be opened.
+    @name.add((crane.owner, as_seen(crane.name)))
   }
 }
 
@@ -96,6 +107,10 @@ pub fn State.has_role(self, name: Str, role: Role) -> Bool {
   claim result == @was_given(name, role)
 
   @people.get(name) is some(person) and person.roles.has(role)
+}
+
+pub fn State.count_cranes_named(self, owner: Str, name: Str) -> Int {
+  @cranes.count_by(it => it.name, (owner, as_seen(name)))
 }
 
 // The version of the table that a permit's crane has now.
@@ -169,6 +184,7 @@ pub State is saved_state.Stored {
       proved require if before.is_valid() { ended_permits_stay_ended(before, after) }
     }
 
+    tx.guard_rule("a new crane's name is its own", new_cranes_are_distinct(before, after))
     guard_quotas(before, after, edit tx)
   }
 }
@@ -193,6 +209,15 @@ fn cranes_keep_their_names(before: State, after: State) -> Bool {
     (some(was), some(now)) = (old_crane, new_crane) else return true
     now.name == was.name
   })
+}
+
+// Otherwise an owner who entered a crane again, with a lower table, would leave the old one in use.
+fn new_cranes_are_distinct(before: State, after: State) -> Bool {
+  after.cranes.all_new_values(
+    before.cranes,
+    crane => (crane.owner, crane.name),
+    ((owner, name)) => after.count_cranes_named(owner, name) == 1,
+  )
 }
 
 fn tables_are_versioned(before: State, after: State) -> Bool {

@@ -76,6 +76,17 @@ test "a crane keeps its name" {
   expect not may_save_crane("olga", "tower", Crane { ..tower(), name: "Crawler" })
 }
 
+test "a new crane can't look like one of its owner's, but a saved twin's table can still change" {
+  twin = Crane { ..tower(), name: "tower\u{200b}" }
+  expect not may_save_crane("olga", "twin", twin)
+  expect may_save_crane("otto", "twin", Crane { ..twin, owner: "otto" })
+
+  var saved = site()
+  saved.cranes.insert("twin", twin)
+  out_of_service = Crane { ..twin, chart: chart_for(0), table_version: 2 }
+  expect is_allowed(saved, "olga", state => state.cranes.put("twin", out_of_service))
+}
+
 test "a table's version goes up just when it changes" {
   expect not may_save_crane("olga", "tower", Crane { ..tower(), chart: chart_for(500) })
   expect not may_save_crane("olga", "tower", Crane { ..tower(), table_version: each(0, 2) })
