@@ -784,6 +784,17 @@ test "a token is shown once, and is never logged or saved" with scenarios {
   })
 }
 
+test "a token that the admin tries to revoke by its text isn't logged" with scenarios {
+  with_server(() => {
+    token = admin().post("/people", `{"name":"cy","roles":["approver"]}`).text_at("token")
+    since = checkpoint()
+    expect admin().delete("/people/{token}/token").status() == 404
+
+    wait(10s)
+    expect since.places_reached(token).is_empty()
+  })
+}
+
 // A crew with one person in each role, whose set-up passes through each status. The next two tests
 // find the routes by themselves, including any that are added later.
 fn set_up_crew(name: Str) -> Customer {
