@@ -5,8 +5,8 @@ import server/access_test { Customer }
 import server/request_search
 import server/two_worlds
 import server/scenarios {
-  Reply, TestClient, anonymous, as_user, checkpoint, count_writes_containing, kill, move_clock,
-  power_loss, start, wait,
+  Reply, TestClient, anonymous, as_user, checkpoint, count_writes_containing, fill_in_path, kill,
+  move_clock, power_loss, served_routes, start, wait,
 }
 import ./capacity { Kilograms }
 
@@ -792,6 +792,37 @@ test "a token that the admin tries to revoke by its text isn't logged" with scen
 
     wait(10s)
     expect since.places_reached(token).is_empty()
+  })
+}
+
+// It finds the routes by itself, including any that are added later.
+test "no route logs or saves a token that's sent in the wrong place" with scenarios {
+  with_server(() => {
+    since = checkpoint()
+    token = admin().post("/people", `{"name":"cy","roles":["approver"]}`).text_at("token")
+    callers = [admin(), enroll("al", ["owner", "planner", "approver"]), anonymous()]
+    bodies: List<Text> = [
+      "",
+      token,
+      "\{\"{token}\":1}",
+      "\{\"roles\":[\"{token}\"]}",
+      `{"roles":[]}`,
+      table_json(),
+      lift_json(100),
+    ]
+
+    expect served_routes().has(("DELETE", "/people/:name/token"))
+    for (method, pattern) in served_routes() {
+      for path in fill_in_path("{pattern}?from=:text", [token]) {
+        for caller in callers {
+          keyed = caller.with_header("idempotency-key", token)
+          for body in bodies { expect keyed.call(method, path, body).status() < 500 }
+        }
+      }
+    }
+
+    wait(10s)
+    expect since.places_reached(token).is_empty() and count_writes_containing(token) == 0
   })
 }
 
