@@ -49,6 +49,8 @@ SPEC.md is silent on these. Each says what the service does until its owner deci
   that were saved before this rule keep their names.
 - An owner has at most 1,000 cranes, and a planner makes at most 1,000 requests in a UTC day,
   counting refused ones. Past either, they get 409. A body is at most 64 KiB.
+- The log names the person, crane or permit in a change's path only once the change is saved, since a
+  refused path could hold a token.
 - When the memory or the disk is full, new cranes, requests and approvals get 507. Canceling a permit,
   lowering a table's capacities and taking away a token or a role still work, until the store's small
   reserve is used up. A table that gains many rows may get 507, and so may every write on a file

@@ -111,6 +111,7 @@ pub fn save_crane(
 fn replace_table(caller: SignedIn<Text>, request: Request, id: Str, new: NewTable) -> Response {
   chart = new.checked()
   database.write(request, caller, (state, tx) => {
+    tx.log_after_commit("set the table of crane {id}")
     http.json_of(200, save_table(edit state, edit tx, id, chart))
   })
 }

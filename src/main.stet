@@ -27,11 +27,10 @@ fn main() {
   host = settings.host("HOST") else "127.0.0.1"
   port = settings.port("PORT") else 8080
   admin_token = config.token_from_env("ADMIN_TOKEN", admin_id)
-  http_config = http.Config {
-    max_body: 65_536,
-    staff_role: access.admin_rank,
-    logged_params: ["id", "name"],
-  }
+
+  // There are no `logged_params`, since a caller can put a token in a path. Each route logs its id
+  // or name once the change is saved.
+  http_config = http.Config { max_body: 65_536, staff_role: access.admin_rank }
 
   // Check the settings first, since opening the data may upgrade it, and that can't be undone.
   http_config.validate(host)

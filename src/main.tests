@@ -795,6 +795,32 @@ test "a token that the admin tries to revoke by its text isn't logged" with scen
   })
 }
 
+test "the log names the person, crane or permit of each change that's saved" with scenarios {
+  with_server(() => {
+    site = open_site()
+    since = checkpoint()
+    path = site.heavy_permit()
+    _ = approve(site.ann, path)
+    _ = cancel(site.ann, path)
+    site.set_table(table_json(0))
+    _ = admin().put("/people/ann/roles", `{"roles":[]}`)
+    _ = with_new_token("bo")
+    _ = admin().delete("/people/pat/token")
+
+    (crane, permit) = (site.crane.trim_prefix("/cranes/"), path.trim_prefix("/permits/"))
+    lines: List<Text> = [
+      "saved a request for crane {crane}",
+      "added an approval to permit {permit}",
+      "canceled permit {permit}",
+      "set the table of crane {crane}",
+      "set the roles of ann",
+      "replaced the token of bo",
+      "revoked the token of pat",
+    ]
+    for line in lines { expect since.was_logged(line) }
+  })
+}
+
 // It finds the routes by itself, including any that are added later.
 test "no route logs or saves a token that's sent in the wrong place" with scenarios {
   with_server(() => {

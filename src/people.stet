@@ -80,6 +80,7 @@ data NewRoles is Json { roles: List<Role> }
 
 fn set_roles(admin: Staff<Text>, request: Request, name: Str, new: NewRoles) -> Response {
   database.write(request, admin, (state, tx) => {
+    tx.log_after_commit("set the roles of {name}")
     http.json_of(200, save_roles(edit state, tx, name, new.roles))
   })
 }
@@ -103,6 +104,7 @@ fn save_roles(edit state: State, tx: Tx, name: Str, roles: [Role]) -> PersonView
 fn replace_token(admin: Staff<Text>, request: Request, name: Str) -> Response {
   token = auth.new_token()
   database.write(request, admin, (state, tx) => {
+    tx.log_after_commit("replaced the token of {name}")
     shown = save_token(edit state, tx, name, codec.hex(token.hash))
     http.json_of(200, shown).with_token("token", token)
   })
@@ -110,6 +112,7 @@ fn replace_token(admin: Staff<Text>, request: Request, name: Str) -> Response {
 
 fn revoke_token(admin: Staff<Text>, request: Request, name: Str) -> Response {
   database.write(request, admin, (state, tx) => {
+    tx.log_after_commit("revoked the token of {name}")
     _ = save_token(edit state, tx, name, none)
     http.empty(204)
   })

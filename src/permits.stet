@@ -135,6 +135,7 @@ fn list(_: SignedIn<Text>, request: Request, search: Search) -> PermitsPage {
 // `id` is the crane's. A refused lift is saved for the record, so it gets 201 too.
 fn request_permit(caller: SignedIn<Text>, request: Request, id: Str, lift: Lift) -> Response {
   database.write(request, caller, (state, tx) => {
+    tx.log_after_commit("saved a request for crane {id}")
     Created(save_request(edit state, edit tx, id, lift)).respond()
   })
 }
@@ -183,6 +184,7 @@ fn explain(refusal: Refusal) -> error.Error {
 fn approve(caller: SignedIn<Text>, request: Request, id: Str) -> Response {
   // A stored reply could say "approved" of a permit that no longer is. A repeat gets 409 instead.
   database.write(request, rules.caller(caller).ignore_idempotency_key(), (state, tx) => {
+    tx.log_after_commit("added an approval to permit {id}")
     http.json_of(200, save_approval(edit state, tx, id))
   })
 }
@@ -215,6 +217,7 @@ pub fn save_approval(edit state: State, tx: Tx, id: Str) -> PermitView {
 fn cancel(caller: SignedIn<Text>, request: Request, id: Str) -> Response {
   database.write(request, caller, (state, tx) => {
     tx.allow_when_full()  // It has to be possible to stop a lift at any time.
+    tx.log_after_commit("canceled permit {id}")
     http.json_of(200, save_cancellation(edit state, tx, id))
   })
 }
