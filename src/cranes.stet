@@ -90,11 +90,15 @@ pub fn save_crane(
   name: CraneName,
   chart: CapacityTable,
 ) -> CraneView {
+  spec before = old state
+  claim succeeds
+    == (before.was_given(tx.user_id, :owner) and before.count_cranes_named(tx.user_id, name) == 0)
   claim if succeeds {
     state.cranes.row(result.id) is some(saved)
       and saved == Crane { owner: tx.user_id, name, chart, table_version: 1 }
       and result.shows(saved)
-      and state.cranes.differs_only_at(old state.cranes, result.id)
+      and before.cranes.row(result.id) is none
+      and state.cranes.differs_only_at(before.cranes, result.id)
   }
 
   access.check_role(state, tx, :owner)
