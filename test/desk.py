@@ -21,9 +21,11 @@ def start(**settings):
     return server
 
 
-def send(token, method, path, body=None):
+def send(token, method, path, body=None, key=None):
     connection = http.client.HTTPConnection("127.0.0.1", int(os.environ["PORT"]), timeout=60)
     headers = {"authorization": f"Bearer {token}", "content-type": "application/json"}
+    if key is not None:
+        headers["idempotency-key"] = key
     connection.request(method, path, None if body is None else json.dumps(body), headers)
     reply = connection.getresponse()
     answer = (reply.status, None if reply.status == 204 else json.load(reply))
