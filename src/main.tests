@@ -6,7 +6,7 @@ import server/request_search
 import server/two_worlds
 import server/scenarios {
   Reply, TestClient, anonymous, as_user, checkpoint, count_writes_containing, fill_in_path, kill,
-  move_clock, power_loss, served_routes, start, wait,
+  move_clock, power_loss, served_routes, start, stored_rows, wait,
 }
 import ./capacity { Kilograms }
 
@@ -549,6 +549,24 @@ test "its requester, an approver or the crane's owner can cancel a permit" with 
     }
 
     expect is_refused(cancel(site.pat, path_of(site.ask(lift_json(9_000)))), 409, "already_ended")
+  })
+}
+
+// The store turns a write away if it can't keep its key: one that's used, malformed, or one too
+// many. A cancellation that keeps no key can't be refused for any of those.
+test "a cancellation never depends on its Idempotency-Key, and doesn't keep it" with scenarios {
+  with_server(() => {
+    site = open_site()
+    (first, second) = (site.light_permit(), path_of(site.ask_with_key(1)))
+    for path in [first, second] { _ = approve(site.ann, path) }
+
+    kept = stored_rows("kit_keys_used").size
+    pat = site.pat.with_header("idempotency-key", each("new", "key-1", "", "k".repeat(2_000)))
+    for path in [first, second] {
+      expect cancel(pat, path).status() == 200 and site.status_of(path) == "canceled"
+    }
+
+    expect kept == 1 and stored_rows("kit_keys_used").size == kept
   })
 }
 
