@@ -41,6 +41,10 @@ SPEC.md is silent on these. Each says what the service does until its owner deci
   checked against.
 - A permit takes no more approvals than it needs.
 - An approval ignores `Idempotency-Key`, so a repeat gets 409, and never an "approved" that's stale.
+  So does a cancellation, so that no limit on keys can refuse it.
+- Any other repeat under a key, within a day, changes nothing and gets the first reply, or 409 if that
+  wasn't kept. Its status or table may be out of date. A caller's 100,001st key in a day gets 429, and
+  in full memory their 1,001st may get 507. The same call then works without a key.
 - A person's name is 1 to 64 of a-z, 0-9, '.', '-' and '_', and begins with a letter. It never
   changes and is never freed. Someone who leaves has their token revoked.
 - A crane's name is up to 200 bytes, has to show something, and is kept as it was typed. It has to

@@ -52,6 +52,7 @@ and `approver`. The admin has none of them.
 
 A list takes `limit` (up to 200), and `from`, which is the previous page's `next`. An error is
 `{"error": CODE, "message": TEXT}`. Retry a request under one `Idempotency-Key` to save it only once.
+An approval or a cancellation needs no key, and its repeat gets 409.
 
 **Only the status `approved` permits a lift,** so read it just before lifting. A 201 only means that
 the request was recorded, even if it was refused.

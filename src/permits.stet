@@ -215,8 +215,9 @@ pub fn save_approval(edit state: State, tx: Tx, id: Str) -> PermitView {
 }
 
 fn cancel(caller: SignedIn<Text>, request: Request, id: Str) -> Response {
-  database.write(request, caller, (state, tx) => {
-    tx.allow_when_full()  // It has to be possible to stop a lift at any time.
+  // It has to be possible to stop a lift at any time, even when the store can't take another key.
+  database.write(request, rules.caller(caller).ignore_idempotency_key(), (state, tx) => {
+    tx.allow_when_full()
     tx.log_after_commit("canceled permit {id}")
     http.json_of(200, save_cancellation(edit state, tx, id))
   })
