@@ -3,12 +3,20 @@
 ## Open questions
 SPEC.md is silent on these. Each says what the service does until its owner decides otherwise.
 
+- **On a full disk, may one owner's table changes use up the room that cancellations need?** They can.
+  About 80 changes of a 1,000-row table do it, even on a crane with no permits. Then nobody can cancel
+  a permit or lower a table until space is freed, and approved permits stay approved. The room could
+  be kept for changes that end a permit, but then an idle crane's table couldn't be lowered.
+- **Who takes a crane out of service when its owner has left?** Nobody can, unless the admin signs in
+  as them with a new token. Until then, permits are issued by its last table, even if another owner
+  enters the same crane with a lower one. The admin could be allowed to retire or hand over a crane.
 - **Does a permit expire, or get used up?** No. A request has no date, so an approved permit stands
   until it's canceled or its crane's table changes.
 - **May a crane's owner approve a lift on that crane?** Yes, if they're an approver too and didn't
   request it. SPEC.md rules out only the requester.
 - **Does an approval outlast its approver's role or token?** Yes, since they had the right when they
-  gave it. After a stolen token, someone has to cancel the permits that it approved.
+  gave it. After a stolen token, someone has to cancel the permits that it approved, including pending
+  ones, where it still counts as the first of two.
 - **Who vouches that two names are two people?** The desk's admin, who enrolls everyone and sees
   each token once. The service can't tell if one person is given two names, or another's token.
 - **Is anything hidden from someone who is signed in?** Only the list of people. One desk serves one
@@ -39,7 +47,9 @@ SPEC.md is silent on these. Each says what the service does until its owner deci
 - Sending the same table again changes nothing. Going back to an earlier one revives no permit.
 - Only a crane's current table is kept. Each permit keeps the version, capacity and share that it was
   checked against.
-- A permit takes no more approvals than it needs.
+- A permit takes no more approvals than it needs. An approval's body is ignored, so an approver says
+  no by canceling.
+- Someone who has lost the owner role can't change their cranes or cancel as their owner.
 - An approval ignores `Idempotency-Key`, so a repeat gets 409, and never an "approved" that's stale.
   So does a cancellation, so that no limit on keys can refuse it.
 - Any other repeat under a key, within a day, changes nothing and gets the first reply, or 409 if that

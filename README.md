@@ -94,6 +94,8 @@ Of each change that today's routes make:
   it, and is approved as soon as it has enough.
 - A pending or approved permit can be canceled by its requester, an approver or the crane's owner,
   and by nobody else.
+- An owner's new crane is accepted unless a crane of theirs is found under that name, and it replaces
+  no other. Which names count as the same is only tested.
 - An owner's table is saved as it was given. A different one supersedes that crane's pending and
   approved permits, and changes no other permit's status.
 - A person has just the roles that the admin last gave them. The hash of a replaced or revoked token
@@ -116,11 +118,12 @@ Tests cover:
 - That each stored rule refuses a change that breaks it, since one that allowed too much would be
   proved too.
 - Hashing a token, that a live one signs in, that a revoked one can't finish a waiting change, and that
-  no token reaches the log or the disk.
-- That a crane with a free name is accepted, which rows a list has and in what order, and that no
-  `GET` tells anyone but the admin who else is enrolled.
+  no token reaches the log or the disk, even if it's sent in a path.
+- Which rows a list has and in what order, and that no `GET` tells anyone but the admin who else is
+  enrolled.
 - Simultaneous callers, and keeping what was acknowledged through crashes and disk faults.
 - Canceling, lowering a 1,000-row table, and taking away a token or a role when the store is full. The
-  disk is a simulated one, and the memory is the built server's.
+  disk is a simulated one, and the memory is the built server's. On a full disk these can still fail
+  once its reserve is used up, as NOTES.md explains.
 
 Ranges, quotas and the uniqueness of crane names are checked on every call.
