@@ -1,26 +1,7 @@
 # Notes
 
 ## Open questions
-SPEC.md is silent on these. Each says what the service does until its owner decides otherwise.
-
-- **On a full disk, may one owner's table changes use up the room that cancellations need?** They can.
-  About 80 changes of a 1,000-row table do it, even on a crane with no permits. Then nobody can cancel
-  a permit or lower a table until space is freed, and approved permits stay approved. The room could
-  be kept for changes that end a permit, but then an idle crane's table couldn't be lowered.
-- **Who takes a crane out of service when its owner has left?** Nobody can, unless the admin signs in
-  as them with a new token. Until then, permits are issued by its last table, even if another owner
-  enters the same crane with a lower one. The admin could be allowed to retire or hand over a crane.
-- **Does a permit expire, or get used up?** No. A request has no date, so an approved permit stands
-  until it's canceled or its crane's table changes.
-- **May a crane's owner approve a lift on that crane?** Yes, if they're an approver too and didn't
-  request it. SPEC.md rules out only the requester.
-- **Does an approval outlast its approver's role or token?** Yes, since they had the right when they
-  gave it. After a stolen token, someone has to cancel the permits that it approved, including pending
-  ones, where it still counts as the first of two.
-- **Who vouches that two names are two people?** The desk's admin, who enrolls everyone and sees
-  each token once. The service can't tell if one person is given two names, or another's token.
-- **Is anything hidden from someone who is signed in?** Only the list of people. One desk serves one
-  site, so everyone on it can read every crane and permit.
+None.
 
 ## Rules that must always hold
 1. No lift is permitted if the object and its rigging together weigh more than the crane's table
@@ -32,14 +13,24 @@ SPEC.md is silent on these. Each says what the service does until its owner deci
 5. Only its owner changes a crane's table, and no permit stands on a table that has been replaced.
 6. A request or an approval that was acknowledged is never lost or rewritten.
 7. A permit shows what was asked for and signed, and when.
-8. A permit that's refused, canceled or superseded stays so.
+8. A permit that has ended keeps that status, whatever happens later.
 9. A token is never logged or saved, and only its hash is kept.
+10. No two open permits on one crane ever have overlapping windows, even when requests arrive together.
+11. No permit is approved outside the window that its approvers signed for.
 
 ## Other rules
 - A radius is 0 to 10,000 m, with at most three decimals. Weights are whole kilograms, up to a
   billion, and an object weighs at least 1. The share is a whole percentage, from 0 to 100. Anything
   else gets 400, and nothing is rounded.
 - `rigging_kg` has to be sent, even when it's 0.
+- A window includes its start and excludes its end. It lasts at most 24 hours, and has to end later
+  than now by the server's clock. A bad one gets 400, even if the lift would have been refused.
+- A pending, scheduled or approved permit is open, and holds its crane until it ends. A request that
+  overlaps one gets 409, isn't saved, and doesn't count toward the quota. A refused lift is saved
+  whether or not the crane is booked, and holds nothing.
+- Only an approved permit can be completed, by those who may cancel it.
+- A permit that was saved before there were windows has none. If it was pending or approved, it's
+  expired.
 - A load exactly at capacity is allowed, with two approvers.
 - A table has 1 to 1,000 rows, in any order, and no radius twice. Capacity may rise with the radius.
 - A capacity of 0 refuses every lift there, which is how an owner takes a crane out of service.
@@ -49,9 +40,15 @@ SPEC.md is silent on these. Each says what the service does until its owner deci
   checked against.
 - A permit takes no more approvals than it needs. An approval's body is ignored, so an approver says
   no by canceling.
-- Someone who has lost the owner role can't change their cranes or cancel as their owner.
+- A crane's owner may approve a lift on it, if they're an approver too and didn't request it.
+- An approval outlasts its approver's role or token. After a stolen token, someone has to cancel the
+  permits that it approved, including pending ones, where it still counts as the first of two.
+- Someone who has lost the owner role can't change their cranes, or cancel or complete as their owner.
+  The admin reaches a departed owner's crane by replacing their token.
+- The admin vouches that two names are two people. Everyone who is signed in reads every crane and
+  permit, and only the list of people is hidden.
 - An approval ignores `Idempotency-Key`, so a repeat gets 409, and never an "approved" that's stale.
-  So does a cancellation, so that no limit on keys can refuse it.
+  So do a cancellation and a completion, so that no limit on keys can refuse them.
 - Any other repeat under a key, within a day, changes nothing and gets the first reply, or 409 if that
   wasn't kept. Its status or table may be out of date. A caller's 100,001st key in a day gets 429, and
   in full memory their 1,001st may get 507. The same call then works without a key.
@@ -65,7 +62,8 @@ SPEC.md is silent on these. Each says what the service does until its owner deci
   counting refused ones. Past either, they get 409. A body is at most 64 KiB.
 - The log names the person, crane or permit in a change's path only once the change is saved, since a
   refused path could hold a token.
-- When the memory or the disk is full, new cranes, requests and approvals get 507. Canceling a permit,
-  lowering a table's capacities and taking away a token or a role still work, until the store's small
-  reserve is used up. A table that gains many rows may get 507, and so may every write on a file
-  system that can't reuse the reserve, such as one that copies on write.
+- When the memory or the disk is full, new cranes, requests and approvals get 507. Canceling or
+  completing a permit, lowering a table's capacities and taking away a token or a role still work,
+  until the store's small reserve is used up. They share it, and about 80 changes of a 1,000-row table
+  use it all. A table that gains many rows may get 507, and so may every write on a file system that
+  can't reuse the reserve, such as one that copies on write.
