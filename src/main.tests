@@ -31,7 +31,7 @@ pub fn with_new_token(name: Str) -> TestClient {
   holding(admin().post("/people/{name}/token", "").text_at("token"), name)
 }
 
-fn is_refused(reply: Reply, status: Int, code: Str) -> Bool {
+pub fn is_refused(reply: Reply, status: Int, code: Str) -> Bool {
   reply.status() == status and reply.text_at("error") == code
 }
 
@@ -99,7 +99,7 @@ test "only the admin manages people" with scenarios {
 }
 
 // Its capacity is 10 t at 5 m, and `far_kg` at 20 m.
-fn table_json(far_kg: Int = 4_000, percent: Int = 80) -> Text {
+pub fn table_json(far_kg: Int = 4_000, percent: Int = 80) -> Text {
   rows = `[{"radius_m":20,"capacity_kg":FAR},{"radius_m":5,"capacity_kg":10000}]`
   "\{\"rows\":{rows.replace("FAR", "{far_kg}")},\"second_approver_percent\":{percent}}"
 }
@@ -244,9 +244,9 @@ test "a table that makes no sense is refused" with scenarios {
 }
 
 // Pat is an approver as well as a planner. `crane` is the path of Olga's crane.
-data Site { olga: TestClient, pat: TestClient, ann: TestClient, bo: TestClient, crane: Text }
+pub data Site { olga: TestClient, pat: TestClient, ann: TestClient, bo: TestClient, crane: Text }
 
-fn open_site() -> Site {
+pub fn open_site() -> Site {
   olga = enroll("olga", ["owner"])
   Site {
     olga,
@@ -257,13 +257,34 @@ fn open_site() -> Site {
   }
 }
 
-fn lift_json(object_kg: Int, rigging_kg: Int = 200, radius_m: Str = "12.5") -> Text {
-  "\{\"radius_m\":{radius_m},\"object_kg\":{object_kg},\"rigging_kg\":{rigging_kg}}"
+// A time on the day that a scene starts, such as "08:00" or "07:59:59", as the server shows it.
+pub fn today_at(clock: Str) -> Text {
+  "2027-03-01T{clock}{if clock.size == 5 { ":00" } else { "" }}.000Z"
 }
 
-fn Site.ask(self, lift: Str) -> Reply { @pat.post("{@crane}/permits", lift) }
+pub fn window_json(starts_at: Str, ends_at: Str) -> Text {
+  "\"starts_at\":\"{starts_at}\",\"ends_at\":\"{ends_at}\""
+}
 
-fn path_of(reply: Reply) -> Text { "/permits/{reply.text_at("id")}" }
+pub fn during(from: Str, to: Str) -> Text { window_json(today_at(from), today_at(to)) }
+
+// A scene starts just after 09:00.
+fn this_morning() -> Text { during("09:00", "13:00") }
+
+pub fn lift_json(
+  object_kg: Int,
+  rigging_kg: Int = 200,
+  radius_m: Str = "12.5",
+  window: Str = this_morning(),
+) -> Text {
+  "\{\"radius_m\":{radius_m},\"object_kg\":{object_kg},\"rigging_kg\":{rigging_kg},{window}}"
+}
+
+fn with_window(lift: Str) -> Text { lift.replace("}", ",{this_morning()}}") }
+
+pub fn Site.ask(self, lift: Str) -> Reply { @pat.post("{@crane}/permits", lift) }
+
+pub fn path_of(reply: Reply) -> Text { "/permits/{reply.text_at("id")}" }
 
 test "a request is checked with its rigging, against the lower of two rows" with scenarios {
   with_server(() => {
@@ -304,9 +325,9 @@ test "a request's numbers are never assumed or rounded" with scenarios {
   with_server(() => {
     site = open_site()
     lifts: List<Text> = [
-      `{"radius_m":10,"object_kg":100}`,
-      `{"radius_m":10,"object_kg":100,"rigging_kg":null}`,
-      `{"radius_m":10,"object_kg":4000.4,"rigging_kg":0}`,
+      with_window(`{"radius_m":10,"object_kg":100}`),
+      with_window(`{"radius_m":10,"object_kg":100,"rigging_kg":null}`),
+      with_window(`{"radius_m":10,"object_kg":4000.4,"rigging_kg":0}`),
       lift_json(5_000, rigging_kg: -2_000),
       lift_json(0),
       lift_json(Int.max_value()),
@@ -319,8 +340,9 @@ test "a request's numbers are never assumed or rounded" with scenarios {
 test "a number that's sent twice is refused, and neither is picked" with scenarios {
   with_server(() => {
     site = open_site()
-    twice = `{"radius_m":10,"object_kg":9000,"rigging_kg":0,"object_kg":1}`
+    twice = with_window(`{"radius_m":10,"object_kg":9000,"rigging_kg":0,"object_kg":1}`)
     expect site.ask(twice).status() == 400
+    expect site.ask(with_window(lift_json(1))).status() == 400
   })
 }
 
@@ -351,9 +373,9 @@ fn Site.light_permit(self) -> Text { path_of(@ask(lift_json(2_999))) }
 
 fn Site.heavy_permit(self) -> Text { path_of(@ask(lift_json(3_000))) }
 
-fn Site.status_of(self, path: Str) -> Text { @pat.get(path).text_at("status") }
+pub fn Site.status_of(self, path: Str) -> Text { @pat.get(path).text_at("status") }
 
-fn approve(client: TestClient, path: Str) -> Reply { client.post("{path}/approve", "") }
+pub fn approve(client: TestClient, path: Str) -> Reply { client.post("{path}/approve", "") }
 
 test "a light lift needs one approver, who isn't its requester" with scenarios {
   with_server(() => {
@@ -458,7 +480,9 @@ test "an approval that races with the loss of its role isn't saved after it" wit
   })
 }
 
-fn Site.set_table(self, chart: Str) { expect @olga.put("{@crane}/table", chart).status() == 200 }
+pub fn Site.set_table(self, chart: Str) {
+  expect @olga.put("{@crane}/table", chart).status() == 200
+}
 
 test "a new table supersedes its crane's pending and approved permits, for good" with scenarios {
   with_server(() => {
@@ -529,7 +553,7 @@ test "nothing that races with a lower table is left standing" with scenarios {
   })
 }
 
-fn cancel(client: TestClient, path: Str) -> Reply { client.post("{path}/cancel", "") }
+pub fn cancel(client: TestClient, path: Str) -> Reply { client.post("{path}/cancel", "") }
 
 test "its requester, an approver or the crane's owner can cancel a permit" with scenarios {
   with_server(() => {
@@ -616,6 +640,7 @@ test "a permit shows all that was asked and signed, and when" with scenarios {
     whole = """
       \{"id":{asked.json_at("id")},"status":"canceled","verdict":"needs_two_approvers",
       "crane_id":"{site.crane.trim_prefix("/cranes/")}",
+      "starts_at":"2027-03-01T09:00:00.000Z","ends_at":"2027-03-01T13:00:00.000Z",
       "radius_m":12.345,"object_kg":3000,"rigging_kg":250,"load_kg":3250,
       "table_version":2,"capacity_kg":4100,"second_approver_percent":75,
       "requested":\{"by":"pat","at":{asked.json_at("requested.at")}},
@@ -635,7 +660,7 @@ test "a permit shows all that was asked and signed, and when" with scenarios {
   })
 }
 
-fn paths_in(page: Reply) -> List<Text> {
+pub fn paths_in(page: Reply) -> List<Text> {
   List.filled_by(page.int_at("permits.size"), i => "/permits/{page.text_at("permits.{i}.id")}")
 }
 

@@ -3,7 +3,7 @@
 // and stores each permit's status, which the server works out.
 import json { Json }
 import server/scenarios { Reply, TestClient, power_loss, start }
-import ./main { admin, enroll, register, with_new_token, with_server }
+import ./main { admin, during, enroll, register, with_new_token, with_server }
 
 // There are few of everything, so that actions meet and loads land on the limits.
 type Who = olga | otto | pat | ann
@@ -76,7 +76,10 @@ data Desk { people: List<Person>, cranes: List<Crane>, permits: List<Permit> = [
 
 fn Desk.ask(edit self, who: Who, which: Which, lift: Lift) {
   (person, crane) = (@people[Int(who)], @cranes[Int(which)])
-  reply = person.client.post("/cranes/{crane.id}/permits", json.encode(lift))
+  reply = person.client.post(
+    "/cranes/{crane.id}/permits",
+    json.encode(lift).replace("}", ",{during("09:00", "13:00")}}"),
+  )
   if not person.has_token { return expect_status(reply, 401) }
   if lift.object_kg == 0 { return expect_status(reply, 400) }
   if not person.roles.planner { return expect_status(reply, 403) }

@@ -1,6 +1,7 @@
 // A permit, from its request on.
 import server/store
 import ./capacity { CapacityTable, Kilograms, Lift, Percent, Verdict }
+import ./window { Window }
 
 pub data Signature { by: Text, at: Moment }
 
@@ -13,6 +14,7 @@ pub data Application {
   capacity_kg: Kilograms?,
   second_approver_percent: Percent,
   verdict: Verdict,
+  window: Window? = none,  // Only a permit that was saved before there were windows has none.
 }
 
 pub fn Application.is_checked_against(self, chart: CapacityTable) -> Bool {

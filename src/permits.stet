@@ -1,5 +1,6 @@
 // The routes for lift permits.
 import error
+import format
 import json { Json }
 import server/http { Created, Reply, Request, Response, SignedIn }
 import server/rules
@@ -10,6 +11,7 @@ import ./capacity { Kilograms, Lift, ObjectWeight, Percent, Radius, Verdict }
 import ./paging { default_page_size, PageSize }
 import ./permit { Application, approvals_needed, Permit, Refusal, Signature, Status }
 import ./state { database, State }
+import ./window { parse_time, Window }
 
 pub fn add_routes(edit router: http.Router<Text>) {
   router.read("GET /permits", list)
@@ -30,6 +32,8 @@ pub data PermitView is Json {
   status: Status,
   verdict: Verdict,
   crane_id: Text,
+  starts_at: Moment?,
+  ends_at: Moment?,
   radius_m: Radius,
   object_kg: ObjectWeight,
   rigging_kg: Kilograms,
@@ -55,6 +59,8 @@ spec fn PermitView.shows(self, state: State, stored: Permit) -> Bool {
     and @status == stored.status(crane.table_version)
     and @verdict == application.verdict
     and @crane_id == application.crane_id
+    and @starts_at == application.window?.starts_at
+    and @ends_at == application.window?.ends_at
     and (@radius_m, @object_kg, @rigging_kg) == (lift.radius_m, lift.object_kg, lift.rigging_kg)
     and @load_kg == lift.object_kg + lift.rigging_kg
     and @table_version == application.table_version
@@ -82,6 +88,8 @@ fn view(state: State, id: Str, stored: Permit) -> PermitView {
     status: state.status_of(stored),
     verdict: application.verdict,
     crane_id: application.crane_id,
+    starts_at: application.window?.starts_at,
+    ends_at: application.window?.ends_at,
     radius_m: application.lift.radius_m,
     object_kg: application.lift.object_kg,
     rigging_kg: application.lift.rigging_kg,
@@ -132,27 +140,53 @@ fn list(_: SignedIn<Text>, request: Request, search: Search) -> PermitsPage {
   })
 }
 
+data NewPermit is Json { lift: format.Flat<Lift>, starts_at: Text, ends_at: Text }
+
+fn NewPermit.window(self) -> Window {
+  (some(starts_at), some(ends_at)) = (parse_time(@starts_at), parse_time(@ends_at))
+    else fail bad_window("starts_at and ends_at must be RFC 3339 times, with Z or an offset")
+  Window.between(starts_at, ends_at)
+    else fail bad_window("ends_at must be after starts_at, by at most 24 hours")
+}
+
+fn bad_window(reason: error.Sentence) -> error.Error {
+  error.bad_request(reason, code: "bad_window")
+}
+
 // `id` is the crane's. A refused lift is saved for the record, so it gets 201 too.
-fn request_permit(caller: SignedIn<Text>, request: Request, id: Str, lift: Lift) -> Response {
+fn request_permit(caller: SignedIn<Text>, request: Request, id: Str, new: NewPermit) -> Response {
+  window = new.window()
   database.write(request, caller, (state, tx) => {
     tx.log_after_commit("saved a request for crane {id}")
-    Created(save_request(edit state, edit tx, id, lift)).respond()
+    Created(save_request(edit state, edit tx, id, new.lift.value, window)).respond()
   })
 }
 
 // The rules in state.stet would be kept by a desk that refused everything, or saved other numbers
 // than it was sent. The claims on each `save_` function rule that out.
-pub fn save_request(edit state: State, edit tx: Tx, crane_id: Str, lift: Lift) -> PermitView {
+pub fn save_request(
+  edit state: State,
+  edit tx: Tx,
+  crane_id: Str,
+  lift: Lift,
+  window: Window,
+) -> PermitView {
   claim succeeds
-    == (old state.was_given(tx.user_id, :planner) and state.cranes.row(crane_id) is not none)
+    == (tx.now < window.ends_at
+      and old state.was_given(tx.user_id, :planner)
+      and state.cranes.row(crane_id) is not none)
   claim if succeeds {
     state.permits.row(result.id) is some(saved)
       and saved.application.crane_id == crane_id
       and saved.application.lift == lift
+      and saved.application.window == window
       and result.shows(state, saved)
       and (old state.permits).row(result.id) is none
       and state.permits.differs_only_at(old state.permits, result.id)
   }
+
+  // This is tested inside the change, so a retry under a key gets its reply however late it comes.
+  if window.ends_at <= tx.now { fail bad_window("ends_at must be later than now") }
 
   access.check_role(state, tx, :planner)
   crane = error.found(state.cranes.get(crane_id))
@@ -164,6 +198,7 @@ pub fn save_request(edit state: State, edit tx: Tx, crane_id: Str, lift: Lift) -
     capacity_kg: crane.chart.capacity_at(lift.radius_m),
     second_approver_percent: crane.chart.second_approver_percent,
     verdict: crane.chart.assess(lift),
+    window,
   }
 
   (id, new) = (tx.new_id(), Permit(application))

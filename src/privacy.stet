@@ -6,12 +6,13 @@ import ./capacity { CapacityTable, Lift }
 import ./cranes { CraneView }
 import ./permits { PermitView }
 import ./state { CraneName, Person, State }
+import ./window { Window }
 
 // Add a case for each new change that isn't the admin's.
 pub type Change =
   | register(name: CraneName, chart: CapacityTable)
   | replace_table(crane_id: Text, chart: CapacityTable)
-  | request_permit(crane_id: Text, lift: Lift)
+  | request_permit(crane_id: Text, lift: Lift, window: Window)
   | approve(id: Text)
   | cancel(id: Text)
 
@@ -21,7 +22,8 @@ fn outcome_of(edit state: State, edit tx: Tx, change: Change) -> Outcome {
   match change {
     :register(name, chart) => Outcome.crane(cranes.save_crane(edit state, edit tx, name, chart))
     :replace_table(id, chart) => :crane(cranes.save_table(edit state, edit tx, id, chart))
-    :request_permit(id, lift) => :permit(permits.save_request(edit state, edit tx, id, lift))
+    :request_permit(id, lift, window) =>
+      :permit(permits.save_request(edit state, edit tx, id, lift, window))
     :approve(id) => :permit(permits.save_approval(edit state, tx, id))
     :cancel(id) => :permit(permits.save_cancellation(edit state, tx, id))
   } catch refusal {

@@ -228,13 +228,15 @@ fn tables_are_versioned(before: State, after: State) -> Bool {
 }
 
 // A request is a planner's own, and records what the crane's current table says about it. Its time
-// has to be true, since the daily quota goes by that.
+// has to be true, since the daily quota goes by that. It has a window that isn't over yet.
 fn requests_are_checked(before: State, after: State, tx: Tx) -> Bool {
   after.permits.all_new_values(
     before.permits,
     row => row.application,
     application => {
       application.requested == Signature { by: tx.user_id, at: tx.now }
+        and application.window is some(window)
+        and tx.now < window.ends_at
         and before.has_role(tx.user_id, :planner)
         and after.cranes.get(application.crane_id) is some(crane)
         and application.table_version == crane.table_version

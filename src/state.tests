@@ -2,6 +2,7 @@
 // would notice if a rule were weakened or removed.
 
 import ./capacity { Kilograms, Lift, Row }
+import ./window { Window }
 
 fn chart_for(capacity_kg: Kilograms) -> CapacityTable {
   CapacityTable { rows: [Row { radius_m: 10, capacity_kg }], second_approver_percent: 80 }
@@ -13,6 +14,10 @@ fn tower() -> Crane {
 
 fn signed(by: Str) -> Signature { Signature { by, at: Moment.epoch() } }
 
+fn hours(from: Int, to: Int) -> Window {
+  Window { starts_at: Moment.epoch() + 1h * from, ends_at: Moment.epoch() + 1h * to }
+}
+
 // Pat's request for 90% of the tower's capacity.
 fn heavy_lift() -> Application {
   Application {
@@ -23,6 +28,7 @@ fn heavy_lift() -> Application {
     capacity_kg: 1_000,
     second_approver_percent: 80,
     verdict: :needs_two_approvers,
+    window: hours(0, 1),
   }
 }
 
@@ -117,6 +123,8 @@ test "a request is a planner's own, and is checked against the current table" {
       Application { ..heavy_lift(), second_approver_percent: 85 },
       Application { ..heavy_lift(), table_version: 2 },
       Application { ..heavy_lift(), crane_id: "unknown" },
+      Application { ..heavy_lift(), window: none },
+      Application { ..heavy_lift(), window: hours(-1, 0) },
     ),
   )
 }
@@ -143,7 +151,7 @@ test "a planner makes at most 1,000 requests a day" {
   expect is_allowed(busy, "ann", state => state.permits.insert("extra", by_ann))
 
   requested = Signature { by: "pat", at: Moment.epoch() + 24h }
-  tomorrow = Permit(Application { ..heavy_lift(), requested })
+  tomorrow = Permit(Application { ..heavy_lift(), requested, window: hours(24, 25) })
   expect is_allowed(
     busy,
     "pat",

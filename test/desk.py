@@ -4,8 +4,10 @@ import json
 import os
 import secrets
 import subprocess
+from datetime import datetime, timedelta, timezone
 
 ADMIN = secrets.token_hex(16)
+STARTED = datetime.now(timezone.utc)
 
 
 def start(**settings):
@@ -41,3 +43,10 @@ def call(status, *request):
 
 def enroll(name, role):
     return call(201, ADMIN, "POST", "/people", {"name": name, "roles": [role]})["token"]
+
+
+def window(hour):
+    """A window of one hour, which begins this many hours after the script did."""
+    starts_at = STARTED + timedelta(hours=hour)
+    ends_at = starts_at + timedelta(hours=1)
+    return {"starts_at": starts_at.isoformat(), "ends_at": ends_at.isoformat()}

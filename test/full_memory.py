@@ -1,8 +1,8 @@
 #!/usr/bin/env python3
 """Fills the built server's memory, which a scene can't do, and then stops lifts in every way."""
-from desk import ADMIN, call, enroll, send, start
+from desk import ADMIN, call, enroll, send, start, window
 
-LIFT = {"radius_m": 10, "object_kg": 100, "rigging_kg": 0}
+LIFT = {"radius_m": 10, "object_kg": 100, "rigging_kg": 0, **window(0)}
 
 
 def table(capacity_kg):

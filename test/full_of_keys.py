@@ -1,8 +1,8 @@
 #!/usr/bin/env python3
 """Cancels a permit, with an Idempotency-Key, when the built server has no room for that key."""
-from desk import call, enroll, send, start
+from desk import call, enroll, send, start, window
 
-LIFT = {"radius_m": 0, "object_kg": 100, "rigging_kg": 0}
+LIFT = {"radius_m": 0, "object_kg": 100, "rigging_kg": 0, **window(0)}
 
 
 def table(capacity_kg, row_count):

@@ -3,7 +3,7 @@
 import time
 from concurrent.futures import ThreadPoolExecutor
 
-from desk import call, enroll, send, start
+from desk import call, enroll, send, start, window
 
 HEAVIEST = 1_000_000_000
 
@@ -32,7 +32,7 @@ try:
     path = f"/cranes/{crane['id']}"
 
     # A planner's whole quota for a day, which midnight in UTC would renew partway through.
-    lift = {"radius_m": 10_000, "object_kg": HEAVIEST - 1, "rigging_kg": 1}
+    lift = {"radius_m": 10_000, "object_kg": HEAVIEST - 1, "rigging_kg": 1, **window(0)}
     ask = (planner, "POST", f"{path}/permits", lift)
     day = time.gmtime().tm_yday
     with ThreadPoolExecutor(16) as pool:
