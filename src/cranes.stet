@@ -131,16 +131,16 @@ pub fn save_table(edit state: State, edit tx: Tx, id: Str, chart: CapacityTable)
       and state.cranes.differs_only_at(before.cranes, id)
   }
 
-  // A different table supersedes the crane's pending and approved permits, and no others.
+  // A different table supersedes the crane's open permits, and no others.
   claim if succeeds and before.is_valid() {
     every permit_id: Text {
-      state.status_by_id(permit_id)
+      state.status_by_id(permit_id, tx.now)
         == if before.permits.row(permit_id)?.application.crane_id == id
             and before.cranes.row(id)?.chart != chart
-            and before.status_by_id(permit_id) is some(:pending | :approved) {
+            and before.status_by_id(permit_id, tx.now) is some(:pending | :scheduled | :approved) {
               :superseded
             } else {
-              before.status_by_id(permit_id)
+              before.status_by_id(permit_id, tx.now)
             }
     }
   }
@@ -149,6 +149,10 @@ pub fn save_table(edit state: State, edit tx: Tx, id: Str, chart: CapacityTable)
   access.check_owns(state, tx, crane)
   if chart != crane.chart {
     tx.allow_when_full()  // An owner has to be able to lower a capacity at any time.
+    if state.has_unsettled_permits(id, crane.table_version) {
+      state.replaced_at.insert((id, crane.table_version), tx.now)
+    }
+
     crane.chart = chart
     crane.table_version += 1
     state.cranes.put(id, crane)

@@ -1,9 +1,10 @@
 // Scenes about when a lift may go ahead. Those that are numbered are the cases of the ticket that
 // gave each lift a window.
 import time
-import server/scenarios { Reply, checkpoint, move_clock }
+import server/scenarios { Reply, checkpoint, move_clock, send_sigterm, start, stored_rows }
 import ./main {
-  Site, during, is_refused, lift_json, open_site, path_of, today_at, window_json, with_server,
+  Site, approve, cancel, paths_in, table_json, during, is_refused, lift_json, open_site, path_of,
+  today_at, window_json, with_server,
 }
 
 fn set_clock(clock: Str) {
@@ -32,6 +33,30 @@ test "a window is shown in UTC, to the microsecond" with scenarios {
   })
 }
 
+test "case 1: a permit is scheduled, approved in its window, and then expired" with scenarios {
+  with_server(() => {
+    site = open_at_seven()
+    reply = book(site, window_json("2027-03-01T09:00:00+01:00", "2027-03-01T10:00:00Z"))
+    expect reply.status() == 201 and reply.text_at("status") == "pending"
+    expect reply.text_at("starts_at") == "2027-03-01T08:00:00.000Z"
+
+    path = path_of(reply)
+    expect approve(site.ann, path).text_at("status") == "scheduled"
+    for (clock, status) in [
+      ("07:59:59", "scheduled"),
+      ("08:00:00", "approved"),
+      ("09:59:59", "approved"),
+      ("10:00:00", "expired"),
+    ] {
+      set_clock(clock)
+      expect site.status_of(path) == status
+      expect paths_in(site.bo.get("/permits?status={status}")) == [path]
+    }
+
+    expect is_refused(cancel(site.pat, path), 409, "already_ended")
+  })
+}
+
 test "case 2: a request needs a window of up to 24 hours that isn't over" with scenarios {
   with_server(() => {
     site = open_at_seven()
@@ -47,7 +72,9 @@ test "case 2: a request needs a window of up to 24 hours that isn't over" with s
     }
 
     expect count_permits(site) == 0
-    expect book(site, during("06:00", "07:30")).status() == 201
+    begun = book(site, during("06:00", "07:30"))
+    expect begun.status() == 201
+    expect approve(site.ann, path_of(begun)).text_at("status") == "approved"
     expect book(site, window_json(today_at("08:00"), "2027-03-02T08:00:00Z")).status() == 201
   })
 }
@@ -82,5 +109,66 @@ test "a retry under a key is answered, even once its window is over" with scenar
     first = book(keyed, during("08:00", "09:00"))
     set_clock("09:30")
     expect path_of(book(keyed, during("08:00", "09:00"))) == path_of(first)
+  })
+}
+
+fn book_and_approve(site: Site, window: Str) -> Text {
+  path = path_of(book(site, window))
+  expect approve(site.ann, path).status() == 200
+  path
+}
+
+test "case 5: a pending permit expires while the server is down" with scenarios {
+  with_server(() => {
+    site = open_at_seven()
+    path = path_of(book(site, during("08:00", "10:00"), 3_000))
+    expect approve(site.ann, path).text_at("status") == "pending"
+    set_clock("09:00")
+    expect site.status_of(path) == "pending"
+
+    send_sigterm()
+    set_clock("10:30")
+    start([])
+    expect site.status_of(path) == "expired" and site.pat.get(path).int_at("approvals.size") == 1
+    expect is_refused(approve(site.bo, path), 409, "not_pending")
+  })
+}
+
+test "case 6: of its window's end and a new table, the first ends a permit" with scenarios {
+  with_server(() => {
+    site = open_at_seven()
+    x = book_and_approve(site, during("08:00", "09:00"))
+    y = book_and_approve(site, during("10:00", "11:00"))
+    set_clock("09:30")
+    site.set_table(table_json(percent: 75))
+    expect site.status_of(x) == "expired" and site.status_of(y) == "superseded"
+
+    set_clock("12:00")
+    site.set_table(table_json(percent: 80))
+    start([])
+    expect site.status_of(x) == "expired" and site.status_of(y) == "superseded"
+    expect paths_in(site.pat.get("/permits?status=expired")) == [x]
+  })
+}
+
+test "a scheduled permit can be canceled, and stays so past its window" with scenarios {
+  with_server(() => {
+    site = open_at_seven()
+    path = book_and_approve(site, during("08:00", "09:00"))
+    expect is_refused(approve(site.bo, path), 409, "not_pending")
+    expect cancel(site.olga, path).text_at("status") == "canceled"
+    for clock in ["08:30", "09:30"] {
+      set_clock(clock)
+      expect site.status_of(path) == "canceled"
+    }
+  })
+}
+
+test "changes of a table that end no permit don't pile up in the store" with scenarios {
+  with_server(() => {
+    site = open_at_seven()
+    _ = book(site, during("08:00", "09:00"))
+    for percent in 70..75 { site.set_table(table_json(percent: percent)) }
+    expect stored_rows("replaced_at").size == 1
   })
 }

@@ -2,8 +2,8 @@
 // compares them after each one. The model shares no code with the server. It leaves rows unsorted,
 // and stores each permit's status, which the server works out.
 import json { Json }
-import server/scenarios { Reply, TestClient, power_loss, start }
-import ./main { admin, during, enroll, register, with_new_token, with_server }
+import server/scenarios { Reply, TestClient, move_clock, power_loss, start }
+import ./main { admin, enroll, register, window_json, with_new_token, with_server }
 
 // There are few of everything, so that actions meet and loads land on the limits.
 type Who = olga | otto | pat | ann
@@ -24,11 +24,21 @@ data Rows { first: Row, second: Row?, third: Row? }
 data Roles { owner: Bool, planner: Bool, approver: Bool }
 data Lift is Json { radius_m: Radius, object_kg: Weight, rigging_kg: Weight }
 
+// Windows begin and end on the hour, and the clock stays just past it. `from` counts from this
+// hour.
+type Offset = Int where -1 <= it <= 3
+type Length = Int where 0 <= it <= 3
+data Hours { from: Offset, length: Length }
+
+fn time_at(hour: Int) -> Text {
+  "2027-03-0{1 + hour / 24}T{(hour % 24).zero_pad(2)}:00:00.000Z"
+}
+
 // A permit is picked by how many are newer.
 type Age = Int where 0 <= it <= 2
 
 type Action =
-  | ask(Who, Which, Lift)
+  | ask(Who, Which, Lift, Hours)
   | approve(Who, Age)
   | cancel(Who, Age)
   | set_table(Who, Which, Rows, Share)
@@ -37,6 +47,7 @@ type Action =
   | revoke_token(Who)
   | replace_token(Who)
   | lose_power
+  | next_hour
 
 type Actions = List<Action> where 8 <= it.size <= 24
 
@@ -47,6 +58,8 @@ data Permit {
   id: Text,
   crane: Which,
   lift: Lift,
+  starts: Int,
+  ends: Int,
   by: Who,
   table_version: Int,
   capacity_kg: Int?,
@@ -57,7 +70,7 @@ data Permit {
   canceled_by: Who? = none,
 }
 
-fn Permit.is_open(self) -> Bool { @status == "pending" or @status == "approved" }
+fn Permit.is_open(self) -> Bool { @status is "pending" | "scheduled" | "approved" }
 
 fn Crane.capacity_at(self, radius_m: Int) -> Int? {
   inner = try @rows.filter(row => row.radius_m <= radius_m).max_by(row => row.radius_m)
@@ -72,16 +85,15 @@ fn table_json(rows: [Row], percent: Int) -> Text {
 }
 
 // Each method sends one request, follows it in the model, and expects the model's status code.
-data Desk { people: List<Person>, cranes: List<Crane>, permits: List<Permit> = [] }
+data Desk { people: List<Person>, cranes: List<Crane>, permits: List<Permit> = [], hour: Int = 9 }
 
-fn Desk.ask(edit self, who: Who, which: Which, lift: Lift) {
+fn Desk.ask(edit self, who: Who, which: Which, lift: Lift, hours: Hours) {
   (person, crane) = (@people[Int(who)], @cranes[Int(which)])
-  reply = person.client.post(
-    "/cranes/{crane.id}/permits",
-    json.encode(lift).replace("}", ",{during("09:00", "13:00")}}"),
-  )
+  (starts, ends) = (@hour + hours.from, @hour + hours.from + hours.length)
+  body = json.encode(lift).replace("}", ",{window_json(time_at(starts), time_at(ends))}}")
+  reply = person.client.post("/cranes/{crane.id}/permits", body)
   if not person.has_token { return expect_status(reply, 401) }
-  if lift.object_kg == 0 { return expect_status(reply, 400) }
+  if lift.object_kg == 0 or ends <= starts or ends <= @hour { return expect_status(reply, 400) }
   if not person.roles.planner { return expect_status(reply, 403) }
 
   expect_status(reply, 201)
@@ -92,6 +104,8 @@ fn Desk.ask(edit self, who: Who, which: Which, lift: Lift) {
     id: reply.text_at("id"),
     crane: which,
     lift,
+    starts,
+    ends,
     by: who,
     table_version: crane.version,
     capacity_kg,
@@ -111,7 +125,18 @@ fn Desk.approve(edit self, who: Who, age: Age) {
 
   expect_status(reply, 200)
   permit.approvers.push(who)
-  if permit.approvers.size == permit.needed { permit.status = "approved" }
+  if permit.approvers.size == permit.needed {
+    permit.status = if permit.starts <= @hour { "approved" } else { "scheduled" }
+  }
+}
+
+fn Desk.next_hour(edit self) {
+  move_clock(1h)
+  @hour += 1
+  for edit permit in @permits {
+    if permit.status == "scheduled" and permit.starts == @hour { permit.status = "approved" }
+    if permit.is_open() and permit.ends == @hour { permit.status = "expired" }
+  }
 }
 
 fn Desk.cancel(edit self, who: Who, age: Age) {
@@ -168,7 +193,7 @@ fn Desk.set_roles(edit self, who: Who, roles: Roles) {
 
 fn Desk.act(edit self, action: Action) {
   match action {
-    :ask(who, which, lift) => @ask(who, which, lift)
+    :ask(who, which, lift, hours) => @ask(who, which, lift, hours)
     :approve(who, age) => @approve(who, age)
     :cancel(who, age) => @cancel(who, age)
     :set_table(who, which, rows, share) => @set_table(who, which, rows.list(), share.percent)
@@ -185,6 +210,7 @@ fn Desk.act(edit self, action: Action) {
       @people[Int(who)].client = with_new_token(who.name)
       @people[Int(who)].has_token = true
     }
+    :next_hour => @next_hour()
     :lose_power => {
       power_loss()
       start([])
@@ -203,6 +229,8 @@ fn Desk.expect_same_permits(self) {
     expect shown.at("id").text() == permit.id
     expect shown.at("status").text() == permit.status
     expect shown.at("crane_id").text() == @cranes[Int(permit.crane)].id
+    expect shown.at("starts_at").text() == time_at(permit.starts)
+    expect shown.at("ends_at").text() == time_at(permit.ends)
     expect shown.at("radius_m").float() == F64(permit.lift.radius_m)
     expect shown.at("object_kg").int() == permit.lift.object_kg
     expect shown.at("rigging_kg").int() == permit.lift.rigging_kg
@@ -230,9 +258,24 @@ fn open_desk() -> Desk {
   })
 
   var desk = Desk { people, cranes }
-  desk.ask(:pat, :tower, Lift { radius_m: 1, object_kg: 3, rigging_kg: 1 })
-  desk.ask(:pat, :crawler, Lift { radius_m: 2, object_kg: 3, rigging_kg: 1 })
-  desk.ask(:pat, :tower, Lift { radius_m: 4, object_kg: 4, rigging_kg: 1 })
+  desk.ask(
+    :pat,
+    :tower,
+    Lift { radius_m: 1, object_kg: 3, rigging_kg: 1 },
+    Hours { from: 0, length: 1 },
+  )
+  desk.ask(
+    :pat,
+    :crawler,
+    Lift { radius_m: 2, object_kg: 3, rigging_kg: 1 },
+    Hours { from: 0, length: 3 },
+  )
+  desk.ask(
+    :pat,
+    :tower,
+    Lift { radius_m: 4, object_kg: 4, rigging_kg: 1 },
+    Hours { from: 1, length: 2 },
+  )
   desk.approve(:ann, 0)
   desk
 }

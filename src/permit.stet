@@ -23,6 +23,14 @@ pub fn Application.is_checked_against(self, chart: CapacityTable) -> Bool {
     and @second_approver_percent == chart.second_approver_percent
 }
 
+// A permit with no window covers no time at all.
+pub fn Application.is_over(self, now: Moment) -> Bool {
+  claim result == (@window is none or (@window is some(window) and window.ends_at <= now))
+
+  window = @window else return true
+  window.ends_at <= now
+}
+
 // Returns none if the lift is refused.
 pub table approvals_needed(verdict: Verdict) -> Int? {
   :outside_table or :overweight => none
@@ -51,39 +59,66 @@ pub fn Permit.new(take application: Application) -> Permit {
   Permit { application }
 }
 
-pub type Status = refused | pending | approved | canceled | superseded
+// Whether the permit itself says that it has ended, whatever the time and its crane's table.
+pub fn Permit.is_settled(self) -> Bool {
+  approvals_needed(@application.verdict) is none or @canceled is not none
+}
 
-// `current_version` is that of the crane's table. The status is worked out and never stored, so
-// replacing a table ends all of its permits in one step, however many there are.
-pub fn Permit.status(self, current_version: Int) -> Status {
-  // A lift that passed its check is approved as soon as it has its approvals, and until it's ended.
-  spec is_open = @canceled is none and @application.table_version == current_version
+pub type Status = refused | pending | scheduled | approved | canceled | superseded | expired
+
+pub fn Status.is_open(self) -> Bool {
+  claim result == (self is :pending | :scheduled | :approved)
+
+  match self {
+    :pending | :scheduled | :approved => true
+    :refused | :canceled | :superseded | :expired => false
+  }
+}
+
+// What has become of the table that a permit was checked against. One that was replaced before
+// there were windows has no time.
+pub type TableState = current | replaced(at: Moment?)
+
+// The status is worked out from the crane's table and the time, so replacing a table ends all of
+// its permits in one step, however many there are, and a window ends even while the server is down.
+pub fn Permit.status(self, chart: TableState, now: Moment) -> Status {
   spec needs_one = @application.verdict is :needs_one_approver
   spec needs_two = @application.verdict is :needs_two_approvers
-  claim (result is :approved)
-    == (is_open and ((needs_one and @approvals.size == 1) or (needs_two and @approvals.size == 2)))
-  claim (result is :pending)
-    == (is_open and ((needs_one and @approvals.size < 1) or (needs_two and @approvals.size < 2)))
+  spec is_signed = (needs_one and @approvals.size == 1) or (needs_two and @approvals.size == 2)
+  spec stands = (needs_one or needs_two) and @canceled is none
+  spec is_open = stands and chart is :current and not @application.is_over(now)
+  spec has_begun = @application.window is some(window) and window.starts_at <= now
 
-  // A refusal outranks a cancellation, and that outranks a new table.
+  // A lift that passed its check is approved when it has its approvals and its window has begun.
+  claim (result is :approved) == (is_open and is_signed and has_begun)
+  claim (result is :scheduled) == (is_open and is_signed and not has_begun)
+  claim (result is :pending) == (is_open and not is_signed)
+
+  // Of a new table and the window's end, the one that came first counts.
+  spec was_replaced_first =
+    chart is :replaced(none) or (chart is :replaced(some(at)) and not @application.is_over(at))
+  claim (result is :superseded) == (stands and was_replaced_first)
+  claim (result is :expired) == (stands and not is_open and not was_replaced_first)
   claim (result is :refused) == (@application.verdict is :outside_table | :overweight)
   claim (result is :canceled) == ((needs_one or needs_two) and @canceled is not none)
-  claim (result is :superseded)
-    == ((needs_one or needs_two)
-      and @canceled is none
-      and @application.table_version != current_version)
 
   needed = approvals_needed(@application.verdict) else return :refused
   if @canceled is not none { return :canceled }
-  if @application.table_version != current_version { return :superseded }
-  if @approvals.size == needed { :approved } else { :pending }
+  match chart {
+    :replaced(some(at)) if @application.is_over(at) => :expired
+    :replaced(_) => :superseded
+    :current if @application.is_over(now) => :expired
+    :current if @approvals.size < needed => :pending
+    :current if @application.window is some(window) and window.starts_at <= now => :approved
+    :current => :scheduled
+  }
 }
 
 pub type Refusal = own_request | already_approved | not_pending(Status) | already_ended(Status)
 
-pub fn Permit.approve(edit self, approval: Signature, current_version: Int) {
+pub fn Permit.approve(edit self, approval: Signature, chart: TableState) {
   claim succeeds
-    == (old @status(current_version) is :pending
+    == (old @status(chart, approval.at) is :pending
       and approval.by != @application.requested.by
       and (old @approvals).all(earlier => earlier.by != approval.by))
   claim if succeeds { @approvals == old @approvals + [approval] } else { identical(self, old self) }
@@ -92,24 +127,26 @@ pub fn Permit.approve(edit self, approval: Signature, current_version: Int) {
   if approval.by == @application.requested.by { fail Refusal.own_request }
   if @approvals.any(earlier => earlier.by == approval.by) { fail Refusal.already_approved }
 
-  status = @status(current_version)
+  status = @status(chart, approval.at)
   if status is not :pending { fail Refusal.not_pending(status) }
 
   @approvals.push(approval)
 }
 
-pub fn Permit.cancel(edit self, signature: Signature, current_version: Int) {
-  claim succeeds == (old @status(current_version) is :pending | :approved)
+pub fn Permit.cancel(edit self, signature: Signature, chart: TableState) {
+  claim succeeds == old @status(chart, signature.at).is_open()
   claim if succeeds { @canceled == signature } else { identical(self, old self) }
   claim @application == old @application and @approvals == old @approvals
 
-  // No later table brings a canceled lift back.
+  // No table and no time brings a canceled lift back.
   claim if succeeds {
-    every version: Int { @status(version) is :canceled }
+    every later: TableState {
+      every now: Moment { @status(later, now) is :canceled }
+    }
   }
 
-  status = @status(current_version)
-  if status is not :pending | :approved { fail Refusal.already_ended(status) }
+  status = @status(chart, signature.at)
+  if not status.is_open() { fail Refusal.already_ended(status) }
 
   @canceled = signature
 }

@@ -52,11 +52,10 @@ spec fn SignatureView.shows(self, signature: Signature) -> Bool {
 }
 
 // An approver signs for what the permit shows, so every field has to be the stored permit's.
-spec fn PermitView.shows(self, state: State, stored: Permit) -> Bool {
+spec fn PermitView.shows(self, state: State, stored: Permit, now: Moment) -> Bool {
   application = stored.application
   lift = application.lift
-  state.cranes.row(application.crane_id) is some(crane)
-    and @status == stored.status(crane.table_version)
+  @status == state.stored_status(stored, now)
     and @verdict == application.verdict
     and @crane_id == application.crane_id
     and @starts_at == application.window?.starts_at
@@ -79,13 +78,13 @@ spec fn PermitView.shows(self, state: State, stored: Permit) -> Bool {
     }
 }
 
-fn view(state: State, id: Str, stored: Permit) -> PermitView {
-  claim result.id == id and result.shows(state, stored)
+fn view(state: State, id: Str, stored: Permit, now: Moment) -> PermitView {
+  claim result.id == id and result.shows(state, stored, now)
 
   application = stored.application
   PermitView {
     id,
-    status: state.status_of(stored),
+    status: state.status_of(stored, now),
     verdict: application.verdict,
     crane_id: application.crane_id,
     starts_at: application.window?.starts_at,
@@ -106,7 +105,7 @@ fn view(state: State, id: Str, stored: Permit) -> PermitView {
 
 fn show(_: SignedIn<Text>, id: Str) -> PermitView {
   state = database.state()
-  view(state, id, error.found(state.permits.get(id)))
+  view(state, id, error.found(state.permits.get(id)), Clock.now())
 }
 
 data Search is http.Query {
@@ -118,22 +117,35 @@ data Search is http.Query {
 
 data PermitsPage is Json { permits: List<PermitView>, next: Text? }
 
-fn Search.view_if_found(self, state: State, id: Str, stored: Permit) -> PermitView? {
-  claim (result is not none) == (@status is none or @status == state.status_of(stored))
-  claim if result is some(found) { found.id == id and found.shows(state, stored) }
+fn Search.view_if_found(self, state: State, id: Str, stored: Permit, now: Moment) -> PermitView? {
+  claim (result is not none) == (@status is none or @status == state.status_of(stored, now))
+  claim if result is some(found) { found.id == id and found.shows(state, stored, now) }
 
-  if @status is none or @status == state.status_of(stored) { view(state, id, stored) } else { none }
+  if @status is none or @status == state.status_of(stored, now) {
+    view(state, id, stored, now)
+  } else {
+    none
+  }
 }
 
 // The newest come first.
 fn list(_: SignedIn<Text>, request: Request, search: Search) -> PermitsPage {
+  now = Clock.now()
   database.read(request, state => {
     page = if search.crane_id is some(crane_id) {
       rows = state.permits.all_with_key(it => it.crane_id, crane_id).reversed()
-      rows.page(search.from, search.limit, (id, stored) => search.view_if_found(state, id, stored))
+      rows.page(
+        search.from,
+        search.limit,
+        (id, stored) => search.view_if_found(state, id, stored, now),
+      )
     } else {
       rows = state.permits.all().reversed()
-      rows.page(search.from, search.limit, (id, stored) => search.view_if_found(state, id, stored))
+      rows.page(
+        search.from,
+        search.limit,
+        (id, stored) => search.view_if_found(state, id, stored, now),
+      )
     }
 
     PermitsPage { permits: page.items, next: page.next }
@@ -180,7 +192,7 @@ pub fn save_request(
       and saved.application.crane_id == crane_id
       and saved.application.lift == lift
       and saved.application.window == window
-      and result.shows(state, saved)
+      and result.shows(state, saved, tx.now)
       and (old state.permits).row(result.id) is none
       and state.permits.differs_only_at(old state.permits, result.id)
   }
@@ -203,7 +215,7 @@ pub fn save_request(
 
   (id, new) = (tx.new_id(), Permit(application))
   state.permits.insert(id, new)
-  view(state, id, new)
+  view(state, id, new, tx.now)
 }
 
 fn explain(refusal: Refusal) -> error.Error {
@@ -228,7 +240,7 @@ pub fn save_approval(edit state: State, tx: Tx, id: Str) -> PermitView {
   spec before = old state
   claim succeeds
     == (before.was_given(tx.user_id, :approver)
-      and before.status_by_id(id) == :pending
+      and before.status_by_id(id, tx.now) == :pending
       and before.permits.row(id) is some(was)
       and was.application.requested.by != tx.user_id
       and was.approvals.all(earlier => earlier.by != tx.user_id))
@@ -237,16 +249,16 @@ pub fn save_approval(edit state: State, tx: Tx, id: Str) -> PermitView {
       and state.permits.row(id) is some(saved)
       and saved.approvals == was.approvals + [Signature { by: tx.user_id, at: tx.now }]
       and result.id == id
-      and result.shows(state, saved)
+      and result.shows(state, saved, tx.now)
       and state.permits.differs_only_at(before.permits, id)
   }
 
   access.check_role(state, tx, :approver)
   var stored = error.found(state.permits.get(id))
   approval = Signature { by: tx.user_id, at: tx.now }
-  stored.approve(approval, state.current_version(stored)) catch refusal { fail explain(refusal) }
+  stored.approve(approval, state.table_state(stored)) catch refusal { fail explain(refusal) }
   state.permits.put(id, stored)
-  view(state, id, stored)
+  view(state, id, stored, tx.now)
 }
 
 fn cancel(caller: SignedIn<Text>, request: Request, id: Str) -> Response {
@@ -261,21 +273,21 @@ fn cancel(caller: SignedIn<Text>, request: Request, id: Str) -> Response {
 pub fn save_cancellation(edit state: State, tx: Tx, id: Str) -> PermitView {
   spec before = old state
   claim succeeds
-    == (before.status_by_id(id) is some(:pending | :approved)
+    == (before.status_by_id(id, tx.now) is some(:pending | :scheduled | :approved)
       and before.permits.row(id) is some(was)
       and before.has_a_say_in(tx.user_id, was))
   claim if succeeds {
-    state.status_by_id(id) == :canceled
+    state.status_by_id(id, tx.now) == :canceled
       and state.permits.row(id) is some(saved)
       and result.id == id
-      and result.shows(state, saved)
+      and result.shows(state, saved, tx.now)
       and state.permits.differs_only_at(before.permits, id)
   }
 
   var stored = error.found(state.permits.get(id))
   access.check_may_cancel(state, tx, stored)
   signature = Signature { by: tx.user_id, at: tx.now }
-  stored.cancel(signature, state.current_version(stored)) catch refusal { fail explain(refusal) }
+  stored.cancel(signature, state.table_state(stored)) catch refusal { fail explain(refusal) }
   state.permits.put(id, stored)
-  view(state, id, stored)
+  view(state, id, stored, tx.now)
 }

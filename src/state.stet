@@ -5,7 +5,7 @@ import unicode
 import server/saved_state { Tx }
 import server/store
 import ./capacity { CapacityTable }
-import ./permit { Application, Permit, Signature, Status }
+import ./permit { Application, Permit, Signature, Status, TableState }
 
 // A person's name is their identity, so it has one spelling. It has no colon, unlike `admin_id`.
 pub type PersonName = Text
@@ -66,12 +66,17 @@ pub CraneIndexes is store.Indexes<Text, Crane> {
 pub data PermitIndexes {
   crane_id: store.Index<Text>,
   requester_and_day: store.Index<(Text, time.Date)>,
+  unsettled: store.Index<(Text, Int)>,  // by crane and table version
 }
 
 pub PermitIndexes is store.Indexes<Text, Permit> {
   fn add_keys(edit self, _id: Text, stored: Permit) {
-    @crane_id.add(stored.application.crane_id)
-    @requester_and_day.add(quota_key(stored.application))
+    application = stored.application
+    @crane_id.add(application.crane_id)
+    @requester_and_day.add(quota_key(application))
+    if stored.is_settled() { return }
+
+    @unsettled.add((application.crane_id, application.table_version))
   }
 }
 
@@ -83,6 +88,10 @@ pub type State {
   pub people: store.Table<Text, Person, store.InMemory, PersonIndexes> = store.Table(),   // by name
   pub cranes: store.Table<Text, Crane, store.InMemory, CraneIndexes> = store.Table(),     // by id
   pub permits: store.Table<Text, Permit, store.InMemory, PermitIndexes> = store.Table(),  // by id
+
+  // When a table was replaced, by its crane's id and its version. It's kept only if a permit's
+  // status depends on it, since no quota limits how often an owner changes a table.
+  pub replaced_at: store.Table<(Text, Int), Moment> = store.Table(),
 }
 
 pub State is store.Tables
@@ -113,19 +122,35 @@ pub fn State.count_cranes_named(self, owner: Str, name: Str) -> Int {
   @cranes.count_by(it => it.name, (owner, as_seen(name)))
 }
 
-// The version of the table that a permit's crane has now.
-pub fn State.current_version(self, stored: Permit) -> Int {
-  claim @cranes.row(stored.application.crane_id) is some(crane) and result == crane.table_version
-
-  @cranes.read(stored.application.crane_id, crane => crane.table_version)
-    else panic("a permit's crane is never removed")
+pub fn State.has_unsettled_permits(self, crane_id: Str, table_version: Int) -> Bool {
+  @permits.count_by(it => it.unsettled, (crane_id, table_version)) > 0
 }
 
-pub fn State.status_of(self, stored: Permit) -> Status {
-  claim @cranes.row(stored.application.crane_id) is some(crane)
-    and result == stored.status(crane.table_version)
+// It's none if the permit has no crane.
+spec fn State.stored_table_state(self, stored: Permit) -> TableState? {
+  Application { crane_id, table_version, .. } = stored.application
+  if (try @cranes.row(crane_id)).table_version == table_version { return :current }
+  :replaced(@replaced_at.row((crane_id, table_version)))
+}
 
-  stored.status(@current_version(stored))
+pub spec fn State.stored_status(self, stored: Permit, now: Moment) -> Status? {
+  stored.status(try @stored_table_state(stored), now)
+}
+
+pub fn State.table_state(self, stored: Permit) -> TableState {
+  claim result == @stored_table_state(stored)
+
+  Application { crane_id, table_version, .. } = stored.application
+  current = @cranes.read(crane_id, crane => crane.table_version)
+    else panic("a permit's crane is never removed")
+  if current == table_version { return :current }
+  :replaced(@replaced_at.get((crane_id, table_version)))
+}
+
+pub fn State.status_of(self, stored: Permit, now: Moment) -> Status {
+  claim result == @stored_status(stored, now)
+
+  stored.status(@table_state(stored), now)
 }
 
 // Stopping a lift is the safe direction, so anyone with a say in it may.
@@ -148,7 +173,7 @@ pub State is saved_state.Stored {
 
   fn rules(before: State, after: State, edit tx: Tx) {
     // A new table won't compile until it's listed here.
-    State { people: _, cranes: _, permits: _ } = after
+    State { people: _, cranes: _, permits: _, replaced_at: _ } = after
 
     by_admin =
       tx.keeps_rule("only the admin changes people", admin_changes_people(before, after, tx))
@@ -164,6 +189,9 @@ pub State is saved_state.Stored {
     versioned =
       tx.keeps_rule("each new table has a new version", tables_are_versioned(before, after))
     proved require versioned
+
+    timed = tx.keeps_rule("a table's change is timed", replacements_are_timed(before, after, tx))
+    proved require timed
 
     checked = tx.keeps_rule("each request is checked", requests_are_checked(before, after, tx))
     proved require checked
@@ -181,7 +209,7 @@ pub State is saved_state.Stored {
     // Only the tests that break a rule on purpose skip the proof.
     if not tx.skips_proof {
       proved require if before.is_valid() { after.is_valid() }
-      proved require if before.is_valid() { ended_permits_stay_ended(before, after) }
+      proved require if before.is_valid() { ended_permits_stay_ended(before, after, tx.now) }
     }
 
     tx.guard_rule("a new crane's name is its own", new_cranes_are_distinct(before, after))
@@ -227,6 +255,25 @@ fn tables_are_versioned(before: State, after: State) -> Bool {
   })
 }
 
+// That time says whether a permit was superseded or had already expired, so it has to be there, and
+// true, and it never changes.
+fn replacements_are_timed(before: State, after: State, tx: Tx) -> Bool {
+  is_recorded = after.cranes.all_changes(before.cranes, (id, old_crane, new_crane) => {
+    (some(was), some(now)) = (old_crane, new_crane) else return true
+    now.table_version == was.table_version
+      or not before.has_unsettled_permits(id, was.table_version)
+      or after.replaced_at.get((id, was.table_version)) == tx.now
+  })
+
+  is_recorded and after.replaced_at.all_changes(before.replaced_at, (key, old_time, new_time) => {
+    (id, version) = key
+    old_time is none
+      and new_time == tx.now
+      and before.cranes.read(id, crane => crane.table_version) == version
+      and after.cranes.read(id, crane => crane.table_version) != version
+  })
+}
+
 // A request is a planner's own, and records what the crane's current table says about it. Its time
 // has to be true, since the daily quota goes by that. It has a window that isn't over yet.
 fn requests_are_checked(before: State, after: State, tx: Tx) -> Bool {
@@ -259,19 +306,19 @@ fn approvals_are_genuine(before: State, after: State, tx: Tx) -> Bool {
     was = old_permit else return now.approvals.is_empty()
     now.approvals == was.approvals
       or (before.has_role(tx.user_id, :approver)
-        and before.status_of(was) is :pending
+        and before.status_of(was, tx.now) is :pending
         and now.approvals == was.approvals + [Signature { by: tx.user_id, at: tx.now }])
   })
 }
 
-// A cancellation is final. It ends a pending or approved permit, and is by someone who may, in
+// A cancellation is final. It ends an open permit, and is by someone who may, in
 // their own name.
 fn cancellations_are_genuine(before: State, after: State, tx: Tx) -> Bool {
   after.permits.all_changes(before.permits, (_, old_permit, new_permit) => {
     now = new_permit else return true
     was = old_permit else return now.canceled is none
     now.canceled == was.canceled
-      or (before.status_of(was) is :pending | :approved
+      or (before.status_of(was, tx.now).is_open()
         and before.may_cancel(tx.user_id, was)
         and now.canceled == Signature { by: tx.user_id, at: tx.now })
   })
@@ -317,16 +364,17 @@ pub spec fn State.is_valid(self) -> Bool {
 }
 
 // Its status is none if there's no such permit.
-pub spec fn State.status_by_id(self, id: Str) -> Status? {
-  stored = try @permits.row(id)
-  stored.status((try @cranes.row(stored.application.crane_id)).table_version)
+pub spec fn State.status_by_id(self, id: Str, now: Moment) -> Status? {
+  @stored_status(try @permits.row(id), now)
 }
 
-// A lift that was refused or stopped never becomes one that may go ahead, whatever else changes.
-spec fn ended_permits_stay_ended(before: State, after: State) -> Bool {
+// A permit that has ended shows the same status from then on, whatever else changes.
+spec fn ended_permits_stay_ended(before: State, after: State, now: Moment) -> Bool {
   every id: Text {
-    if before.status_by_id(id) is some(:refused | :canceled | :superseded) {
-      after.status_by_id(id) == before.status_by_id(id)
+    if before.status_by_id(id, now) is some(status) and not status.is_open() {
+      every later: Moment {
+        if now <= later { after.status_by_id(id, later) == status }
+      }
     }
   }
 }
@@ -334,16 +382,23 @@ spec fn ended_permits_stay_ended(before: State, after: State) -> Bool {
 pub proof fn new_state_is_valid() { claim State {}.is_valid() }
 
 // What someone who reads "approved" relies on, whatever has happened since the request.
-pub proof fn approved_is_safe_to_lift(state: State, id: Text, stored: Permit, crane: Crane) {
+pub proof fn approved_is_safe_to_lift(
+  state: State,
+  id: Text,
+  stored: Permit,
+  crane: Crane,
+  now: Moment,
+) {
   require state.is_valid()
   require state.permits.row(id) == stored and state.cranes.row(stored.application.crane_id) == crane
-  require state.status_of(stored) is :approved
+  require state.status_of(stored, now) is :approved
 
   spec lift = stored.application.lift
   spec load = lift.object_kg + lift.rigging_kg
   spec approvals = stored.approvals
 
   claim stored.canceled is none and stored.application.table_version == crane.table_version
+  claim stored.application.window is some(window) and window.starts_at <= now < window.ends_at
   claim approvals.size >= 1
     and approvals.all(approval => approval.by != stored.application.requested.by)
   claim crane.chart.capacity_at(lift.radius_m) is some(limit)

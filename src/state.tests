@@ -64,8 +64,12 @@ test "only the admin changes a person, and nobody is removed" {
   expect not is_allowed(site(), admin_id, state => state.people.remove("olga"))
 }
 
+// It also records the time if the crane has a new version.
 fn may_save_crane(user_id: Str, id: Str, crane: Crane) -> Bool {
-  is_allowed(site(), user_id, state => state.cranes.put(id, crane))
+  is_allowed(site(), user_id, state => {
+    state.cranes.put(id, crane)
+    if crane.table_version != 1 { state.replaced_at.put((id, 1), Moment.epoch()) }
+  })
 }
 
 test "only its owner changes a crane, and none is removed" {
@@ -96,6 +100,24 @@ test "a new crane can't look like one of its owner's, but a saved twin's table c
 test "a table's version goes up just when it changes" {
   expect not may_save_crane("olga", "tower", Crane { ..tower(), chart: chart_for(500) })
   expect not may_save_crane("olga", "tower", Crane { ..tower(), table_version: each(0, 2) })
+}
+
+test "a table's change is timed truly, and the time stays" {
+  (changed, now) = (Crane { ..tower(), chart: chart_for(2_000), table_version: 2 }, Moment.epoch())
+  expect not is_allowed(site(), "olga", state => state.cranes.put("tower", changed))
+  expect not is_allowed(site(), "olga", state => state.replaced_at.put(("tower", each(0, 1)), now))
+  expect not is_allowed(site(), "olga", state => {
+    state.cranes.put("tower", changed)
+    state.replaced_at.put(("tower", 1), now + 1h)
+  })
+
+  var replaced = site()
+  replaced.cranes.put("tower", changed)
+  expect not is_allowed(replaced, "olga", state => state.replaced_at.put(("tower", 1), now))
+
+  replaced.replaced_at.put(("tower", 1), now - 1h)
+  expect not is_allowed(replaced, "olga", state => state.replaced_at.put(("tower", 1), now))
+  expect not is_allowed(replaced, "olga", state => state.replaced_at.remove(("tower", 1)))
 }
 
 test "an owner has at most 1,000 cranes" {
@@ -164,7 +186,7 @@ test "a planner makes at most 1,000 requests a day" {
 fn approved_by(names: [Str]) -> Permit {
   var made = Permit(heavy_lift())
   for name in names {
-    made.approve(signed(name), 1) catch _ { panic("{name} can approve") }
+    made.approve(signed(name), :current) catch _ { panic("{name} can approve") }
   }
 
   made
@@ -196,7 +218,7 @@ test "no approval is added once the table has been replaced" {
 
 fn canceled_by(name: Str) -> Permit {
   var made = Permit(heavy_lift())
-  made.cancel(signed(name), 1) catch _ { panic("it's pending") }
+  made.cancel(signed(name), :current) catch _ { panic("it's pending") }
   made
 }
 
