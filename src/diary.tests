@@ -3,8 +3,8 @@
 import time
 import server/scenarios { Reply, checkpoint, move_clock, send_sigterm, start, stored_rows }
 import ./main {
-  Site, approve, cancel, paths_in, table_json, during, is_refused, lift_json, open_site, path_of,
-  today_at, window_json, with_server,
+  Site, with_old_store, with_new_token, approve, cancel, paths_in, table_json, during, is_refused,
+  lift_json, open_site, path_of, today_at, window_json, with_server,
 }
 
 fn set_clock(clock: Str) {
@@ -170,5 +170,39 @@ test "changes of a table that end no permit don't pile up in the store" with sce
     _ = book(site, during("08:00", "09:00"))
     for percent in 70..75 { site.set_table(table_json(percent: percent)) }
     expect stored_rows("replaced_at").size == 1
+  })
+}
+
+// This is how the build that wrote the old store listed its permits, one of each status.
+const old_permits: Str = embed "../test/before_windows/permits.json"
+
+test "case 8: permits from before there were windows have ended, and stay as they are"
+    with scenarios {
+  with_old_store(() => {
+    set_clock("07:00")
+    (olga, pat, ann) = (with_new_token("olga"), with_new_token("pat"), with_new_token("ann"))
+    crane = "/cranes/{pat.get("/cranes").text_at("cranes.0.id")}"
+    site = Site { olga, pat, ann, bo: ann, crane }
+
+    expected = old_permits
+      .replace("\n", "")
+      .replace(`"pending"`, `"expired"`)
+      .replace(`"approved"`, `"expired"`)
+    expect pat.get("/permits").body == expected
+    expired = paths_in(pat.get("/permits?status=expired"))
+    expect expired.size == 2
+    for path in expired { expect is_refused(cancel(pat, path), 409, "already_ended") }
+
+    // The table is changed with or without a new permit on it.
+    page = if each(true, false) {
+      expect book(site, during("08:00", "09:00")).status() == 201
+      "/permits?from={pat.get("/permits?limit=1").text_at("next")}"
+    } else {
+      "/permits"
+    }
+
+    site.set_table(table_json(percent: 75))
+    start([])
+    expect pat.get(page).body == expected
   })
 }
