@@ -64,3 +64,11 @@ pub fn check_may_cancel(state: State, tx: Tx, stored: Permit) {
     fail error.forbidden("only its requester, an approver or the crane's owner can cancel a permit")
   }
 }
+
+pub fn check_may_complete(state: State, tx: Tx, stored: Permit) {
+  claim succeeds == state.has_a_say_in(tx.user_id, stored)
+
+  if not state.may_cancel(tx.user_id, stored) {
+    fail error.forbidden("only those who can cancel a permit can complete it")
+  }
+}

@@ -1,10 +1,13 @@
 // Scenes about when a lift may go ahead. Those that are numbered are the cases of the ticket that
 // gave each lift a window.
+import tasks
 import time
-import server/scenarios { Reply, checkpoint, move_clock, send_sigterm, start, stored_rows }
+import server/scenarios {
+  Reply, checkpoint, move_clock, power_loss, send_sigterm, start, stored_rows,
+}
 import ./main {
-  Site, with_old_store, with_new_token, approve, cancel, paths_in, table_json, during, is_refused,
-  lift_json, open_site, path_of, today_at, window_json, with_server,
+  Site, complete, enroll, with_old_store, with_new_token, approve, cancel, paths_in, table_json,
+  during, is_refused, lift_json, open_site, path_of, today_at, window_json, with_server,
 }
 
 fn set_clock(clock: Str) {
@@ -54,6 +57,7 @@ test "case 1: a permit is scheduled, approved in its window, and then expired" w
     }
 
     expect is_refused(cancel(site.pat, path), 409, "already_ended")
+    expect is_refused(complete(site.pat, path), 409, "not_approved")
   })
 }
 
@@ -116,6 +120,64 @@ fn book_and_approve(site: Site, window: Str) -> Text {
   path = path_of(book(site, window))
   expect approve(site.ann, path).status() == 200
   path
+}
+
+test "case 4: an approved permit is completed once, by someone who may cancel it" with scenarios {
+  with_server(() => {
+    site = open_at_seven()
+    path = book_and_approve(site, during("08:00", "12:00"))
+    expect is_refused(complete(site.pat, path), 409, "not_approved")
+
+    set_clock("09:00")
+    expect complete(enroll("cy", ["planner"]), path).status() == 403
+    expect complete(site.pat, "/permits/unknown").status() == 404
+    reply = complete(site.pat, path)
+    expect reply.status() == 200 and reply.text_at("status") == "completed"
+    expect reply.text_at("completed.by") == "pat"
+    expect reply.text_at("completed.at").starts_with("2027-03-01T09:00:00.")
+    expect is_refused(complete(site.pat, path), 409, "not_approved")
+    expect is_refused(cancel(site.pat, path), 409, "already_ended")
+    expect book(site, during("09:00", "11:00")).status() == 201
+
+    set_clock("13:00")
+    site.set_table(table_json(percent: 75))
+    expect site.pat.get(path).body == reply.body
+    expect paths_in(site.pat.get("/permits?status=completed")) == [path]
+  })
+}
+
+test "a completion ignores its Idempotency-Key, and works on a full disk" with scenarios {
+  with_server(() => {
+    site = open_at_seven()
+    path = book_and_approve(site, during("07:00", "08:00"))
+    site.fill_disk()
+
+    olga = site.olga.with_header("idempotency-key", each("k", "k".repeat(2_000)))
+    expect complete(olga, path).status() == 200
+    expect is_refused(complete(olga, path), 409, "not_approved")
+
+    power_loss()
+    start([])
+    expect site.status_of(path) == "completed"
+  })
+}
+
+test "of a completion, a cancellation and a new table at once, one ends the permit" with scenarios {
+  with_server(() => {
+    site = open_at_seven()
+    path = book_and_approve(site, during("07:00", "08:00"))
+    statuses = simulate(only: [], () => tasks.map_index(3, i => match i {
+      0 => complete(site.pat, path).status()
+      1 => cancel(site.bo, path).status()
+      else => site.olga.put("{site.crane}/table", table_json(3_000)).status()
+    }))
+
+    expect statuses == match site.status_of(path) {
+      "completed" => [200, 409, 200]
+      "canceled" => [409, 200, 200]
+      else => [409, 409, 200]
+    }
+  })
 }
 
 test "case 5: a pending permit expires while the server is down" with scenarios {

@@ -564,6 +564,8 @@ test "nothing that races with a lower table is left standing" with scenarios {
 
 pub fn cancel(client: TestClient, path: Str) -> Reply { client.post("{path}/cancel", "") }
 
+pub fn complete(client: TestClient, path: Str) -> Reply { client.post("{path}/complete", "") }
+
 test "its requester, an approver or the crane's owner can cancel a permit" with scenarios {
   with_server(() => {
     site = open_site()
@@ -754,7 +756,7 @@ test "whatever fails, a token or a role that was taken away stays away" with sce
 }
 
 // The store still has the room that it set aside. `set_disk_fault(:full)` would take that too.
-fn Site.fill_disk(self) {
+pub fn Site.fill_disk(self) {
   scenarios.main_host().edit_disk(disk => { disk.free_bytes = 0 })
   expect is_refused(@ask(lift_json(1)), 507, "full")
 }
@@ -854,6 +856,9 @@ test "the log names the person, crane or permit of each change that's saved" wit
     path = site.heavy_permit()
     _ = approve(site.ann, path)
     _ = cancel(site.ann, path)
+    done = site.light_permit()
+    _ = approve(site.ann, done)
+    _ = complete(site.ann, done)
     site.set_table(table_json(0))
     _ = admin().put("/people/ann/roles", `{"roles":[]}`)
     _ = with_new_token("bo")
@@ -864,6 +869,7 @@ test "the log names the person, crane or permit of each change that's saved" wit
       "saved a request for crane {crane}",
       "added an approval to permit {permit}",
       "canceled permit {permit}",
+      "completed permit {done.trim_prefix("/permits/")}",
       "set the table of crane {crane}",
       "set the roles of ann",
       "replaced the token of bo",
@@ -919,6 +925,9 @@ fn set_up_crew(name: Str) -> Customer {
   _ = owner.put("{crane}/table", table_json(5_000))
   _ = planner.post("{crane}/permits", lift_json(9_000))
   _ = cancel(planner, path_of(planner.post("{crane}/permits", lift_json(100))))
+  done = path_of(planner.post("{crane}/permits", lift_json(100)))
+  _ = approve(approver, done)
+  _ = complete(planner, done)
   _ = approve(approver, path_of(planner.post("{crane}/permits", lift_json(100))))
   _ = approve(approver, path_of(all_rounder.post("{crane}/permits", lift_json(4_500))))
   _ = planner.post("{crane}/permits", lift_json(4_500))

@@ -41,6 +41,7 @@ type Action =
   | ask(Who, Which, Lift, Hours)
   | approve(Who, Age)
   | cancel(Who, Age)
+  | complete(Who, Age)
   | set_table(Who, Which, Rows, Share)
   | resend_table(Which)
   | set_roles(Who, Roles)
@@ -68,6 +69,7 @@ data Permit {
   status: Text,
   approvers: List<Who> = [],
   canceled_by: Who? = none,
+  completed_by: Who? = none,
 }
 
 fn Permit.is_open(self) -> Bool { @status is "pending" | "scheduled" | "approved" }
@@ -156,6 +158,23 @@ fn Desk.cancel(edit self, who: Who, age: Age) {
   permit.canceled_by = who
 }
 
+fn Desk.complete(edit self, who: Who, age: Age) {
+  person = @people[Int(who)]
+  edit permit = @permits[@permits.size - 1 - age]
+  reply = person.client.post("/permits/{permit.id}/complete", "")
+  owns_crane = person.roles.owner and @cranes[Int(permit.crane)].owner == who
+  if not person.has_token { return expect_status(reply, 401) }
+  if not (who == permit.by or person.roles.approver or owns_crane) {
+    return expect_status(reply, 403)
+  }
+
+  if permit.status != "approved" { return expect_status(reply, 409) }
+
+  expect_status(reply, 200)
+  permit.status = "completed"
+  permit.completed_by = who
+}
+
 fn Desk.set_table(edit self, who: Who, which: Which, rows: [Row], percent: Int) {
   person = @people[Int(who)]
   edit crane = @cranes[Int(which)]
@@ -196,6 +215,7 @@ fn Desk.act(edit self, action: Action) {
     :ask(who, which, lift, hours) => @ask(who, which, lift, hours)
     :approve(who, age) => @approve(who, age)
     :cancel(who, age) => @cancel(who, age)
+    :complete(who, age) => @complete(who, age)
     :set_table(who, which, rows, share) => @set_table(who, which, rows.list(), share.percent)
     :resend_table(which) => {
       crane = copy @cranes[Int(which)]
@@ -241,11 +261,12 @@ fn Desk.expect_same_permits(self) {
     expect shown.at("approvals").items().map(approval => approval.at("by").text())
       == permit.approvers.map(who => "{who}")
     expect shown.at("canceled").at("by").opt_text() == permit.canceled_by.map(who => "{who}")
+    expect shown.at("completed").at("by").opt_text() == permit.completed_by.map(who => "{who}")
   }
 }
 
-// Everyone starts with every role. Of the three permits, one is light, one is heavy, and one is
-// heavy and has its first approval.
+// Everyone starts with every role. Of the three permits, one is light and approved, one is heavy,
+// and one is heavy and has its first approval.
 fn open_desk() -> Desk {
   roles = Roles { owner: true, planner: true, approver: true }
   people =
@@ -277,6 +298,7 @@ fn open_desk() -> Desk {
     Hours { from: 1, length: 2 },
   )
   desk.approve(:ann, 0)
+  desk.approve(:ann, 2)
   desk
 }
 

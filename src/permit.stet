@@ -42,6 +42,7 @@ pub type Permit {
   pub readonly application: Application,
   pub readonly approvals: List<Signature> = [],
   pub readonly canceled: Signature? = none,
+  pub readonly completed: Signature? = none,
 }
   // Nobody approves their own request.
   claim every approval in @approvals { approval.by != @application.requested.by }
@@ -55,23 +56,32 @@ pub fn Permit.new(take application: Application) -> Permit {
   claim result.application == application
     and result.approvals.is_empty()
     and result.canceled is none
+    and result.completed is none
 
   Permit { application }
 }
 
 // Whether the permit itself says that it has ended, whatever the time and its crane's table.
 pub fn Permit.is_settled(self) -> Bool {
-  approvals_needed(@application.verdict) is none or @canceled is not none
+  approvals_needed(@application.verdict) is none or @canceled is not none or @completed is not none
 }
 
-pub type Status = refused | pending | scheduled | approved | canceled | superseded | expired
+pub type Status =
+  | refused
+  | pending
+  | scheduled
+  | approved
+  | canceled
+  | superseded
+  | expired
+  | completed
 
 pub fn Status.is_open(self) -> Bool {
   claim result == (self is :pending | :scheduled | :approved)
 
   match self {
     :pending | :scheduled | :approved => true
-    :refused | :canceled | :superseded | :expired => false
+    :refused | :canceled | :superseded | :expired | :completed => false
   }
 }
 
@@ -85,7 +95,7 @@ pub fn Permit.status(self, chart: TableState, now: Moment) -> Status {
   spec needs_one = @application.verdict is :needs_one_approver
   spec needs_two = @application.verdict is :needs_two_approvers
   spec is_signed = (needs_one and @approvals.size == 1) or (needs_two and @approvals.size == 2)
-  spec stands = (needs_one or needs_two) and @canceled is none
+  spec stands = (needs_one or needs_two) and @canceled is none and @completed is none
   spec is_open = stands and chart is :current and not @application.is_over(now)
   spec has_begun = @application.window is some(window) and window.starts_at <= now
 
@@ -101,9 +111,12 @@ pub fn Permit.status(self, chart: TableState, now: Moment) -> Status {
   claim (result is :expired) == (stands and not is_open and not was_replaced_first)
   claim (result is :refused) == (@application.verdict is :outside_table | :overweight)
   claim (result is :canceled) == ((needs_one or needs_two) and @canceled is not none)
+  claim (result is :completed)
+    == ((needs_one or needs_two) and @canceled is none and @completed is not none)
 
   needed = approvals_needed(@application.verdict) else return :refused
   if @canceled is not none { return :canceled }
+  if @completed is not none { return :completed }
   match chart {
     :replaced(some(at)) if @application.is_over(at) => :expired
     :replaced(_) => :superseded
@@ -114,7 +127,12 @@ pub fn Permit.status(self, chart: TableState, now: Moment) -> Status {
   }
 }
 
-pub type Refusal = own_request | already_approved | not_pending(Status) | already_ended(Status)
+pub type Refusal =
+  | own_request
+  | already_approved
+  | not_pending(Status)
+  | already_ended(Status)
+  | not_approved(Status)
 
 pub fn Permit.approve(edit self, approval: Signature, chart: TableState) {
   claim succeeds
@@ -122,7 +140,7 @@ pub fn Permit.approve(edit self, approval: Signature, chart: TableState) {
       and approval.by != @application.requested.by
       and (old @approvals).all(earlier => earlier.by != approval.by))
   claim if succeeds { @approvals == old @approvals + [approval] } else { identical(self, old self) }
-  claim @application == old @application and @canceled == old @canceled
+  claim identical(self, Permit { ..old self, approvals: @approvals })
 
   if approval.by == @application.requested.by { fail Refusal.own_request }
   if @approvals.any(earlier => earlier.by == approval.by) { fail Refusal.already_approved }
@@ -136,7 +154,7 @@ pub fn Permit.approve(edit self, approval: Signature, chart: TableState) {
 pub fn Permit.cancel(edit self, signature: Signature, chart: TableState) {
   claim succeeds == old @status(chart, signature.at).is_open()
   claim if succeeds { @canceled == signature } else { identical(self, old self) }
-  claim @application == old @application and @approvals == old @approvals
+  claim identical(self, Permit { ..old self, canceled: @canceled })
 
   // No table and no time brings a canceled lift back.
   claim if succeeds {
@@ -149,4 +167,15 @@ pub fn Permit.cancel(edit self, signature: Signature, chart: TableState) {
   if not status.is_open() { fail Refusal.already_ended(status) }
 
   @canceled = signature
+}
+
+pub fn Permit.complete(edit self, signature: Signature, chart: TableState) {
+  claim succeeds == (old @status(chart, signature.at) is :approved)
+  claim if succeeds { @completed == signature } else { identical(self, old self) }
+  claim identical(self, Permit { ..old self, completed: @completed })
+
+  status = @status(chart, signature.at)
+  if status is not :approved { fail Refusal.not_approved(status) }
+
+  @completed = signature
 }

@@ -19,6 +19,7 @@ pub fn add_routes(edit router: http.Router<Text>) {
   router.write("POST /cranes/:id/permits", request_permit)
   router.write("POST /permits/:id/approve", approve)
   router.write("POST /permits/:id/cancel", cancel)
+  router.write("POST /permits/:id/complete", complete)
 }
 
 pub data SignatureView is Json { by: Text, at: Moment }
@@ -45,10 +46,16 @@ pub data PermitView is Json {
   approvals_needed: Int?,
   approvals: List<SignatureView>,
   canceled: SignatureView?,
+  completed: SignatureView?,
 }
 
 spec fn SignatureView.shows(self, signature: Signature) -> Bool {
   @by == signature.by and @at == signature.at
+}
+
+spec fn shows_if_signed(shown: SignatureView?, signed: Signature?) -> Bool {
+  signature = signed else return shown is none
+  shown is some(found) and found.shows(signature)
 }
 
 // An approver signs for what the permit shows, so every field has to be the stored permit's.
@@ -71,11 +78,8 @@ spec fn PermitView.shows(self, state: State, stored: Permit, now: Moment) -> Boo
     and (@approvals_needed is none) == (@verdict is :outside_table | :overweight)
     and @approvals.size == stored.approvals.size
     and every i in 0..@approvals.size { @approvals[i].shows(stored.approvals[i]) }
-    and match (@canceled, stored.canceled) {
-      (some(shown), some(signature)) => shown.shows(signature)
-      (none, none) => true
-      else => false
-    }
+    and shows_if_signed(@canceled, stored.canceled)
+    and shows_if_signed(@completed, stored.completed)
 }
 
 fn view(state: State, id: Str, stored: Permit, now: Moment) -> PermitView {
@@ -100,6 +104,7 @@ fn view(state: State, id: Str, stored: Permit, now: Moment) -> PermitView {
     approvals_needed: approvals_needed(application.verdict),
     approvals: stored.approvals.map(signature_view),
     canceled: stored.canceled.map(signature_view),
+    completed: stored.completed.map(signature_view),
   }
 }
 
@@ -225,6 +230,7 @@ fn explain(refusal: Refusal) -> error.Error {
       error.conflict("you have already approved this permit", code: "already_approved")
     :not_pending(status) => error.conflict("this permit is {status}", code: "not_pending")
     :already_ended(status) => error.conflict("this permit is {status}", code: "already_ended")
+    :not_approved(status) => error.conflict("this permit is {status}", code: "not_approved")
   }
 }
 
@@ -288,6 +294,37 @@ pub fn save_cancellation(edit state: State, tx: Tx, id: Str) -> PermitView {
   access.check_may_cancel(state, tx, stored)
   signature = Signature { by: tx.user_id, at: tx.now }
   stored.cancel(signature, state.table_state(stored)) catch refusal { fail explain(refusal) }
+  state.permits.put(id, stored)
+  view(state, id, stored, tx.now)
+}
+
+fn complete(caller: SignedIn<Text>, request: Request, id: Str) -> Response {
+  // Like a cancellation, this ends a permit, so no limit on keys or on room may refuse it.
+  database.write(request, rules.caller(caller).ignore_idempotency_key(), (state, tx) => {
+    tx.allow_when_full()
+    tx.log_after_commit("completed permit {id}")
+    http.json_of(200, save_completion(edit state, tx, id))
+  })
+}
+
+pub fn save_completion(edit state: State, tx: Tx, id: Str) -> PermitView {
+  spec before = old state
+  claim succeeds
+    == (before.status_by_id(id, tx.now) == :approved
+      and before.permits.row(id) is some(was)
+      and before.has_a_say_in(tx.user_id, was))
+  claim if succeeds {
+    state.status_by_id(id, tx.now) == :completed
+      and state.permits.row(id) is some(saved)
+      and result.id == id
+      and result.shows(state, saved, tx.now)
+      and state.permits.differs_only_at(before.permits, id)
+  }
+
+  var stored = error.found(state.permits.get(id))
+  access.check_may_complete(state, tx, stored)
+  signature = Signature { by: tx.user_id, at: tx.now }
+  stored.complete(signature, state.table_state(stored)) catch refusal { fail explain(refusal) }
   state.permits.put(id, stored)
   view(state, id, stored, tx.now)
 }

@@ -15,6 +15,7 @@ pub type Change =
   | request_permit(crane_id: Text, lift: Lift, window: Window)
   | approve(id: Text)
   | cancel(id: Text)
+  | complete(id: Text)
 
 type Outcome = crane(CraneView) | permit(PermitView) | refused(error.Error)
 
@@ -26,6 +27,7 @@ fn outcome_of(edit state: State, edit tx: Tx, change: Change) -> Outcome {
       :permit(permits.save_request(edit state, edit tx, id, lift, window))
     :approve(id) => :permit(permits.save_approval(edit state, tx, id))
     :cancel(id) => :permit(permits.save_cancellation(edit state, tx, id))
+    :complete(id) => :permit(permits.save_completion(edit state, tx, id))
   } catch refusal {
     :refused(refusal)
   }

@@ -206,6 +206,9 @@ pub State is saved_state.Stored {
       tx.keeps_rule("cancellations are genuine", cancellations_are_genuine(before, after, tx))
     proved require canceled
 
+    completed = tx.keeps_rule("completions are genuine", completions_are_genuine(before, after, tx))
+    proved require completed
+
     // Only the tests that break a rule on purpose skip the proof.
     if not tx.skips_proof {
       proved require if before.is_valid() { after.is_valid() }
@@ -324,6 +327,18 @@ fn cancellations_are_genuine(before: State, after: State, tx: Tx) -> Bool {
   })
 }
 
+// So is a completion, which only ends an approved permit.
+fn completions_are_genuine(before: State, after: State, tx: Tx) -> Bool {
+  after.permits.all_changes(before.permits, (_, old_permit, new_permit) => {
+    now = new_permit else return true
+    was = old_permit else return now.completed is none
+    now.completed == was.completed
+      or (before.status_of(was, tx.now) is :approved
+        and before.may_cancel(tx.user_id, was)
+        and now.completed == Signature { by: tx.user_id, at: tx.now })
+  })
+}
+
 // A request may run into these, and then gets 409 with the message.
 fn guard_quotas(before: State, after: State, edit tx: Tx) {
   within_crane_quota = after.cranes.all_new_values(
@@ -397,7 +412,9 @@ pub proof fn approved_is_safe_to_lift(
   spec load = lift.object_kg + lift.rigging_kg
   spec approvals = stored.approvals
 
-  claim stored.canceled is none and stored.application.table_version == crane.table_version
+  claim stored.canceled is none
+    and stored.completed is none
+    and stored.application.table_version == crane.table_version
   claim stored.application.window is some(window) and window.starts_at <= now < window.ends_at
   claim approvals.size >= 1
     and approvals.all(approval => approval.by != stored.application.requested.by)

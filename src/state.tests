@@ -239,6 +239,32 @@ test "a superseded permit isn't canceled, and a new one doesn't begin as cancele
   expect not may_save_permit(site(), "pat", canceled_by("pat"), id: "new")
 }
 
+fn completed_by(name: Str) -> Permit {
+  var made = approved_by(["ann", "bo"])
+  made.complete(signed(name), :current) catch _ { panic("it's approved") }
+  made
+}
+
+test "a completion is final, is of an approved permit, and is by someone who may cancel it" {
+  var state = site()
+  state.permits.put("heavy", approved_by(["ann", "bo"]))
+  for name in ["pat", "ann", "olga"] { expect may_save_permit(state, name, completed_by(name)) }
+  expect not may_save_permit(state, "otto", completed_by("otto"))
+  expect not may_save_permit(state, "ann", completed_by("bo"))
+  expect not is_allowed(
+    state,
+    "bo",
+    now: Moment.epoch() + 1ms,
+    it => it.permits.put("heavy", completed_by("bo")),
+  )
+
+  state.permits.put("heavy", approved_by(["ann"]))
+  expect not may_save_permit(state, "bo", completed_by("bo"))
+
+  state.permits.put("heavy", completed_by("ann"))
+  expect not may_save_permit(state, "bo", each(approved_by(["ann", "bo"]), completed_by("bo")))
+}
+
 test "no signature is backdated" {
   (user_id, id, saved) = each(
     ("pat", "new", Permit(heavy_lift())),
