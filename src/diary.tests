@@ -3,7 +3,7 @@
 import tasks
 import time
 import server/scenarios {
-  Reply, checkpoint, move_clock, power_loss, send_sigterm, start, stored_rows,
+  Reply, checkpoint, move_clock, wait, server_log, power_loss, send_sigterm, start, stored_rows,
 }
 import ./main {
   Site, complete, enroll, with_old_store, with_new_token, approve, cancel, paths_in, table_json,
@@ -266,5 +266,49 @@ test "case 8: permits from before there were windows have ended, and stay as the
     site.set_table(table_json(percent: 75))
     start([])
     expect pat.get(page).body == expected
+  })
+}
+
+test "setting the clock back reopens no permit, and changes no ending" with scenarios {
+  with_server(() => {
+    site = open_at_seven()
+    superseded = book_and_approve(site, during("08:00", "09:00"))
+    site.set_table(table_json(percent: 75))
+    expired = book_and_approve(site, window_json(today_at("08:00"), "2027-03-01T09:00:00.0005Z"))
+
+    // The window ends while the server is running, or while it's down.
+    set_clock("08:59:59")
+    if each(true, false) {
+      send_sigterm()
+      set_clock("10:00")
+      start([])
+    }
+
+    since = checkpoint()
+    wait(5s)
+    expect server_log(since.heard).is_empty()
+
+    set_clock("08:30")
+    expect site.status_of(expired) == "expired" and site.status_of(superseded) == "superseded"
+    expect is_refused(complete(site.pat, expired), 409, "not_approved")
+
+    site.set_table(table_json(percent: 80))
+    power_loss()
+    start([])
+    expect site.status_of(expired) == "expired" and site.status_of(superseded) == "superseded"
+  })
+}
+
+test "a permit expires on time even if the disk is too full to save that" with scenarios {
+  with_server(() => {
+    site = open_at_seven()
+    path = book_and_approve(site, during("07:00", "08:00"))
+    site.fill_disk()
+    set_clock("08:00")
+    wait(5s)
+    expect site.status_of(path) == "expired"
+
+    site.set_table(table_json(percent: 75))
+    expect site.status_of(path) == "expired"
   })
 }

@@ -38,11 +38,15 @@ pub table approvals_needed(verdict: Verdict) -> Int? {
   :needs_two_approvers          => 2
 }
 
+// How a permit ends if nobody cancels or completes it.
+pub type Lapse = expired | superseded
+
 pub type Permit {
   pub readonly application: Application,
   pub readonly approvals: List<Signature> = [],
   pub readonly canceled: Signature? = none,
   pub readonly completed: Signature? = none,
+  pub readonly lapse: Lapse? = none,  // See `settle`.
 }
   // Nobody approves their own request.
   claim every approval in @approvals { approval.by != @application.requested.by }
@@ -57,13 +61,17 @@ pub fn Permit.new(take application: Application) -> Permit {
     and result.approvals.is_empty()
     and result.canceled is none
     and result.completed is none
+    and result.lapse is none
 
   Permit { application }
 }
 
 // Whether the permit itself says that it has ended, whatever the time and its crane's table.
 pub fn Permit.is_settled(self) -> Bool {
-  approvals_needed(@application.verdict) is none or @canceled is not none or @completed is not none
+  approvals_needed(@application.verdict) is none
+    or @canceled is not none
+    or @completed is not none
+    or @lapse is not none
 }
 
 pub type Status =
@@ -85,6 +93,13 @@ pub fn Status.is_open(self) -> Bool {
   }
 }
 
+pub fn Lapse.status(self) -> Status {
+  match self {
+    :expired => :expired
+    :superseded => :superseded
+  }
+}
+
 // What has become of the table that a permit was checked against. One that was replaced before
 // there were windows has no time.
 pub type TableState = current | replaced(at: Moment?)
@@ -96,7 +111,7 @@ pub fn Permit.status(self, chart: TableState, now: Moment) -> Status {
   spec needs_two = @application.verdict is :needs_two_approvers
   spec is_signed = (needs_one and @approvals.size == 1) or (needs_two and @approvals.size == 2)
   spec stands = (needs_one or needs_two) and @canceled is none and @completed is none
-  spec is_open = stands and chart is :current and not @application.is_over(now)
+  spec is_open = stands and @lapse is none and chart is :current and not @application.is_over(now)
   spec has_begun = @application.window is some(window) and window.starts_at <= now
 
   // A lift that passed its check is approved when it has its approvals and its window has begun.
@@ -107,8 +122,9 @@ pub fn Permit.status(self, chart: TableState, now: Moment) -> Status {
   // Of a new table and the window's end, the one that came first counts.
   spec was_replaced_first =
     chart is :replaced(none) or (chart is :replaced(some(at)) and not @application.is_over(at))
-  claim (result is :superseded) == (stands and was_replaced_first)
-  claim (result is :expired) == (stands and not is_open and not was_replaced_first)
+  spec is_superseded = @lapse == :superseded or (@lapse is none and was_replaced_first)
+  claim (result is :superseded) == (stands and is_superseded)
+  claim (result is :expired) == (stands and not is_open and not is_superseded)
   claim (result is :refused) == (@application.verdict is :outside_table | :overweight)
   claim (result is :canceled) == ((needs_one or needs_two) and @canceled is not none)
   claim (result is :completed)
@@ -117,6 +133,8 @@ pub fn Permit.status(self, chart: TableState, now: Moment) -> Status {
   needed = approvals_needed(@application.verdict) else return :refused
   if @canceled is not none { return :canceled }
   if @completed is not none { return :completed }
+  if @lapse is some(lapse) { return lapse.status() }
+
   match chart {
     :replaced(some(at)) if @application.is_over(at) => :expired
     :replaced(_) => :superseded
@@ -178,4 +196,20 @@ pub fn Permit.complete(edit self, signature: Signature, chart: TableState) {
   if status is not :approved { fail Refusal.not_approved(status) }
 
   @completed = signature
+}
+
+// Saves that the permit has expired or been superseded, if it has. Until then, an expired one would
+// open again if the clock were set back.
+pub fn Permit.settle(edit self, chart: TableState, now: Moment) {
+  spec before = old @status(chart, now)
+  claim identical(self, Permit { ..old self, lapse: @lapse })
+  claim if not before.is_open() {
+    every later: TableState {
+      every any_time: Moment { @status(later, any_time) == before }
+    }
+  }
+
+  status = @status(chart, now)
+  if status is :expired { @lapse = :expired }
+  if status is :superseded { @lapse = :superseded }
 }

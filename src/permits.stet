@@ -3,6 +3,7 @@ import error
 import format
 import json { Json }
 import server/http { Created, Reply, Request, Response, SignedIn }
+import server/jobs
 import server/rules
 import server/saved_state { Tx }
 import server/verbs { Verbs }
@@ -20,7 +21,13 @@ pub fn add_routes(edit router: http.Router<Text>) {
   router.write("POST /permits/:id/approve", approve)
   router.write("POST /permits/:id/cancel", cancel)
   router.write("POST /permits/:id/complete", complete)
+  router.background(
+    () => jobs.when_due(database, s => s.permits.times(it => it.window_ends), settle)
+  )
 }
+
+// No status waits for this, so it leaves a full store's reserve for the changes that stop a lift.
+fn settle(edit state: State, edit tx: Tx, id: Str) { state.settle(id, tx.now) }
 
 pub data SignatureView is Json { by: Text, at: Moment }
 

@@ -67,6 +67,7 @@ pub data PermitIndexes {
   crane_id: store.Index<Text>,
   requester_and_day: store.Index<(Text, time.Date)>,
   unsettled: store.Index<(Text, Int)>,  // by crane and table version
+  window_ends: store.Due,
 }
 
 pub PermitIndexes is store.Indexes<Text, Permit> {
@@ -77,6 +78,7 @@ pub PermitIndexes is store.Indexes<Text, Permit> {
     if stored.is_settled() { return }
 
     @unsettled.add((application.crane_id, application.table_version))
+    @window_ends.add(application.window?.ends_at)
   }
 }
 
@@ -153,6 +155,12 @@ pub fn State.status_of(self, stored: Permit, now: Moment) -> Status {
   stored.status(@table_state(stored), now)
 }
 
+pub fn State.settle(edit self, id: Str, now: Moment) {
+  var stored = @permits.get(id) else panic("a permit is never removed")
+  stored.settle(@table_state(stored), now)
+  @permits.put(id, stored)
+}
+
 // Stopping a lift is the safe direction, so anyone with a say in it may.
 pub fn State.may_cancel(self, name: Str, stored: Permit) -> Bool {
   claim result == @has_a_say_in(name, stored)
@@ -208,6 +216,9 @@ pub State is saved_state.Stored {
 
     completed = tx.keeps_rule("completions are genuine", completions_are_genuine(before, after, tx))
     proved require completed
+
+    lapsed = tx.keeps_rule("lapses are genuine", lapses_are_genuine(before, after, tx))
+    proved require lapsed
 
     // Only the tests that break a rule on purpose skip the proof.
     if not tx.skips_proof {
@@ -336,6 +347,16 @@ fn completions_are_genuine(before: State, after: State, tx: Tx) -> Bool {
       or (before.status_of(was, tx.now) is :approved
         and before.may_cancel(tx.user_id, was)
         and now.completed == Signature { by: tx.user_id, at: tx.now })
+  })
+}
+
+// A lapse only saves the status that a permit already has.
+fn lapses_are_genuine(before: State, after: State, tx: Tx) -> Bool {
+  after.permits.all_changes(before.permits, (_, old_permit, new_permit) => {
+    now = new_permit else return true
+    was = old_permit else return now.lapse is none
+    now.lapse == was.lapse
+      or (now.lapse is some(lapse) and lapse.status() == before.status_of(was, tx.now))
   })
 }
 

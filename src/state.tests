@@ -265,6 +265,25 @@ test "a completion is final, is of an approved permit, and is by someone who may
   expect not may_save_permit(state, "bo", each(approved_by(["ann", "bo"]), completed_by("bo")))
 }
 
+fn lapsed(chart: TableState) -> Permit {
+  var made = Permit(heavy_lift())
+  made.settle(chart, Moment.epoch() + 1h)
+  made
+}
+
+test "a lapse is final, and only saves the status that a permit has" {
+  (expired, superseded) = (lapsed(:current), lapsed(:replaced(Moment.epoch())))
+  end = Moment.epoch() + 1h
+  expect is_allowed(site(), "", now: end, state => state.permits.put("heavy", expired))
+  expect not is_allowed(site(), "", now: end - 1ms, state => state.permits.put("heavy", expired))
+  expect not is_allowed(site(), "", now: end, state => state.permits.put("heavy", superseded))
+  expect not may_save_permit(site(), "pat", expired, id: "new")
+
+  var ended = site()
+  ended.permits.put("heavy", expired)
+  expect not may_save_permit(ended, "ann", each(Permit(heavy_lift()), superseded))
+}
+
 test "no signature is backdated" {
   (user_id, id, saved) = each(
     ("pat", "new", Permit(heavy_lift())),
