@@ -122,6 +122,31 @@ fn book_and_approve(site: Site, window: Str) -> Text {
   path
 }
 
+fn is_booked_by(reply: Reply, holder: Reply) -> Bool {
+  is_refused(reply, 409, "crane_booked") and reply.text_at("message").contains(holder.text_at("id"))
+}
+
+test "case 3: an open permit holds its crane, and no other" with scenarios {
+  with_server(() => {
+    site = open_at_seven()
+    (p, q) = (book(site, during("10:00", "12:00")), book(site, during("08:00", "10:00")))
+    expect p.status() == 201 and q.status() == 201
+
+    across = during("09:00", "11:00")
+    expect is_booked_by(book(site, across), q) and count_permits(site) == 2
+    for (reply, status) in [
+      (book(site.with_other_crane(), across), "pending"),
+      (book(site, across, 3_900), "refused"),
+    ] {
+      expect reply.status() == 201 and reply.text_at("status") == status
+    }
+
+    _ = cancel(site.pat, path_of(q))
+    expect is_booked_by(book(site, across), p)
+    expect book(site, during("08:00", "10:00")).status() == 201
+  })
+}
+
 test "case 4: an approved permit is completed once, by someone who may cancel it" with scenarios {
   with_server(() => {
     site = open_at_seven()
@@ -210,6 +235,44 @@ test "case 6: of its window's end and a new table, the first ends a permit" with
     start([])
     expect site.status_of(x) == "expired" and site.status_of(y) == "superseded"
     expect paths_in(site.pat.get("/permits?status=expired")) == [x]
+  })
+}
+
+test "case 7: of twenty requests at once for one window, one is saved" with scenarios {
+  with_server(() => {
+    site = open_at_seven()
+    replies =
+      simulate(only: [], () => tasks.map_index(20, _ => book(site, during("08:00", "09:00"))))
+    [saved] = replies.filter(reply => reply.status() == 201) else panic("just one is saved")
+    expect replies.count(reply => is_booked_by(reply, saved)) == 19 and count_permits(site) == 1
+  })
+}
+
+test "a permit frees its crane however it ends" with scenarios {
+  with_server(() => {
+    site = open_at_seven()
+    path = book_and_approve(site, during("07:00", "09:00"))
+    expect is_refused(book(site, during("06:00", "10:00")), 409, "crane_booked")
+    match each(0..4) {
+      0 => _ = cancel(site.pat, path)
+      1 => _ = complete(site.pat, path)
+      2 => site.set_table(table_json(percent: 75))
+      else => set_clock("09:00")
+    }
+
+    expect book(site, during("06:00", "10:00")).status() == 201
+  })
+}
+
+test "a permit that has just been booked over stays expired if the clock is set back"
+    with scenarios {
+  with_server(() => {
+    site = open_at_seven()
+    first = book_and_approve(site, during("07:00", "08:00"))
+    set_clock("08:00")
+    second = book_and_approve(site, during("07:00", "09:00"))
+    set_clock("07:30")
+    expect site.status_of(first) == "expired" and site.status_of(second) == "approved"
   })
 }
 

@@ -280,6 +280,8 @@ pub fn during(from: Str, to: Str) -> Text { window_json(today_at(from), today_at
 // A scene starts just after 09:00.
 fn this_morning() -> Text { during("09:00", "13:00") }
 
+fn at_hour(hour: Int) -> Text { during("{hour}:00", "{hour}:30") }
+
 pub fn lift_json(
   object_kg: Int,
   rigging_kg: Int = 200,
@@ -292,6 +294,11 @@ pub fn lift_json(
 fn with_window(lift: Str) -> Text { lift.replace("}", ",{this_morning()}}") }
 
 pub fn Site.ask(self, lift: Str) -> Reply { @pat.post("{@crane}/permits", lift) }
+
+// The same people, with a new crane of Olga's.
+pub fn Site.with_other_crane(self) -> Site {
+  Site { ..self, crane: "/cranes/{register(@olga, "Crawler").text_at("id")}" }
+}
 
 pub fn path_of(reply: Reply) -> Text { "/permits/{reply.text_at("id")}" }
 
@@ -306,8 +313,10 @@ test "a request is checked with its rigging, against the lower of two rows" with
       and reply.text_at("requested.by") == "pat"
     expect site.ann.get(path_of(reply)).body == reply.body
 
-    expect site.ask(lift_json(3_000)).text_at("verdict") == "needs_two_approvers"
-    expect site.ask(lift_json(3_800)).text_at("verdict") == "needs_two_approvers"
+    expect site.ask(lift_json(3_000, window: at_hour(14))).text_at("verdict")
+      == "needs_two_approvers"
+    expect site.ask(lift_json(3_800, window: at_hour(15))).text_at("verdict")
+      == "needs_two_approvers"
     expect is_refused(site.ann.post("{site.crane}/permits", lift_json(1)), 403, "missing_role")
     expect site.pat.post("/cranes/unknown/permits", lift_json(1)).status() == 404
   })
@@ -369,8 +378,8 @@ test "each limit takes its last value, and refuses the next" with scenarios {
       expect site.ask(last).status() == 201 and site.ask(next).status() == 400
     }
 
-    expect site.ask(lift_json(1).pad_end(65_536)).status() == 201
-    expect site.ask(lift_json(1).pad_end(65_537)).status() == 413
+    expect site.ask(lift_json(1, window: at_hour(14)).pad_end(65_536)).status() == 201
+    expect site.ask(lift_json(1, window: at_hour(14)).pad_end(65_537)).status() == 413
     expect register(site.olga, "x".repeat(200)).status() == 201
     expect register(site.olga, "x".repeat(201)).status() == 400
     expect site.pat.get("/permits?limit=200").status() == 200
@@ -378,9 +387,13 @@ test "each limit takes its last value, and refuses the next" with scenarios {
   })
 }
 
-fn Site.light_permit(self) -> Text { path_of(@ask(lift_json(2_999))) }
+fn Site.light_permit(self, window: Str = this_morning()) -> Text {
+  path_of(@ask(lift_json(2_999, window: window)))
+}
 
-fn Site.heavy_permit(self) -> Text { path_of(@ask(lift_json(3_000))) }
+fn Site.heavy_permit(self, window: Str = this_morning()) -> Text {
+  path_of(@ask(lift_json(3_000, window: window)))
+}
 
 pub fn Site.status_of(self, path: Str) -> Text { @pat.get(path).text_at("status") }
 
@@ -431,7 +444,7 @@ test "a refused lift can't be approved" with scenarios {
 test "losing the role stops new approvals, and leaves those already given" with scenarios {
   with_server(() => {
     site = open_site()
-    (first, second) = (site.heavy_permit(), site.heavy_permit())
+    (first, second) = (site.heavy_permit(), site.heavy_permit(at_hour(14)))
     _ = approve(site.ann, first)
     _ = admin().put("/people/ann/roles", `{"roles":[]}`)
     expect is_refused(approve(site.ann, second), 403, "missing_role")
@@ -496,7 +509,7 @@ pub fn Site.set_table(self, chart: Str) {
 test "a new table supersedes its crane's pending and approved permits, for good" with scenarios {
   with_server(() => {
     site = open_site()
-    (pending, approved) = (site.heavy_permit(), site.light_permit())
+    (pending, approved) = (site.heavy_permit(at_hour(14)), site.light_permit())
     refused = path_of(site.ask(lift_json(9_000)))
     other = register(site.olga, "Crawler").text_at("id")
     elsewhere = path_of(site.pat.post("/cranes/{other}/permits", lift_json(1)))
@@ -548,7 +561,7 @@ test "nothing that races with a lower table is left standing" with scenarios {
     site = open_site()
     path = site.light_permit()
     replies = simulate(only: [], () => tasks.map_index(3, i => match i {
-      0 => site.ask(lift_json(2_999))
+      0 => site.ask(lift_json(2_999, window: at_hour(14)))
       1 => approve(site.ann, path)
       else => site.olga.put("{site.crane}/table", table_json(3_000))
     }))
@@ -572,7 +585,7 @@ test "its requester, an approver or the crane's owner can cancel a permit" with 
     _ = admin().put("/people/pat/roles", `{"roles":["planner"]}`)
     outsider = enroll("otto", ["owner", "planner"])
     for client in [site.pat, site.bo, site.olga] {
-      (pending, approved) = (site.light_permit(), site.light_permit())
+      (pending, approved) = (site.light_permit(at_hour(14)), site.light_permit())
       _ = approve(site.ann, approved)
       for path in [pending, approved] {
         expect cancel(outsider, path).status() == 403 and cancel(admin(), path).status() == 403
@@ -678,7 +691,7 @@ pub fn paths_in(page: Reply) -> List<Text> {
 test "permits are listed newest first, by crane and by status" with scenarios {
   with_server(() => {
     site = open_site()
-    (first, second) = (site.light_permit(), site.heavy_permit())
+    (first, second) = (site.light_permit(), site.heavy_permit(at_hour(14)))
     other = register(site.olga, "Crawler").text_at("id")
     third = path_of(site.pat.post("/cranes/{other}/permits", lift_json(1)))
     _ = approve(site.ann, first)
@@ -699,7 +712,8 @@ test "permits are listed newest first, by crane and by status" with scenarios {
 }
 
 fn Site.ask_with_key(self, key: Int) -> Reply {
-  @pat.with_header("idempotency-key", "key-{key}").post("{@crane}/permits", lift_json(100))
+  @pat.with_header("idempotency-key", "key-{key}")
+    .post("{@crane}/permits", lift_json(100, window: at_hour(14 + key)))
 }
 
 // These three run many times, with a crash, a power loss, a full disk or a failed sync at
@@ -720,7 +734,7 @@ test "whatever fails, an acknowledged request is kept and a retry doesn't save i
 test "whatever fails, an acknowledged approval, cancellation or table is kept" with scenarios {
   with_server(() => {
     site = open_site()
-    (wanted, unwanted) = (site.light_permit(), site.light_permit())
+    (wanted, unwanted) = (site.light_permit(), site.light_permit(at_hour(14)))
     replies = simulate(() => [
       approve(site.ann, wanted),
       cancel(site.ann, unwanted),
@@ -758,7 +772,7 @@ test "whatever fails, a token or a role that was taken away stays away" with sce
 // The store still has the room that it set aside. `set_disk_fault(:full)` would take that too.
 pub fn Site.fill_disk(self) {
   scenarios.main_host().edit_disk(disk => { disk.free_bytes = 0 })
-  expect is_refused(@ask(lift_json(1)), 507, "full")
+  expect is_refused(@ask(lift_json(1, window: at_hour(23))), 507, "full")
 }
 
 fn longest_table_json(capacity_kg: Kilograms) -> Text {
@@ -770,7 +784,7 @@ test "on a full disk, a lift can still be canceled and a capacity lowered" with 
   with_server(() => {
     site = open_site()
     site.set_table(longest_table_json(10_000))
-    (first, second) = (site.light_permit(), site.light_permit())
+    (first, second) = (site.with_other_crane().light_permit(), site.light_permit())
     for path in [first, second] { _ = approve(site.ann, path) }
 
     site.fill_disk()
@@ -910,8 +924,8 @@ test "no route logs or saves a token that's sent in the wrong place" with scenar
   })
 }
 
-// A crew with one person in each role, whose set-up passes through each status. The next two tests
-// find the routes by themselves, including any that are added later.
+// A crew with one person in each role, whose set-up passes through each status but `expired`. The
+// next two tests find the routes by themselves, including any that are added later.
 fn set_up_crew(name: Str) -> Customer {
   owner = enroll("{name}-owner", ["owner"])
   planner = enroll("{name}-planner", ["planner"])
@@ -929,8 +943,15 @@ fn set_up_crew(name: Str) -> Customer {
   _ = approve(approver, done)
   _ = complete(planner, done)
   _ = approve(approver, path_of(planner.post("{crane}/permits", lift_json(100))))
-  _ = approve(approver, path_of(all_rounder.post("{crane}/permits", lift_json(4_500))))
-  _ = planner.post("{crane}/permits", lift_json(4_500))
+  _ = approve(
+    approver,
+    path_of(planner.post("{crane}/permits", lift_json(100, window: at_hour(14)))),
+  )
+  _ = approve(
+    approver,
+    path_of(all_rounder.post("{crane}/permits", lift_json(4_500, window: at_hour(15)))),
+  )
+  _ = planner.post("{crane}/permits", lift_json(4_500, window: at_hour(16)))
 
   Customer {
     people: [all_rounder, owner, planner, approver],

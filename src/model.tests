@@ -98,10 +98,19 @@ fn Desk.ask(edit self, who: Who, which: Which, lift: Lift, hours: Hours) {
   if lift.object_kg == 0 or ends <= starts or ends <= @hour { return expect_status(reply, 400) }
   if not person.roles.planner { return expect_status(reply, 403) }
 
-  expect_status(reply, 201)
   load = lift.object_kg + lift.rigging_kg
   capacity_kg = crane.capacity_at(lift.radius_m)
   limit = capacity_kg else 0
+  clashes = @permits.filter(held => {
+    held.crane == which and held.is_open() and max(starts, held.starts) < min(ends, held.ends)
+  })
+
+  if load <= limit and clashes.min_by(held => held.starts) is some(first) {
+    expect reply.text_at("error") == "crane_booked" and reply.text_at("message").contains(first.id)
+    return expect_status(reply, 409)
+  }
+
+  expect_status(reply, 201)
   @permits.push(Permit {
     id: reply.text_at("id"),
     crane: which,

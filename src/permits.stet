@@ -225,9 +225,22 @@ pub fn save_request(
     window,
   }
 
+  if approvals_needed(application.verdict) is not none {
+    if state.first_clash(crane_id, crane.table_version, window, tx.now) is some(holder) {
+      fail crane_booked(holder)
+    }
+
+    state.settle_since(crane_id, crane.table_version, window.starts_at, tx.now)
+  }
+
   (id, new) = (tx.new_id(), Permit(application))
   state.permits.insert(id, new)
   view(state, id, new, tx.now)
+}
+
+// A permit's id is made by the desk, so it's safe in a message and in the log.
+fn crane_booked(holder_id: Str) -> error.Error {
+  error.conflict(error.any_text("the crane is booked by permit {holder_id}"), code: "crane_booked")
 }
 
 fn explain(refusal: Refusal) -> error.Error {

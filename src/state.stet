@@ -6,6 +6,7 @@ import server/saved_state { Tx }
 import server/store
 import ./capacity { CapacityTable }
 import ./permit { Application, Permit, Signature, Status, TableState }
+import ./window { Window }
 
 // A person's name is their identity, so it has one spelling. It has no colon, unlike `admin_id`.
 pub type PersonName = Text
@@ -63,10 +64,15 @@ pub CraneIndexes is store.Indexes<Text, Crane> {
   }
 }
 
+// A crane's id, a version of its table, and the end of a window. A crane's bookings never overlap,
+// so this is also the order in which they start.
+pub type BookingKey = (Text, Int, Moment)
+
 pub data PermitIndexes {
   crane_id: store.Index<Text>,
   requester_and_day: store.Index<(Text, time.Date)>,
   unsettled: store.Index<(Text, Int)>,  // by crane and table version
+  bookings: store.Index<BookingKey>,
   window_ends: store.Due,
 }
 
@@ -78,7 +84,9 @@ pub PermitIndexes is store.Indexes<Text, Permit> {
     if stored.is_settled() { return }
 
     @unsettled.add((application.crane_id, application.table_version))
-    @window_ends.add(application.window?.ends_at)
+    window = application.window else return
+    @bookings.add((application.crane_id, application.table_version, window.ends_at))
+    @window_ends.add(window.ends_at)
   }
 }
 
@@ -155,6 +163,30 @@ pub fn State.status_of(self, stored: Permit, now: Moment) -> Status {
   stored.status(@table_state(stored), now)
 }
 
+pub type Bookings = store.Iter<Text, Permit, store.InMemory, store.ByIndex<BookingKey>>
+
+// A crane's unsettled permits on this version of its table that end after `time`, earliest first.
+// With the current version and the present time, they're its open permits.
+pub fn State.bookings_after(self, crane_id: Str, version: Int, time: Moment) -> Bookings {
+  @permits.all_by(it => it.bookings).under((crane_id, version)).after((crane_id, version, time))
+}
+
+// Returns the id of the earliest open permit that overlaps this window on the crane's current
+// table.
+pub fn State.first_clash(self, crane_id: Str, version: Int, window: Window, now: Moment) -> Text? {
+  from = max(now, window.starts_at)
+  [(id, first)] = @bookings_after(crane_id, version, from).limit(1).to_list() else return none
+  if first.application.window is some(held) and held.overlaps(window) { id } else { none }
+}
+
+// Settles the crane's permits that have expired since `start`, which a window that began then would
+// overlap if the clock were set back. There are usually none, since each is settled as it expires.
+pub fn State.settle_since(edit self, crane_id: Str, version: Int, start: Moment, now: Moment) {
+  for id in @bookings_after(crane_id, version, start).through((crane_id, version, now)).keys() {
+    @settle(id, now)
+  }
+}
+
 pub fn State.settle(edit self, id: Str, now: Moment) {
   var stored = @permits.get(id) else panic("a permit is never removed")
   stored.settle(@table_state(stored), now)
@@ -227,6 +259,7 @@ pub State is saved_state.Stored {
     }
 
     tx.guard_rule("a new crane's name is its own", new_cranes_are_distinct(before, after))
+    tx.guard_rule("no crane is booked twice", new_bookings_are_free(before, after))
     guard_quotas(before, after, edit tx)
   }
 }
@@ -304,6 +337,22 @@ fn requests_are_checked(before: State, after: State, tx: Tx) -> Bool {
         and application.is_checked_against(crane.chart)
     },
   )
+}
+
+// Bookings are in order, so if a new one overlaps any other, that shows among the first two that
+// end after it starts.
+fn new_bookings_are_free(before: State, after: State) -> Bool {
+  after.permits.all_changes(before.permits, (id, old_permit, new_permit) => {
+    (none, some(new)) = (old_permit, new_permit) else return true
+    if new.is_settled() { return true }
+
+    Application { crane_id, table_version, .. } = new.application
+    window = new.application.window else return true
+    next = after.bookings_after(crane_id, table_version, window.starts_at).limit(2).to_list()
+    next.all(((other_id, other)) => {
+      other_id == id or (other.application.window is some(held) and not held.overlaps(window))
+    })
+  })
 }
 
 fn requests_are_kept(before: State, after: State) -> Bool {

@@ -129,8 +129,18 @@ test "an owner has at most 1,000 cranes" {
   })
 }
 
+fn idle_site() -> State {
+  var state = site()
+  state.permits.remove("heavy")
+  state
+}
+
 fn may_request(user_id: Str, application: Application, id: Str = "new") -> Bool {
-  is_allowed(site(), user_id, state => state.permits.put(id, Permit(application)))
+  is_allowed(
+    if id == "new" { idle_site() } else { site() },
+    user_id,
+    state => state.permits.put(id, Permit(application)),
+  )
 }
 
 test "a request is a planner's own, and is checked against the current table" {
@@ -158,18 +168,37 @@ test "a request is never edited or removed" {
   expect not is_allowed(site(), "pat", state => state.permits.remove("heavy"))
 }
 
+fn booking(from: Int, to: Int) -> Application {
+  Application { ..heavy_lift(), window: hours(from, to) }
+}
+
+test "a change books a crane just when no two windows then overlap" {
+  var state = idle_site()
+  state.permits.insert("held", Permit(booking(2, 4)))
+  (a, b) = (each(0..6), each(0..6))
+  (a_end, b_end) = (a + each(1, 3), b + each(1, 3))
+  is_clear = every hour in 0..9 {
+    [2 <= hour < 4, a <= hour < a_end, b <= hour < b_end].count(it => it) <= 1
+  }
+
+  expect is_clear == is_allowed(state, "pat", after => {
+    after.permits.insert("a", Permit(booking(a, a_end)))
+    after.permits.insert("b", Permit(booking(b, b_end)))
+  })
+}
+
 test "a planner makes at most 1,000 requests a day" {
   var busy = site()
-  for i in 2..1_000 { busy.permits.insert("{i}", Permit(heavy_lift())) }
+  for i in 2..1_000 { busy.permits.insert("{i}", Permit(booking(-i - 1, -i))) }
 
-  today = Permit(heavy_lift())
+  today = Permit(booking(1, 2))
   expect is_allowed(busy, "pat", state => state.permits.insert("last", today))
-  busy.permits.insert("last", today)
+  busy.permits.insert("last", Permit(booking(2, 3)))
   expect not is_allowed(busy, "pat", state => state.permits.insert("extra", today))
 
   // It's no limit on anyone else.
   busy.people.put("ann", Person { roles: [:planner], token_hash: none })
-  by_ann = Permit(Application { ..heavy_lift(), requested: signed("ann") })
+  by_ann = Permit(Application { ..booking(1, 2), requested: signed("ann") })
   expect is_allowed(busy, "ann", state => state.permits.insert("extra", by_ann))
 
   requested = Signature { by: "pat", at: Moment.epoch() + 24h }
@@ -201,7 +230,7 @@ test "approvals are only added, by an approver in their own name" {
   expect not may_save_permit(site(), "bo", approved_by(["ann"]))
   expect not may_save_permit(site(), "olga", approved_by(["olga"]))
   expect not may_save_permit(site(), each("ann", "bo"), approved_by(["ann", "bo"]))
-  expect not may_save_permit(site(), "pat", approved_by(["ann"]), id: "new")
+  expect not may_save_permit(idle_site(), "pat", approved_by(["ann"]), id: "new")
 
   var halfway = site()
   halfway.permits.put("heavy", approved_by(["ann"]))
@@ -286,7 +315,7 @@ test "a lapse is final, and only saves the status that a permit has" {
 
 test "no signature is backdated" {
   (user_id, id, saved) = each(
-    ("pat", "new", Permit(heavy_lift())),
+    ("pat", "new", Permit(booking(1, 2))),
     ("ann", "heavy", approved_by(["ann"])),
     ("ann", "heavy", canceled_by("ann")),
   )

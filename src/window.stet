@@ -16,6 +16,11 @@ pub fn Window.between(starts_at: Moment, ends_at: Moment) -> Window? {
   if is_window(starts_at, ends_at) { Window { starts_at, ends_at } } else { none }
 }
 
+// Windows that only touch don't overlap.
+pub fn Window.overlaps(self, other: Window) -> Bool {
+  @starts_at < other.ends_at and other.starts_at < @ends_at
+}
+
 // `time.parse` also takes offsets such as +01 and +0100, which aren't RFC 3339.
 pub fn parse_time(text: Str) -> Moment? {
   has_zone = text.ends_with("Z") or text.ends_with("z") or text.get(text.size - 3) == ':'

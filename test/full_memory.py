@@ -26,23 +26,28 @@ server = start(STET_MEMORY="32M")
 try:
     owner, planner = enroll("olga", "owner"), enroll("pat", "planner")
     ann, bo, cy = (enroll(name, "approver") for name in ["ann", "bo", "cy"])
-    crane = "/cranes/" + call(201, owner, "POST", "/cranes", {"name": "x", "table": table(500)})["id"]
-    first, second = (
-        "/permits/" + call(201, planner, "POST", f"{crane}/permits", LIFT)["id"] for _ in range(2)
+    cranes = [
+        "/cranes/" + call(201, owner, "POST", "/cranes", {"name": name, "table": table(500)})["id"]
+        for name in "xyz"
+    ]
+    first, second, third = (
+        "/permits/" + call(201, planner, "POST", f"{crane}/permits", LIFT)["id"] for crane in cranes
     )
-    for permit in [first, second]:
+    for permit in [first, second, third]:
         call(200, ann, "POST", f"{permit}/approve")
 
     fill_memory()
 
     call(200, planner, "POST", f"{first}/cancel")
-    call(200, owner, "PUT", f"{crane}/table", table(0))
+    call(200, owner, "PUT", f"{cranes[1]}/table", table(0))
+    call(200, planner, "POST", f"{third}/complete", None, "done")
     call(204, ADMIN, "DELETE", "/people/ann/token")
     call(200, ADMIN, "POST", "/people/bo/token")
     call(200, ADMIN, "PUT", "/people/cy/roles", {"roles": []})
 
     assert call(200, planner, "GET", first)["status"] == "canceled"
     assert call(200, planner, "GET", second)["status"] == "superseded"
+    assert call(200, planner, "GET", third)["status"] == "completed"
     call(401, ann, "GET", "/me")
     call(401, bo, "GET", "/me")
     assert call(200, cy, "GET", "/me")["roles"] == []

@@ -2,7 +2,7 @@
 """Cancels a permit, with an Idempotency-Key, when the built server has no room for that key."""
 from desk import call, enroll, send, start, window
 
-LIFT = {"radius_m": 0, "object_kg": 100, "rigging_kg": 0, **window(0)}
+LIFT = {"radius_m": 0, "object_kg": 100, "rigging_kg": 0}
 
 
 def table(capacity_kg, row_count):
@@ -28,8 +28,8 @@ try:
     crane, other = ("/cranes/" + call(201, by, "POST", "/cranes", small)["id"] for by in owners[:2])
 
     # It's a day's quota, sent as README.md advises.
-    ask = (planner, "POST", f"{crane}/permits", LIFT)
-    permit = "/permits/" + [call(201, *ask, f"ask-{i}")["id"] for i in range(1000)][0]
+    asks = [(planner, "POST", f"{crane}/permits", LIFT | window(i), f"ask-{i}") for i in range(1000)]
+    permit = "/permits/" + [call(201, *ask)["id"] for ask in asks][0]
     call(200, approver, "POST", f"{permit}/approve")
 
     # Cranes fill the memory, and then the keys of another owner's table changes take what's left.

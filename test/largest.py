@@ -32,12 +32,19 @@ try:
     path = f"/cranes/{crane['id']}"
 
     # A planner's whole quota for a day, which midnight in UTC would renew partway through.
-    lift = {"radius_m": 10_000, "object_kg": HEAVIEST - 1, "rigging_kg": 1, **window(0)}
-    ask = (planner, "POST", f"{path}/permits", lift)
+    lift = {"radius_m": 10_000, "object_kg": HEAVIEST - 1, "rigging_kg": 1}
+    ask = (planner, "POST", f"{path}/permits")
     day = time.gmtime().tm_yday
+
+    def book(hour):
+        """Asks twice, since a request that finds the crane booked doesn't count."""
+        id = call(201, *ask, lift | window(hour))["id"]
+        assert id in call(409, *ask, lift | window(hour))["message"]
+        return id
+
     with ThreadPoolExecutor(16) as pool:
-        ids = list(pool.map(lambda _: call(201, *ask)["id"], range(1000)))
-        status, _ = send(*ask)
+        ids = list(pool.map(book, range(1000)))
+        status, _ = send(*ask, lift | window(1000))
         assert status == 409 or time.gmtime().tm_yday != day, status
 
         approvals = [(token, "POST", f"/permits/{id}/approve") for id in ids for token in approvers]
@@ -48,12 +55,14 @@ try:
     server.wait()
     server = start()
     assert call(200, planner, "GET", path) == crane
-    approved = list_all(planner, "status=approved")
-    assert sorted(permit["id"] for permit in approved) == sorted(ids)
-    assert all(len(permit["approvals"]) == 2 for permit in approved)
+    approved, scheduled = list_all(planner, "status=approved"), list_all(planner, "status=scheduled")
+    assert [permit["id"] for permit in approved] == ids[:1]
+    assert sorted(permit["id"] for permit in scheduled) == sorted(ids[1:])
+    assert all(len(permit["approvals"]) == 2 for permit in approved + scheduled)
 
     call(200, owner, "PUT", f"{path}/table", table(1000, 99))
-    assert list_all(planner, f"crane_id={crane['id']}&status=approved") == []
+    for status in ["approved", "scheduled"]:
+        assert list_all(planner, f"crane_id={crane['id']}&status={status}") == []
 
     server.terminate()
     assert server.wait(30) == 0, "the server didn't stop cleanly"
