@@ -3,7 +3,8 @@
 import tasks
 import time
 import server/scenarios {
-  Reply, checkpoint, move_clock, wait, server_log, power_loss, send_sigterm, start, stored_rows,
+  Reply, anonymous, checkpoint, move_clock, wait, server_log, power_loss, send_sigterm, start,
+  stored_rows,
 }
 import ./main {
   Site, complete, enroll, with_old_store, with_new_token, approve, cancel, paths_in, table_json,
@@ -26,6 +27,8 @@ fn book(site: Site, window: Str, object_kg: Int = 1_000) -> Reply {
 }
 
 fn count_permits(site: Site) -> Int { site.pat.get("/permits").int_at("permits.size") }
+
+fn schedule_of(site: Site) -> List<Text> { paths_in(site.ann.get("{site.crane}/schedule")) }
 
 test "a window is shown in UTC, to the microsecond" with scenarios {
   with_server(() => {
@@ -141,6 +144,12 @@ test "case 3: an open permit holds its crane, and no other" with scenarios {
       expect reply.status() == 201 and reply.text_at("status") == status
     }
 
+    expect schedule_of(site) == [path_of(q), path_of(p)]
+    page = site.olga.get("{site.crane}/schedule?limit=1")
+    expect page.int_at("permits.size") == 1 and page.json_at("permits.0") == q.body
+    expect site.olga.get("{site.crane}/schedule?limit=1&from={page.text_at("next")}").body
+      == "\{\"permits\":[{p.body}]}"
+
     _ = cancel(site.pat, path_of(q))
     expect is_booked_by(book(site, across), p)
     expect book(site, during("08:00", "10:00")).status() == 201
@@ -229,6 +238,7 @@ test "case 6: of its window's end and a new table, the first ends a permit" with
     set_clock("09:30")
     site.set_table(table_json(percent: 75))
     expect site.status_of(x) == "expired" and site.status_of(y) == "superseded"
+    expect schedule_of(site).is_empty()
 
     set_clock("12:00")
     site.set_table(table_json(percent: 80))
@@ -245,6 +255,32 @@ test "case 7: of twenty requests at once for one window, one is saved" with scen
       simulate(only: [], () => tasks.map_index(20, _ => book(site, during("08:00", "09:00"))))
     [saved] = replies.filter(reply => reply.status() == 201) else panic("just one is saved")
     expect replies.count(reply => is_booked_by(reply, saved)) == 19 and count_permits(site) == 1
+    expect schedule_of(site) == [path_of(saved)]
+  })
+}
+
+test "a schedule's next page goes on from the same place as time passes" with scenarios {
+  with_server(() => {
+    site = open_at_seven()
+    paths = [("08:00", "09:00"), ("09:00", "10:00"), ("10:00", "11:00")].map(
+      ((from, to)) => path_of(book(site, during(from, to)))
+    )
+    next =
+      "{site.crane}/schedule?from={site.bo.get("{site.crane}/schedule?limit=1").text_at("next")}"
+    set_clock("08:30")
+    expect paths_in(site.bo.get(next)) == paths[1..]
+    set_clock("10:00")
+    expect paths_in(site.bo.get(next)) == paths[2..]
+  })
+}
+
+test "a schedule needs a known crane, a token and a page size in range" with scenarios {
+  with_server(() => {
+    site = open_site()
+    expect enroll("cy", []).get("{site.crane}/schedule").body == `{"permits":[]}`
+    expect site.pat.get("/cranes/unknown/schedule").status() == 404
+    expect anonymous().get("{site.crane}/schedule").status() == 401
+    expect site.pat.get("{site.crane}/schedule?limit={each(0, 201)}").status() == 400
   })
 }
 
@@ -315,7 +351,7 @@ test "case 8: permits from before there were windows have ended, and stay as the
       .replace(`"approved"`, `"expired"`)
     expect pat.get("/permits").body == expected
     expired = paths_in(pat.get("/permits?status=expired"))
-    expect expired.size == 2
+    expect expired.size == 2 and schedule_of(site).is_empty()
     for path in expired { expect is_refused(cancel(pat, path), 409, "already_ended") }
 
     // The table is changed with or without a new permit on it.

@@ -634,7 +634,7 @@ test "a cancellation that races with the last approval always stops the lift" wi
 test "no cache may keep a permit's status" with scenarios {
   with_server(() => {
     site = open_site()
-    for path in [site.light_permit(), "/permits"] {
+    for path in [site.light_permit(), "/permits", "{site.crane}/schedule"] {
       expect site.pat.get(path).header("cache-control") == "no-store"
     }
   })

@@ -274,6 +274,15 @@ fn Desk.expect_same_permits(self) {
   }
 }
 
+fn Desk.expect_same_schedules(self) {
+  for which in Which.all {
+    open = @permits.filter(permit => permit.crane == which and permit.is_open())
+    shown = json.parse(admin().get("/cranes/{@cranes[Int(which)].id}/schedule").body)
+    expect shown.at("permits").items().map(permit => permit.at("id").text())
+      == open.sorted_by(permit => permit.starts).map(permit => permit.id)
+  }
+}
+
 // Everyone starts with every role. Of the three permits, one is light and approved, one is heavy,
 // and one is heavy and has its first approval.
 fn open_desk() -> Desk {
@@ -318,6 +327,7 @@ test "the server agrees with a plain model of the desk" (actions: Actions) with 
     for action in actions {
       desk.act(action)
       desk.expect_same_permits()
+      desk.expect_same_schedules()
     }
   })
 }

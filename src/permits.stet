@@ -17,6 +17,7 @@ import ./window { parse_time, Window }
 pub fn add_routes(edit router: http.Router<Text>) {
   router.read("GET /permits", list)
   router.read("GET /permits/:id", show)
+  router.read("GET /cranes/:id/schedule", schedule)
   router.write("POST /cranes/:id/permits", request_permit)
   router.write("POST /permits/:id/approve", approve)
   router.write("POST /permits/:id/cancel", cancel)
@@ -159,6 +160,20 @@ fn list(_: SignedIn<Text>, request: Request, search: Search) -> PermitsPage {
         (id, stored) => search.view_if_found(state, id, stored, now),
       )
     }
+
+    PermitsPage { permits: page.items, next: page.next }
+  })
+}
+
+// `id` is the crane's. Its open permits come earliest first, and no ended one is read.
+fn schedule(_: SignedIn<Text>, request: Request, id: Str, wanted: paging.Wanted) -> PermitsPage {
+  now = Clock.now()
+  database.read(request, state => {
+    version = error.found(state.cranes.read(id, crane => crane.table_version))
+    page = state.bookings_after(id, version, now)
+      .page(wanted.from, wanted.limit, (permit_id, stored) => {
+        view(state, permit_id, stored, now)
+      })
 
     PermitsPage { permits: page.items, next: page.next }
   })

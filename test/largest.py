@@ -13,10 +13,10 @@ def table(row_count, percent):
     return {"rows": rows, "second_approver_percent": percent}
 
 
-def list_all(token, query):
+def list_all(token, query, path="/permits"):
     permits, cursor = [], ""
     while cursor is not None:
-        page = call(200, token, "GET", f"/permits?limit=200&{query}&from={cursor}")
+        page = call(200, token, "GET", f"{path}?limit=200&{query}&from={cursor}")
         permits += page["permits"]
         cursor = page.get("next")
     return permits
@@ -59,6 +59,7 @@ try:
     assert [permit["id"] for permit in approved] == ids[:1]
     assert sorted(permit["id"] for permit in scheduled) == sorted(ids[1:])
     assert all(len(permit["approvals"]) == 2 for permit in approved + scheduled)
+    assert [permit["id"] for permit in list_all(planner, "", f"{path}/schedule")] == ids
 
     call(200, owner, "PUT", f"{path}/table", table(1000, 99))
     for status in ["approved", "scheduled"]:
