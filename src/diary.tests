@@ -3,8 +3,8 @@
 import tasks
 import time
 import server/scenarios {
-  Reply, anonymous, checkpoint, move_clock, wait, server_log, power_loss, send_sigterm, start,
-  stored_rows,
+  Reply, anonymous, set_disk_fault, checkpoint, move_clock, wait, server_log, power_loss,
+  send_sigterm, start, stored_rows,
 }
 import ./main {
   Site, complete, enroll, with_old_store, with_new_token, approve, cancel, paths_in, table_json,
@@ -404,10 +404,33 @@ test "a permit expires on time even if the disk is too full to save that" with s
     path = book_and_approve(site, during("07:00", "08:00"))
     site.fill_disk()
     set_clock("08:00")
-    wait(5s)
     expect site.status_of(path) == "expired"
+    wait(5s)
 
     site.set_table(table_json(percent: 75))
     expect site.status_of(path) == "expired"
+  })
+}
+
+test "a permit that's completed at the last moment is never shown as expired" with scenarios {
+  with_server(() => {
+    site = open_at_seven()
+    path = book_and_approve(site, during("07:00", "08:00"))
+    set_clock("07:59:59")
+    wait(800ms)
+
+    // The window ends while the completion is on its way to the disk.
+    set_disk_fault(:slow(500ms))
+    seen = tasks.map_index(5, i => {
+      if i == 0 { return complete(site.pat, path).text_at("status") }
+      wait(300ms)
+      if i <= 2 {
+        site.status_of(path)
+      } else {
+        site.pat.get("/permits").text_at("permits.0.status")
+      }
+    })
+
+    expect seen == List.filled(5, "completed")
   })
 }

@@ -6,6 +6,7 @@ import server/http { Created, Reply, Request, Response, SignedIn }
 import server/jobs
 import server/rules
 import server/saved_state { Tx }
+import server/store
 import server/verbs { Verbs }
 import ./access
 import ./capacity { Kilograms, Lift, ObjectWeight, Percent, Radius, Verdict }
@@ -27,7 +28,8 @@ pub fn add_routes(edit router: http.Router<Text>) {
   )
 }
 
-// No status waits for this, so it leaves a full store's reserve for the changes that stop a lift.
+// A permit expires even if this can't be saved, so it leaves a full store's reserve for the changes
+// that stop a lift.
 fn settle(edit state: State, edit tx: Tx, id: Str) { state.settle(id, tx.now) }
 
 pub data SignatureView is Json { by: Text, at: Moment }
@@ -116,9 +118,25 @@ fn view(state: State, id: Str, stored: Permit, now: Moment) -> PermitView {
   }
 }
 
+const longest_save = 2s
+
+// Returns the time that a read goes by. If a window has just ended, a change from its last moment
+// may still be on its way to the disk, and the permit would show as expired and then as completed.
+// So this waits for `settle`, which is saved after any such change.
+fn settled_now() -> Moment {
+  var now = Clock.now()
+  _ = store.on_sync.wait_until(longest_save, () => {
+    now = Clock.now()
+    not database.state().has_unsettled_end(now - longest_save, now)
+  })
+
+  now
+}
+
 fn show(_: SignedIn<Text>, id: Str) -> PermitView {
+  now = settled_now()
   state = database.state()
-  view(state, id, error.found(state.permits.get(id)), Clock.now())
+  view(state, id, error.found(state.permits.get(id)), now)
 }
 
 data Search is http.Query {
@@ -143,7 +161,7 @@ fn Search.view_if_found(self, state: State, id: Str, stored: Permit, now: Moment
 
 // The newest come first.
 fn list(_: SignedIn<Text>, request: Request, search: Search) -> PermitsPage {
-  now = Clock.now()
+  now = settled_now()
   database.read(request, state => {
     page = if search.crane_id is some(crane_id) {
       rows = state.permits.all_with_key(it => it.crane_id, crane_id).reversed()

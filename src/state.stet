@@ -187,6 +187,10 @@ pub fn State.settle_since(edit self, crane_id: Str, version: Int, start: Moment,
   }
 }
 
+pub fn State.has_unsettled_end(self, from: Moment, to: Moment) -> Bool {
+  @permits.all_by(it => it.window_ends.index).from(from).through(to).limit(1).count() > 0
+}
+
 pub fn State.settle(edit self, id: Str, now: Moment) {
   var stored = @permits.get(id) else panic("a permit is never removed")
   stored.settle(@table_state(stored), now)
