@@ -228,18 +228,30 @@ pub fn save_request(
   lift: Lift,
   window: Window,
 ) -> PermitView {
-  claim succeeds
-    == (tx.now < window.ends_at
-      and old state.was_given(tx.user_id, :planner)
-      and state.cranes.row(crane_id) is not none)
+  spec before = old state
+  spec is_in_order = (old tx).now < window.ends_at
+    and before.was_given((old tx).user_id, :planner)
+    and before.cranes.row(crane_id) is not none
+  spec is_refused = before.cranes.row(crane_id) is some(checked)
+    and checked.chart.assess(lift) is :outside_table | :overweight
+  claim if is_in_order and fails {
+    not is_refused and any other: Text { before.holds_crane(other, crane_id, window, tx.now) }
+  }
+
   claim if succeeds {
-    state.permits.row(result.id) is some(saved)
+    is_in_order
+      and state.permits.row(result.id) is some(saved)
       and saved.application.crane_id == crane_id
       and saved.application.lift == lift
       and saved.application.window == window
       and result.shows(state, saved, tx.now)
-      and (old state.permits).row(result.id) is none
-      and state.permits.differs_only_at(old state.permits, result.id)
+      and before.permits.row(result.id) is none
+  }
+
+  claim if succeeds {
+    every other: Text {
+      other == result.id or state.at_most_settles(before, other, tx.now)
+    }
   }
 
   // This is tested inside the change, so a retry under a key gets its reply however late it comes.

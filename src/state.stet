@@ -171,20 +171,53 @@ pub fn State.bookings_after(self, crane_id: Str, version: Int, time: Moment) -> 
   @permits.all_by(it => it.bookings).under((crane_id, version)).after((crane_id, version, time))
 }
 
+// Whether this permit is open, and on the crane, for some of the window.
+pub spec fn State.holds_crane(self, id: Str, crane_id: Str, window: Window, now: Moment) -> Bool {
+  @status_by_id(id, now) is some(:pending | :scheduled | :approved)
+    and @permits.row(id) is some(stored)
+    and stored.application.crane_id == crane_id
+    and stored.application.window is some(held)
+    and held.overlaps(window)
+}
+
 // Returns the id of the earliest open permit that overlaps this window on the crane's current
 // table.
 pub fn State.first_clash(self, crane_id: Str, version: Int, window: Window, now: Moment) -> Text? {
+  claim if result is some(id) and @cranes.row(crane_id)?.table_version == version {
+    @holds_crane(id, crane_id, window, now)
+  }
+
   from = max(now, window.starts_at)
   [(id, first)] = @bookings_after(crane_id, version, from).limit(1).to_list() else return none
-  if first.application.window is some(held) and held.overlaps(window) { id } else { none }
+  held = first.application.window else panic("a booking has a window")
+  if now < held.ends_at and held.overlaps(window) { id } else { none }
 }
 
 // Settles the crane's permits that have expired since `start`, which a window that began then would
 // overlap if the clock were set back. There are usually none, since each is settled as it expires.
 pub fn State.settle_since(edit self, crane_id: Str, version: Int, start: Moment, now: Moment) {
+  claim identical(self, State { ..old self, permits: @permits })
+  claim every id: Text { @at_most_settles(old self, id, now) }
+
+  spec before = self
   for id in @bookings_after(crane_id, version, start).through((crane_id, version, now)).keys() {
+    invariant identical(self, State { ..before, permits: @permits })
+    invariant every other: Text { @at_most_settles(before, other, now) }
+
     @settle(id, now)
   }
+}
+
+// Whether a permit is as it was `before`, except that it may have saved the status that it had.
+pub spec fn State.at_most_settles(self, before: State, id: Str, now: Moment) -> Bool {
+  was = before.permits.row(id) else return @permits.row(id) is none
+  @permits.row(id) is some(saved)
+    and saved.application == was.application
+    and saved.approvals == was.approvals
+    and saved.canceled == was.canceled
+    and saved.completed == was.completed
+    and (saved.lapse == was.lapse
+      or (saved.lapse is some(lapse) and lapse.status() == before.stored_status(was, now)))
 }
 
 pub fn State.has_unsettled_end(self, from: Moment, to: Moment) -> Bool {
@@ -457,12 +490,15 @@ pub spec fn State.status_by_id(self, id: Str, now: Moment) -> Status? {
   @stored_status(try @permits.row(id), now)
 }
 
-// A permit that has ended shows the same status from then on, whatever else changes.
+// A permit that has ended shows the same status from then on, whatever else changes. It does even
+// if the clock is set back, unless it has expired and isn't settled yet.
 spec fn ended_permits_stay_ended(before: State, after: State, now: Moment) -> Bool {
   every id: Text {
     if before.status_by_id(id, now) is some(status) and not status.is_open() {
       every later: Moment {
-        if now <= later { after.status_by_id(id, later) == status }
+        if now <= later or status is not :expired or before.permits.row(id)?.lapse is not none {
+          after.status_by_id(id, later) == status
+        }
       }
     }
   }
