@@ -22,11 +22,6 @@ pub spec fn Window.covers(self, time: Moment) -> Bool { @starts_at <= time < @en
 pub fn Window.overlaps(self, other: Window) -> Bool {
   claim result == any time: Moment { @covers(time) and other.covers(time) }
 
-  spec latest_start = max(@starts_at, other.starts_at)
-  prove if @starts_at < other.ends_at and other.starts_at < @ends_at {
-    @covers(latest_start) and other.covers(latest_start)
-  }
-
   @starts_at < other.ends_at and other.starts_at < @ends_at
 }
 
