@@ -25,6 +25,12 @@ None.
 - `rigging_kg` has to be sent, even when it's 0.
 - A window includes its start and excludes its end. It lasts at most 24 hours, and has to end later
   than now by the server's clock. A bad one gets 400, even if the lift would have been refused.
+  Its times are kept to the microsecond, and finer digits are dropped. An offset needs its colon.
+- An expiry shows at once, and is saved just afterward, or at the next start. From then on it's final,
+  so permits that a fast clock expired stay expired once it's put right. A full disk puts that save
+  off, and until it's made, setting the clock back reopens the permit.
+- For up to 2 seconds after a window ends, reading permits waits for that save, so that a change from
+  its last moment isn't shown as an expiry. A disk that takes longer can still show that.
 - A pending, scheduled or approved permit is open, and holds its crane until it ends. A request that
   overlaps one gets 409, isn't saved, and doesn't count toward the quota. A refused lift is saved
   whether or not the crane is booked, and holds nothing.

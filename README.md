@@ -12,21 +12,28 @@ second, independent approver for lifts near the limit.
 It listens on http://127.0.0.1:8080 and keeps its data in data/. Set HOST, PORT or DATA to change
 those. Tokens travel in the clear, so put a TLS proxy in front before other machines call it.
 
-The admin enrolls people, an owner enters a crane, and a planner asks to lift 3,200 kg at 12.5 m.
-That's between the rows, so the capacity is 4,000 kg. The load is 80% of it, and takes two approvers.
+**Upgrading from a build without time windows expires every pending and approved permit.** They have
+no window, so their planners have to ask again. Other permits keep their status. Back up data/ first,
+since the old build won't start on it once this one has saved a permit.
+
+The admin enrolls people, an owner enters a crane, and a planner asks to lift 3,200 kg at 12.5 m in
+the next hour. That's between the rows, so the capacity is 4,000 kg. The load is 80% of it, and takes
+two approvers.
 
     post() { curl -s "127.0.0.1:8080$2" -H "Authorization: Bearer $1" --json "$3"; echo; }
     field() { python3 -c "import json, sys; print(json.load(sys.stdin)['$1'])"; }
     enroll() { post "$ADMIN_TOKEN" /people "{\"name\":\"$1\",\"roles\":[\"$2\"]}" | field token; }
+    in_hours() { python3 -c "import time; print(time.strftime('%FT%TZ', time.gmtime(time.time() + $1 * 3600)))"; }
     olga=$(enroll olga owner); pat=$(enroll pat planner)
     ann=$(enroll ann approver); bo=$(enroll bo approver)
 
     crane=$(post "$olga" /cranes '{"name": "Tower 1", "table": {"second_approver_percent": 80,
       "rows": [{"radius_m": 5, "capacity_kg": 10000}, {"radius_m": 20, "capacity_kg": 4000}]}}' | field id)
-    permit=$(post "$pat" "/cranes/$crane/permits" \
-      '{"radius_m": 12.5, "object_kg": 3000, "rigging_kg": 200}' | field id)
+    permit=$(post "$pat" "/cranes/$crane/permits" '{"radius_m": 12.5, "object_kg": 3000, "rigging_kg": 200,
+      "starts_at": "'$(in_hours 0)'", "ends_at": "'$(in_hours 1)'"}' | field id)
     post "$ann" "/permits/$permit/approve" '' | field status    # pending
     post "$bo" "/permits/$permit/approve" '' | field status     # approved
+    post "$pat" "/permits/$permit/complete" '' | field status   # completed
 
 ## Routes
 
@@ -44,15 +51,22 @@ and `approver`. The admin has none of them.
 | `POST /cranes` | an owner | Takes `name` and `table` |
 | `PUT /cranes/:id/table` | its owner | Takes `rows` and `second_approver_percent` |
 | `GET /cranes`, `GET /cranes/:id` | anyone signed in | Lists cranes, or shows one with its table |
-| `POST /cranes/:id/permits` | a planner | Takes `radius_m`, `object_kg` and `rigging_kg` |
+| `POST /cranes/:id/permits` | a planner | Takes `radius_m`, `object_kg`, `rigging_kg`, `starts_at` and `ends_at` |
+| `GET /cranes/:id/schedule` | anyone signed in | Lists its open permits, earliest start first |
 | `POST /permits/:id/approve` | an approver | Adds their approval |
-| `POST /permits/:id/cancel` | its requester, an approver or the crane's owner | Ends a pending or approved permit |
+| `POST /permits/:id/cancel` | its requester, an approver or the crane's owner | Ends an open permit |
+| `POST /permits/:id/complete` | the same | Records that an approved lift is done |
 | `GET /permits`, `GET /permits/:id` | anyone signed in | Lists the newest first, by `crane_id` and `status` if given, or shows one |
 | `GET /healthz` | anyone | Says that the server is ready |
 
 A list takes `limit` (up to 200), and `from`, which is the previous page's `next`. An error is
 `{"error": CODE, "message": TEXT}`. Retry a request under one `Idempotency-Key` to save it only once.
-An approval or a cancellation needs no key, and its repeat gets 409.
+An approval, a cancellation or a completion needs no key, and its repeat gets 409.
+
+A permit covers one lift in one window. `starts_at` and `ends_at` are RFC 3339 times, with `Z` or an
+offset. The end is after the start, by at most 24 hours, and later than now. A pending, scheduled or
+approved permit is *open*, and holds its crane from its start up to its end. A request that overlaps
+one gets 409 `crane_booked`, whose message has the earliest such permit's id.
 
 **Only the status `approved` permits a lift,** so read it just before lifting. A 201 only means that
 the request was recorded, even if it was refused.
@@ -61,12 +75,16 @@ the request was recorded, even if it was refused.
 |-|-|
 | `refused` | Its `verdict` is `overweight` or `outside_table`. It can never be approved |
 | `pending` | It has fewer `approvals` than `approvals_needed` |
+| `scheduled` | It has its approvals, and its window hasn't begun |
 | `approved` | The lift may go ahead |
+| `completed` | Someone closed it out |
+| `expired` | It was still open when its window ended |
 | `canceled` | Someone stopped it, for good |
-| `superseded` | The crane's table has changed since the request |
+| `superseded` | The crane's table changed while it was open |
 
-**Any change to a table, or to its share, supersedes that crane's pending and approved permits,**
+**Any change to a table, or to its share, supersedes that crane's open permits,**
 even if the lift would still pass. The approvers judged it by the old table, so the planner asks again.
+Whatever ends a permit first is its status for good.
 
 ## What's proved
 
@@ -81,23 +99,27 @@ The check of a lift:
 - A passed load is within the nearest row on each side, and adding weight never eases the verdict.
 
 After any sequence of changes, by any route, including one that's added later:
-- An approved permit is within its crane's table as it is now, and isn't canceled. It has an approver,
-  or two different ones at or above the share, and none of them is its requester.
-- A permit that's refused, canceled or superseded stays so.
-- Requests, approvals and cancellations are saved in the caller's own name, with the time of the
-  change, and none is edited or removed. Only a planner requests, and only an approver approves.
+- An approved permit is within its crane's table as it is now, and isn't canceled or completed. It has
+  an approver, or two different ones at or above the share, and none of them is its requester.
+- A permit is only approved inside the window that was requested, by the server's clock.
+- A permit that has ended keeps that status as time goes on. It does even if the clock is set back,
+  except for an expiry that isn't saved yet. That each is soon saved is only tested.
+- Requests, approvals, cancellations and completions are saved in the caller's own name, with the time
+  of the change, and none is edited or removed. Only a planner requests, and only an approver approves.
 - Only its owner changes a crane, and none is renamed. Only the admin changes people.
 
 Of each change that today's routes make:
-- A planner's request for a known crane is saved with the radius and weights that it was given.
+- A planner's request for a known crane, in a window that isn't over, is saved with the radius, weights
+  and window that it was given. It's only turned away if the lift passes its check and an open permit on
+  that crane overlaps it. That every overlap is found, and the earliest named, is only tested.
 - A pending permit takes the approval of any approver who didn't request it and hasn't yet approved
-  it, and is approved as soon as it has enough.
-- A pending or approved permit can be canceled by its requester, an approver or the crane's owner,
-  and by nobody else.
+  it, and is scheduled or approved as soon as it has enough.
+- An open permit can be canceled, and an approved one completed, by its requester, an approver or the
+  crane's owner, and by nobody else.
 - An owner's new crane is accepted unless a crane of theirs is found under that name, and it replaces
   no other. Which names count as the same is only tested.
-- An owner's table is saved as it was given. A different one supersedes that crane's pending and
-  approved permits, and changes no other permit's status.
+- An owner's table is saved as it was given. A different one supersedes that crane's open permits,
+  and changes no other permit's status.
 - A person has just the roles that the admin last gave them. The hash of a replaced or revoked token
   is overwritten, and a hash only ever finds the person whose row has it.
 - The reply has the stored permit's or crane's own numbers, names, times and status. `GET` of one,
@@ -121,9 +143,14 @@ Tests cover:
   no token reaches the log or the disk, even if it's sent in a path.
 - Which rows a list has and in what order, and that no `GET` tells anyone but the admin who else is
   enrolled.
+- Reading RFC 3339 times, and opening data that was saved before there were windows.
+- That a change in a window's last moment isn't shown as an expiry while it's being saved.
+- That a request and a schedule are no slower on a crane with 100,000 ended permits. That script is
+  slow/many_ended.py, which is run by hand.
 - Simultaneous callers, and keeping what was acknowledged through crashes and disk faults.
-- Canceling, lowering a 1,000-row table, and taking away a token or a role when the store is full. The
-  disk is a simulated one, and the memory is the built server's. On a full disk these can still fail
-  once its reserve is used up, as NOTES.md explains.
+- Canceling, completing, lowering a 1,000-row table, and taking away a token or a role when the store is
+  full. The disk is a simulated one, and the memory is the built server's. On a full disk these can still
+  fail once its reserve is used up, as NOTES.md explains.
 
-Ranges, quotas and the uniqueness of crane names are checked on every call.
+That no two open permits on a crane overlap is checked on every change, by a rule that refuses to save
+them. Ranges, quotas and the uniqueness of crane names are checked on every call.
