@@ -1,7 +1,15 @@
 # Notes
 
 ## Open questions
-None.
+1. Should a signed permit that's moved need signing again? The ticket lets any open permit move, and
+   doesn't mention its approvals, but rule 11 says that they only cover the window that was signed. So
+   the move is made, and voids each approval whose window it goes outside, even by a minute. A lift
+   that's under way and is extended is `pending` until it's signed again. The other way to keep rule 11
+   is to refuse such a move.
+2. Should an approval name the window that it's for? Today it has no body, and signs for the window that
+   the permit has when it arrives. If the planner moves the permit after an approver has read it, or
+   before they retry, they sign for a window that they haven't seen. The reply shows it, and they can
+   cancel.
 
 ## Rules that must always hold
 1. No lift is permitted if the object and its rigging together weigh more than the crane's table
@@ -15,8 +23,11 @@ None.
 7. A permit shows what was asked for and signed, and when.
 8. A permit that has ended keeps that status, whatever happens later.
 9. A token is never logged or saved, and only its hash is kept.
-10. No two open permits on one crane ever have overlapping windows, even when requests arrive together.
+10. No two open permits on one crane ever have overlapping windows, even when requests or moves
+    arrive together.
 11. No permit is approved outside the window that its approvers signed for.
+12. A move that's turned away changes nothing, so the planner keeps the slot that they had.
+13. A permit shows every window that it has had, and who moved it when.
 
 ## Other rules
 - A radius is 0 to 10,000 m, with at most three decimals. Weights are whole kilograms, up to a
@@ -29,11 +40,20 @@ None.
 - An expiry shows at once, and is saved just afterward, or at the next start. From then on it's final,
   so permits that a fast clock expired stay expired once it's put right. A full disk puts that save
   off, and until it's made, setting the clock back reopens the permit.
-- For up to 2 seconds after a window ends, reading permits waits for that save, so that a change from
-  its last moment isn't shown as an expiry. A disk that takes longer can still show that.
+- For up to 2 seconds after a window ends, reading permits or a schedule waits for that save, so that a
+  change from its last moment isn't shown as an expiry. A disk that takes longer can still show that.
 - A pending, scheduled or approved permit is open, and holds its crane until it ends. A request that
   overlaps one gets 409, isn't saved, and doesn't count toward the quota. A refused lift is saved
   whether or not the crane is booked, and holds nothing.
+- Only its requester moves a permit, while they're a planner and it's open, and at most 20 times. The
+  new window follows a request's rules, and may overlap only the permit's own. A move doesn't count
+  toward the quota.
+- A move is checked in this order: a bad window (400), an unknown permit (404), the caller (403),
+  `already_ended`, the window that it already has (200, and no change), `too_many_moves`, `crane_booked`.
+- An approval counts for as long as the permit's window stays inside the one that it had when the
+  approval was given. A voided one stays on show, and moving back doesn't revive it. Its approver may
+  sign again.
+- A permit that's moved while someone pages through a schedule may be on two pages, or on none.
 - Only an approved permit can be completed, by those who may cancel it.
 - A permit that was saved before there were windows has none. If it was pending or approved, it's
   expired.
@@ -54,7 +74,8 @@ None.
 - The admin vouches that two names are two people. Everyone who is signed in reads every crane and
   permit, and only the list of people is hidden.
 - An approval ignores `Idempotency-Key`, so a repeat gets 409, and never an "approved" that's stale.
-  So do a cancellation and a completion, so that no limit on keys can refuse them.
+  So do a cancellation and a completion, so that no limit on keys can refuse them. A move ignores it
+  too, so a late repeat of one can undo a newer move.
 - Any other repeat under a key, within a day, changes nothing and gets the first reply, or 409 if that
   wasn't kept. Its status or table may be out of date. A caller's 100,001st key in a day gets 429, and
   in full memory their 1,001st may get 507. The same call then works without a key.
@@ -68,7 +89,7 @@ None.
   counting refused ones. Past either, they get 409. A body is at most 64 KiB.
 - The log names the person, crane or permit in a change's path only once the change is saved, since a
   refused path could hold a token.
-- When the memory or the disk is full, new cranes, requests and approvals get 507. Canceling or
+- When the memory or the disk is full, new cranes, requests, moves and approvals get 507. Canceling or
   completing a permit, lowering a table's capacities and taking away a token or a role still work,
   until the store's small reserve is used up. They share it, and about 80 changes of a 1,000-row table
   use it all. A table that gains many rows may get 507, and so may every write on a file system that
