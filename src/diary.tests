@@ -11,7 +11,7 @@ import ./main {
   during, is_refused, lift_json, open_site, path_of, today_at, window_json, with_server,
 }
 
-fn set_clock(clock: Str) {
+pub fn set_clock(clock: Str) {
   wanted = time.parse(today_at(clock)) else panic("{clock} isn't a time")
   move_clock(wanted - Moment.from_ms(checkpoint().at))
 }
@@ -21,6 +21,14 @@ fn open_at_seven() -> Site {
   open_site()
 }
 
+// Starts the server on an old store, which has one crane and one approver.
+pub fn reopen_at_seven() -> Site {
+  set_clock("07:00")
+  start([])
+  (olga, pat, ann) = (with_new_token("olga"), with_new_token("pat"), with_new_token("ann"))
+  Site { olga, pat, ann, bo: ann, crane: "/cranes/{pat.get("/cranes").text_at("cranes.0.id")}" }
+}
+
 // Asks for a lift that needs one approver, unless it's given another weight.
 fn book(site: Site, window: Str, object_kg: Int = 1_000) -> Reply {
   site.ask(lift_json(object_kg, window: window))
@@ -28,7 +36,7 @@ fn book(site: Site, window: Str, object_kg: Int = 1_000) -> Reply {
 
 fn count_permits(site: Site) -> Int { site.pat.get("/permits").int_at("permits.size") }
 
-fn schedule_of(site: Site) -> List<Text> { paths_in(site.ann.get("{site.crane}/schedule")) }
+pub fn schedule_of(site: Site) -> List<Text> { paths_in(site.ann.get("{site.crane}/schedule")) }
 
 test "a window is shown in UTC, to the microsecond" with scenarios {
   with_server(() => {
@@ -334,16 +342,16 @@ test "changes of a table that end no permit don't pile up in the store" with sce
   })
 }
 
-// This is how the build that wrote the old store listed its permits, one of each status.
+// The last build before there were windows wrote this store, and this is how it listed its permits,
+// one of each status.
+const old_store = embed "../test/before_windows/data/"
 const old_permits: Str = embed "../test/before_windows/permits.json"
 
 test "case 8: permits from before there were windows have ended, and stay as they are"
     with scenarios {
-  with_old_store(() => {
-    set_clock("07:00")
-    (olga, pat, ann) = (with_new_token("olga"), with_new_token("pat"), with_new_token("ann"))
-    crane = "/cranes/{pat.get("/cranes").text_at("cranes.0.id")}"
-    site = Site { olga, pat, ann, bo: ann, crane }
+  with_old_store(old_store, () => {
+    site = reopen_at_seven()
+    pat = site.pat
 
     expected = old_permits
       .replace("\n", "")

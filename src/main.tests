@@ -16,13 +16,17 @@ pub fn with_server(scene: fn()) {
   scenarios.run(main, settings: ["ADMIN_TOKEN={admin_token}"], scene)
 }
 
-// The last build before there were windows wrote this store.
-const old_store = embed "../test/before_windows/data/"
-
-pub fn with_old_store(scene: fn()) {
+// Puts the files of a store that an older build wrote on the disk. The scene starts the server.
+pub fn with_old_store(old_store: [(Str, [u8])], scene: fn()) {
   paths = old_store.map(((name, _)) => "data/{name}")
   files = List.filled_by(paths.size, i => (paths[i][..], old_store[i].1))
-  scenarios.run(main, settings: ["ADMIN_TOKEN={admin_token}"], files: files, scene)
+  scenarios.run(
+    main,
+    autostart: false,
+    settings: ["ADMIN_TOKEN={admin_token}"],
+    files: files,
+    scene,
+  )
 }
 
 fn holding(token: Str, name: Str) -> TestClient {
