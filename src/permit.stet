@@ -14,7 +14,9 @@ pub data Application {
   capacity_kg: Kilograms?,
   second_approver_percent: Percent,
   verdict: Verdict,
-  window: Window? = none,  // Only a permit that was saved before there were windows has none.
+
+  // `Permit.window` is the one in force. Only a permit from before there were windows has none.
+  window: Window? = none,
 }
 
 pub fn Application.is_checked_against(self, chart: CapacityTable) -> Bool {
@@ -23,12 +25,25 @@ pub fn Application.is_checked_against(self, chart: CapacityTable) -> Bool {
     and @second_approver_percent == chart.second_approver_percent
 }
 
-// A permit with no window covers no time at all.
-pub fn Application.is_over(self, now: Moment) -> Bool {
-  claim result == (@window is none or (@window is some(window) and window.ends_at <= now))
+// `window` is the one that the permit had when it was signed. An approval from before there were
+// moves has none, and was for the window that was requested.
+pub data Approval { by: Text, at: Moment, window: Window? = none }
 
-  window = @window else return true
-  window.ends_at <= now
+pub fn Approval.signed_window(self, application: Application) -> Window? {
+  @window else application.window
+}
+
+fn Approval.covers(self, application: Application, window: Window) -> Bool {
+  @signed_window(application) is some(signed) and signed.contains(window)
+}
+
+pub data Move { by: Text, at: Moment, from: Window, to: Window }
+
+pub const max_moves = 20
+
+fn window_after(application: Application, moves: [Move]) -> Window? {
+  latest = moves.last() else return application.window
+  latest.to
 }
 
 // Returns none if the lift is refused.
@@ -43,16 +58,22 @@ pub type Lapse = expired | superseded
 
 pub type Permit {
   pub readonly application: Application,
-  pub readonly approvals: List<Signature> = [],
+  pub readonly approvals: List<Approval> = [],  // those that count
   pub readonly canceled: Signature? = none,
   pub readonly completed: Signature? = none,
   pub readonly lapse: Lapse? = none,  // See `settle`.
+  pub readonly moves: List<Move> = [],
+  pub readonly voided_approvals: List<Approval> = [],  // See `move`.
 }
   // Nobody approves their own request.
   claim every approval in @approvals { approval.by != @application.requested.by }
   // A second approver is a different person.
   claim if @approvals.size == 2 { @approvals[0].by != @approvals[1].by }
   claim @approvals.size <= (approvals_needed(@application.verdict) else 0)
+  // An approval only counts for a window inside the one that was signed.
+  claim if window_after(@application, @moves) is some(window) {
+    every approval in @approvals { approval.covers(@application, window) }
+  }
 
 pub Permit is store.Row
 
@@ -62,8 +83,24 @@ pub fn Permit.new(take application: Application) -> Permit {
     and result.canceled is none
     and result.completed is none
     and result.lapse is none
+    and result.moves.is_empty()
+    and result.voided_approvals.is_empty()
 
   Permit { application }
+}
+
+pub fn Permit.window(self) -> Window? {
+  claim result == if @moves.is_empty() { @application.window } else { @moves[@moves.size - 1].to }
+
+  window_after(@application, @moves)
+}
+
+// A permit with no window covers no time at all.
+fn Permit.is_over(self, now: Moment) -> Bool {
+  claim result == (@window() is none or (@window() is some(window) and window.ends_at <= now))
+
+  window = @window() else return true
+  window.ends_at <= now
 }
 
 // Whether the permit itself says that it has ended, whatever the time and its crane's table.
@@ -111,8 +148,8 @@ pub fn Permit.status(self, chart: TableState, now: Moment) -> Status {
   spec needs_two = @application.verdict is :needs_two_approvers
   spec is_signed = (needs_one and @approvals.size == 1) or (needs_two and @approvals.size == 2)
   spec stands = (needs_one or needs_two) and @canceled is none and @completed is none
-  spec is_open = stands and @lapse is none and chart is :current and not @application.is_over(now)
-  spec has_begun = @application.window is some(window) and window.starts_at <= now
+  spec is_open = stands and @lapse is none and chart is :current and not @is_over(now)
+  spec has_begun = @window() is some(window) and window.starts_at <= now
 
   // A lift that passed its check is approved when it has its approvals and its window has begun.
   claim (result is :approved) == (is_open and is_signed and has_begun)
@@ -121,7 +158,7 @@ pub fn Permit.status(self, chart: TableState, now: Moment) -> Status {
 
   // Of a new table and the window's end, the one that came first counts.
   spec was_replaced_first =
-    chart is :replaced(none) or (chart is :replaced(some(at)) and not @application.is_over(at))
+    chart is :replaced(none) or (chart is :replaced(some(at)) and not @is_over(at))
   spec is_superseded = @lapse == :superseded or (@lapse is none and was_replaced_first)
   claim (result is :superseded) == (stands and is_superseded)
   claim (result is :expired) == (stands and not is_open and not is_superseded)
@@ -136,11 +173,11 @@ pub fn Permit.status(self, chart: TableState, now: Moment) -> Status {
   if @lapse is some(lapse) { return lapse.status() }
 
   match chart {
-    :replaced(some(at)) if @application.is_over(at) => :expired
+    :replaced(some(at)) if @is_over(at) => :expired
     :replaced(_) => :superseded
-    :current if @application.is_over(now) => :expired
+    :current if @is_over(now) => :expired
     :current if @approvals.size < needed => :pending
-    :current if @application.window is some(window) and window.starts_at <= now => :approved
+    :current if @window() is some(window) and window.starts_at <= now => :approved
     :current => :scheduled
   }
 }
@@ -151,13 +188,20 @@ pub type Refusal =
   | not_pending(Status)
   | already_ended(Status)
   | not_approved(Status)
+  | too_many_moves
 
 pub fn Permit.approve(edit self, approval: Signature, chart: TableState) {
   claim succeeds
     == (old @status(chart, approval.at) is :pending
       and approval.by != @application.requested.by
       and (old @approvals).all(earlier => earlier.by != approval.by))
-  claim if succeeds { @approvals == old @approvals + [approval] } else { identical(self, old self) }
+  claim if succeeds {
+    @approvals
+      == old @approvals + [Approval { by: approval.by, at: approval.at, window: @window() }]
+  } else {
+    identical(self, old self)
+  }
+
   claim identical(self, Permit { ..old self, approvals: @approvals })
 
   if approval.by == @application.requested.by { fail Refusal.own_request }
@@ -166,7 +210,31 @@ pub fn Permit.approve(edit self, approval: Signature, chart: TableState) {
   status = @status(chart, approval.at)
   if status is not :pending { fail Refusal.not_pending(status) }
 
-  @approvals.push(approval)
+  @approvals.push(Approval { by: approval.by, at: approval.at, window: @window() })
+}
+
+// Returns the approvals that would still count in this window, and those that wouldn't.
+pub fn Permit.split_approvals(self, window: Window) -> (List<Approval>, List<Approval>) {
+  (
+    @approvals.filter(approval => approval.covers(@application, window)),
+    @approvals.filter(approval => not approval.covers(@application, window)),
+  )
+}
+
+// An approver vouches only for the window that they signed, so a move that goes outside it voids
+// their approval, for good. It stays on record, and they may sign again.
+pub fn Permit.move(edit self, signature: Signature, to: Window, chart: TableState) {
+  status = @status(chart, signature.at)
+  if not status.is_open() { fail Refusal.already_ended(status) }
+
+  from = @window() else panic("an open permit has a window")
+  if to == from { return }
+  if @moves.size >= max_moves { fail Refusal.too_many_moves }
+
+  (kept, voided) = @split_approvals(to)
+  @approvals = kept
+  @voided_approvals.append(voided)
+  @moves.push(Move { by: signature.by, at: signature.at, from, to })
 }
 
 pub fn Permit.cancel(edit self, signature: Signature, chart: TableState) {

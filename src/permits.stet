@@ -11,7 +11,7 @@ import server/verbs { Verbs }
 import ./access
 import ./capacity { Kilograms, Lift, ObjectWeight, Percent, Radius, Verdict }
 import ./paging { default_page_size, PageSize }
-import ./permit { Application, approvals_needed, Permit, Refusal, Signature, Status }
+import ./permit { Application, Approval, approvals_needed, Permit, Refusal, Signature, Status }
 import ./state { database, State }
 import ./window { parse_time, Window }
 
@@ -75,8 +75,8 @@ spec fn PermitView.shows(self, state: State, stored: Permit, now: Moment) -> Boo
   @status == state.stored_status(stored, now)
     and @verdict == application.verdict
     and @crane_id == application.crane_id
-    and @starts_at == application.window?.starts_at
-    and @ends_at == application.window?.ends_at
+    and @starts_at == stored.window()?.starts_at
+    and @ends_at == stored.window()?.ends_at
     and (@radius_m, @object_kg, @rigging_kg) == (lift.radius_m, lift.object_kg, lift.rigging_kg)
     and @load_kg == lift.object_kg + lift.rigging_kg
     and @table_version == application.table_version
@@ -87,7 +87,9 @@ spec fn PermitView.shows(self, state: State, stored: Permit, now: Moment) -> Boo
     and (@approvals_needed == 2) == (@verdict is :needs_two_approvers)
     and (@approvals_needed is none) == (@verdict is :outside_table | :overweight)
     and @approvals.size == stored.approvals.size
-    and every i in 0..@approvals.size { @approvals[i].shows(stored.approvals[i]) }
+    and every i in 0..@approvals.size {
+      @approvals[i].by == stored.approvals[i].by and @approvals[i].at == stored.approvals[i].at
+    }
     and shows_if_signed(@canceled, stored.canceled)
     and shows_if_signed(@completed, stored.completed)
 }
@@ -101,8 +103,8 @@ fn view(state: State, id: Str, stored: Permit, now: Moment) -> PermitView {
     status: state.status_of(stored, now),
     verdict: application.verdict,
     crane_id: application.crane_id,
-    starts_at: application.window?.starts_at,
-    ends_at: application.window?.ends_at,
+    starts_at: stored.window()?.starts_at,
+    ends_at: stored.window()?.ends_at,
     radius_m: application.lift.radius_m,
     object_kg: application.lift.object_kg,
     rigging_kg: application.lift.rigging_kg,
@@ -112,7 +114,7 @@ fn view(state: State, id: Str, stored: Permit, now: Moment) -> PermitView {
     second_approver_percent: application.second_approver_percent,
     requested: signature_view(application.requested),
     approvals_needed: approvals_needed(application.verdict),
-    approvals: stored.approvals.map(signature_view),
+    approvals: stored.approvals.map(approval => SignatureView { by: approval.by, at: approval.at }),
     canceled: stored.canceled.map(signature_view),
     completed: stored.completed.map(signature_view),
   }
@@ -296,6 +298,7 @@ fn explain(refusal: Refusal) -> error.Error {
     :not_pending(status) => error.conflict("this permit is {status}", code: "not_pending")
     :already_ended(status) => error.conflict("this permit is {status}", code: "already_ended")
     :not_approved(status) => error.conflict("this permit is {status}", code: "not_approved")
+    :too_many_moves => error.conflict("a permit can be moved 20 times", code: "too_many_moves")
   }
 }
 
@@ -318,7 +321,8 @@ pub fn save_approval(edit state: State, tx: Tx, id: Str) -> PermitView {
   claim if succeeds {
     before.permits.row(id) is some(was)
       and state.permits.row(id) is some(saved)
-      and saved.approvals == was.approvals + [Signature { by: tx.user_id, at: tx.now }]
+      and saved.approvals
+        == was.approvals + [Approval { by: tx.user_id, at: tx.now, window: was.window() }]
       and result.id == id
       and result.shows(state, saved, tx.now)
       and state.permits.differs_only_at(before.permits, id)

@@ -5,7 +5,7 @@ import unicode
 import server/saved_state { Tx }
 import server/store
 import ./capacity { CapacityTable }
-import ./permit { Application, Permit, Signature, Status, TableState }
+import ./permit { Application, Approval, max_moves, Move, Permit, Signature, Status, TableState }
 import ./window { Window }
 
 // A person's name is their identity, so it has one spelling. It has no colon, unlike `admin_id`.
@@ -84,7 +84,7 @@ pub PermitIndexes is store.Indexes<Text, Permit> {
     if stored.is_settled() { return }
 
     @unsettled.add((application.crane_id, application.table_version))
-    window = application.window else return
+    window = stored.window() else return
     @bookings.add((application.crane_id, application.table_version, window.ends_at))
     @window_ends.add(window.ends_at)
   }
@@ -176,7 +176,7 @@ pub spec fn State.holds_crane(self, id: Str, crane_id: Str, window: Window, now:
   @status_by_id(id, now) is some(:pending | :scheduled | :approved)
     and @permits.row(id) is some(stored)
     and stored.application.crane_id == crane_id
-    and stored.application.window is some(held)
+    and stored.window() is some(held)
     and held.overlaps(window)
 }
 
@@ -189,7 +189,7 @@ pub fn State.first_clash(self, crane_id: Str, version: Int, window: Window, now:
 
   from = max(now, window.starts_at)
   [(id, first)] = @bookings_after(crane_id, version, from).limit(1).to_list() else return none
-  held = first.application.window else panic("a booking has a window")
+  held = first.window() else panic("a booking has a window")
   if now < held.ends_at and held.overlaps(window) { id } else { none }
 }
 
@@ -216,6 +216,8 @@ pub spec fn State.at_most_settles(self, before: State, id: Str, now: Moment) -> 
     and saved.approvals == was.approvals
     and saved.canceled == was.canceled
     and saved.completed == was.completed
+    and saved.moves == was.moves
+    and saved.voided_approvals == was.voided_approvals
     and (saved.lapse == was.lapse
       or (saved.lapse is some(lapse) and lapse.status() == before.stored_status(was, now)))
 }
@@ -275,6 +277,9 @@ pub State is saved_state.Stored {
 
     kept = tx.keeps_rule("no request is edited or removed", requests_are_kept(before, after))
     proved require kept
+
+    moved = tx.keeps_rule("moves are genuine", moves_are_genuine(before, after, tx))
+    proved require moved
 
     approved = tx.keeps_rule("approvals are genuine", approvals_are_genuine(before, after, tx))
     proved require approved
@@ -376,18 +381,20 @@ fn requests_are_checked(before: State, after: State, tx: Tx) -> Bool {
   )
 }
 
-// Bookings are in order, so if a new one overlaps any other, that shows among the first two that
-// end after it starts.
+// Bookings are in order, so if a new or moved one overlaps any other, that shows among the first
+// two that end after it starts.
 fn new_bookings_are_free(before: State, after: State) -> Bool {
   after.permits.all_changes(before.permits, (id, old_permit, new_permit) => {
-    (none, some(new)) = (old_permit, new_permit) else return true
-    if new.is_settled() { return true }
+    new = new_permit else return true
+    if new.is_settled() or (old_permit is some(was) and was.window() == new.window()) {
+      return true
+    }
 
     Application { crane_id, table_version, .. } = new.application
-    window = new.application.window else return true
+    window = new.window() else return true
     next = after.bookings_after(crane_id, table_version, window.starts_at).limit(2).to_list()
     next.all(((other_id, other)) => {
-      other_id == id or (other.application.window is some(held) and not held.overlaps(window))
+      other_id == id or (other.window() is some(held) and not held.overlaps(window))
     })
   })
 }
@@ -399,15 +406,42 @@ fn requests_are_kept(before: State, after: State) -> Bool {
   })
 }
 
-// Approvals are only ever added, to a pending permit, by an approver in their own name.
+// Moves are only ever added, to an open permit, by its requester while they're a planner. Each
+// records the window that it replaced, and gives another that isn't over yet.
+fn moves_are_genuine(before: State, after: State, tx: Tx) -> Bool {
+  after.permits.all_changes(before.permits, (_, old_permit, new_permit) => {
+    now = new_permit else return true
+    was = old_permit else return now.moves.is_empty()
+    now.moves == was.moves
+      or (was.application.requested.by == tx.user_id
+        and before.has_role(tx.user_id, :planner)
+        and before.status_of(was, tx.now).is_open()
+        and was.moves.size < max_moves
+        and was.window() is some(from)
+        and now.window() is some(to)
+        and to != from
+        and tx.now < to.ends_at
+        and now.moves == was.moves + [Move { by: tx.user_id, at: tx.now, from, to }])
+  })
+}
+
+// Approvals are only ever added, to a pending permit, by an approver in their own name, and for the
+// window that it has. A move voids just those that don't cover its window, and none is dropped.
 fn approvals_are_genuine(before: State, after: State, tx: Tx) -> Bool {
   after.permits.all_changes(before.permits, (_, old_permit, new_permit) => {
     now = new_permit else return true
-    was = old_permit else return now.approvals.is_empty()
-    now.approvals == was.approvals
-      or (before.has_role(tx.user_id, :approver)
-        and before.status_of(was, tx.now) is :pending
-        and now.approvals == was.approvals + [Signature { by: tx.user_id, at: tx.now }])
+    was = old_permit else return now.approvals.is_empty() and now.voided_approvals.is_empty()
+    if now.moves != was.moves and now.window() is some(to) {
+      (kept, voided) = was.split_approvals(to)
+      return now.approvals == kept and now.voided_approvals == was.voided_approvals + voided
+    }
+
+    approval = Approval { by: tx.user_id, at: tx.now, window: was.window() }
+    now.voided_approvals == was.voided_approvals
+      and (now.approvals == was.approvals
+        or (before.has_role(tx.user_id, :approver)
+          and before.status_of(was, tx.now) is :pending
+          and now.approvals == was.approvals + [approval]))
   })
 }
 
@@ -525,7 +559,12 @@ pub proof fn approved_is_safe_to_lift(
   claim stored.canceled is none
     and stored.completed is none
     and stored.application.table_version == crane.table_version
-  claim stored.application.window is some(window) and window.starts_at <= now < window.ends_at
+  claim stored.window() is some(window) and window.starts_at <= now < window.ends_at
+  claim every approval in approvals {
+    (approval.window else stored.application.window) is some(signed)
+      and signed.starts_at <= now < signed.ends_at
+  }
+
   claim approvals.size >= 1
     and approvals.all(approval => approval.by != stored.application.requested.by)
   claim crane.chart.capacity_at(lift.radius_m) is some(limit)

@@ -313,11 +313,83 @@ test "a lapse is final, and only saves the status that a permit has" {
   expect not may_save_permit(ended, "ann", each(Permit(heavy_lift()), superseded))
 }
 
+fn moved(take stored: Permit, to: Window, by: Str = "pat") -> Permit {
+  stored.move(signed(by), to, :current) catch _ { panic("it can be moved") }
+  stored
+}
+
+fn site_with(stored: Permit) -> State {
+  var state = site()
+  state.permits.put("heavy", stored)
+  state
+}
+
+test "only its requester moves a permit, as a planner, and to a window that isn't over" {
+  var state = site()
+  state.people.put("cy", Person { roles: [:planner], token_hash: none })
+  (asked, later) = (Permit(heavy_lift()), hours(1, 2))
+  expect may_save_permit(state, "pat", moved(asked, later))
+  expect not may_save_permit(state, "cy", moved(asked, later, by: each("cy", "pat")))
+  expect not may_save_permit(state, "pat", moved(asked, later, by: "cy"))
+  expect not may_save_permit(state, "pat", moved(asked, hours(-1, 0)))
+  expect not may_save_permit(idle_site(), "pat", moved(asked, later), id: "new")
+
+  state.people.put("pat", Person { roles: [:approver], token_hash: none })
+  expect not may_save_permit(state, "pat", moved(asked, later))
+}
+
+test "a permit that has ended isn't moved" {
+  later = moved(Permit(heavy_lift()), hours(1, 2))
+  var replaced = site()
+  replaced.cranes.put("tower", Crane { ..tower(), chart: chart_for(2_000), table_version: 2 })
+  expect not may_save_permit(replaced, "pat", later)
+
+  over = Permit(booking(-1, 0))
+  var revived = copy over
+  revived.move(Signature { by: "pat", at: Moment.epoch() - 1ms }, hours(1, 2), :current)
+  expect not may_save_permit(site_with(over), "pat", revived)
+}
+
+test "moves are only added, one at a time" {
+  asked = Permit(heavy_lift())
+  first = moved(asked, hours(1, 2))
+  second = moved(first, hours(2, 3))
+  expect may_save_permit(site_with(first), "pat", second)
+  expect not may_save_permit(site(), "pat", second)
+  expect not may_save_permit(
+    site_with(first),
+    "pat",
+    each(asked, moved(asked, hours(2, 3)), moved(moved(asked, hours(3, 4)), hours(2, 3))),
+  )
+}
+
+test "a change moves a permit just when no two windows then overlap" {
+  var state = site()
+  state.permits.insert("early", Permit(booking(2, 3)))
+  state.permits.insert("late", moved(Permit(booking(7, 8)), hours(4, 6)))
+  start = each(0..8)
+  end = start + each(1, 2, 4)
+  is_clear = every hour in start..end { hour is not 2 | 4 | 5 }
+  expect is_clear == may_save_permit(state, "pat", moved(Permit(heavy_lift()), hours(start, end)))
+}
+
+test "a voided approval is never dropped or made up" {
+  (unsigned, signed_once) = (Permit(heavy_lift()), approved_by(["ann"]))
+  (plain, voided) = (moved(unsigned, hours(1, 2)), moved(signed_once, hours(1, 2)))
+  expect voided.approvals.is_empty() and voided.voided_approvals == signed_once.approvals
+  expect may_save_permit(site_with(signed_once), "pat", voided)
+  expect not may_save_permit(site_with(signed_once), "pat", plain)
+  expect not may_save_permit(site_with(unsigned), "pat", voided)
+  expect not may_save_permit(site_with(voided), "pat", each(plain, moved(plain, hours(2, 3))))
+  expect not may_save_permit(site_with(plain), each("pat", "ann"), voided)
+}
+
 test "no signature is backdated" {
   (user_id, id, saved) = each(
     ("pat", "new", Permit(booking(1, 2))),
     ("ann", "heavy", approved_by(["ann"])),
     ("ann", "heavy", canceled_by("ann")),
+    ("pat", "heavy", moved(Permit(heavy_lift()), hours(1, 2))),
   )
   expect is_allowed(site(), user_id, state => state.permits.put(id, saved))
   expect not is_allowed(

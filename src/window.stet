@@ -25,6 +25,12 @@ pub fn Window.overlaps(self, other: Window) -> Bool {
   @starts_at < other.ends_at and other.starts_at < @ends_at
 }
 
+pub fn Window.contains(self, other: Window) -> Bool {
+  claim result == (@covers(other.starts_at) and other.ends_at <= @ends_at)
+
+  @starts_at <= other.starts_at and other.ends_at <= @ends_at
+}
+
 // `time.parse` also takes offsets such as +01 and +0100, which aren't RFC 3339.
 pub fn parse_time(text: Str) -> Moment? {
   has_zone = text.ends_with("Z") or text.ends_with("z") or text.get(text.size - 3) == ':'
