@@ -57,6 +57,16 @@ pub fn check_owns(state: State, tx: Tx, crane: Crane) {
   }
 }
 
+pub fn check_may_move(state: State, tx: Tx, stored: Permit) {
+  claim succeeds
+    == (state.was_given(tx.user_id, :planner) and stored.application.requested.by == tx.user_id)
+
+  check_role(state, tx, :planner)
+  if stored.application.requested.by != tx.user_id {
+    fail error.forbidden("only its requester can move a permit", code: "not_requester")
+  }
+}
+
 pub fn check_may_cancel(state: State, tx: Tx, stored: Permit) {
   claim succeeds == state.has_a_say_in(tx.user_id, stored)
 

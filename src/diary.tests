@@ -16,7 +16,7 @@ pub fn set_clock(clock: Str) {
   move_clock(wanted - Moment.from_ms(checkpoint().at))
 }
 
-fn open_at_seven() -> Site {
+pub fn open_at_seven() -> Site {
   set_clock("07:00")
   open_site()
 }
@@ -30,7 +30,7 @@ pub fn reopen_at_seven() -> Site {
 }
 
 // Asks for a lift that needs one approver, unless it's given another weight.
-fn book(site: Site, window: Str, object_kg: Int = 1_000) -> Reply {
+pub fn book(site: Site, window: Str, object_kg: Int = 1_000) -> Reply {
   site.ask(lift_json(object_kg, window: window))
 }
 
@@ -127,13 +127,13 @@ test "a retry under a key is answered, even once its window is over" with scenar
   })
 }
 
-fn book_and_approve(site: Site, window: Str) -> Text {
+pub fn book_and_approve(site: Site, window: Str) -> Text {
   path = path_of(book(site, window))
   expect approve(site.ann, path).status() == 200
   path
 }
 
-fn is_booked_by(reply: Reply, holder: Reply) -> Bool {
+pub fn is_booked_by(reply: Reply, holder: Reply) -> Bool {
   is_refused(reply, 409, "crane_booked") and reply.text_at("message").contains(holder.text_at("id"))
 }
 
@@ -342,6 +342,12 @@ test "changes of a table that end no permit don't pile up in the store" with sce
   })
 }
 
+// Expects that no permit on a page has moved, and returns the page as an older build showed it.
+pub fn without_empty_moves(page: Reply) -> Text {
+  expect page.body.count(`,"moves":[]`) == page.int_at("permits.size")
+  page.body.replace(`,"moves":[]`, "")
+}
+
 // The last build before there were windows wrote this store, and this is how it listed its permits,
 // one of each status.
 const old_store = embed "../test/before_windows/data/"
@@ -357,7 +363,7 @@ test "case 8: permits from before there were windows have ended, and stay as the
       .replace("\n", "")
       .replace(`"pending"`, `"expired"`)
       .replace(`"approved"`, `"expired"`)
-    expect pat.get("/permits").body == expected
+    expect without_empty_moves(pat.get("/permits")) == expected
     expired = paths_in(pat.get("/permits?status=expired"))
     expect expired.size == 2 and schedule_of(site).is_empty()
     for path in expired { expect is_refused(cancel(pat, path), 409, "already_ended") }
@@ -372,7 +378,7 @@ test "case 8: permits from before there were windows have ended, and stay as the
 
     site.set_table(table_json(percent: 75))
     start([])
-    expect pat.get(page).body == expected
+    expect without_empty_moves(pat.get(page)) == expected
   })
 }
 

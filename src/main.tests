@@ -579,6 +579,10 @@ test "nothing that races with a lower table is left standing" with scenarios {
   })
 }
 
+pub fn move(client: TestClient, path: Str, window: Str) -> Reply {
+  client.post("{path}/move", "\{{window}}")
+}
+
 pub fn cancel(client: TestClient, path: Str) -> Reply { client.post("{path}/cancel", "") }
 
 pub fn complete(client: TestClient, path: Str) -> Reply { client.post("{path}/complete", "") }
@@ -675,6 +679,7 @@ test "a permit shows all that was asked and signed, and when" with scenarios {
       "approvals_needed":2,
       "approvals":[\{"by":"ann","at":{first.json_at("approvals.0.at")}},
       \{"by":"bo","at":{second.json_at("approvals.1.at")}}],
+      "moves":[],
       "canceled":\{"by":"olga","at":{canceled.json_at("canceled.at")}}}
       """.replace("\n", "")
     expect canceled.body == whole
@@ -872,6 +877,7 @@ test "the log names the person, crane or permit of each change that's saved" wit
     site = open_site()
     since = checkpoint()
     path = site.heavy_permit()
+    _ = move(site.pat, path, at_hour(14))
     _ = approve(site.ann, path)
     _ = cancel(site.ann, path)
     done = site.light_permit()
@@ -885,6 +891,7 @@ test "the log names the person, crane or permit of each change that's saved" wit
     (crane, permit) = (site.crane.trim_prefix("/cranes/"), path.trim_prefix("/permits/"))
     lines: List<Text> = [
       "saved a request for crane {crane}",
+      "set the window of permit {permit}",
       "added an approval to permit {permit}",
       "canceled permit {permit}",
       "completed permit {done.trim_prefix("/permits/")}",
@@ -911,6 +918,8 @@ test "no route logs or saves a token that's sent in the wrong place" with scenar
       `{"roles":[]}`,
       table_json(),
       lift_json(100),
+      "\{{this_morning()}}",
+      "\{{window_json(token, token)}}",
     ]
 
     expect served_routes().has(("DELETE", "/people/:name/token"))
@@ -955,16 +964,18 @@ fn set_up_crew(name: Str) -> Customer {
     approver,
     path_of(all_rounder.post("{crane}/permits", lift_json(4_500, window: at_hour(15)))),
   )
-  _ = planner.post("{crane}/permits", lift_json(4_500, window: at_hour(16)))
+  slipped = path_of(planner.post("{crane}/permits", lift_json(4_500, window: at_hour(17))))
+  _ = approve(approver, slipped)
+  _ = move(planner, slipped, at_hour(16))
 
   Customer {
     people: [all_rounder, owner, planner, approver],
     staff: [admin()],
     staff_only: ["/people/*"],
     refused: [
-      (owner, "POST /cranes/:id/permits /permits/:id/approve"),
+      (owner, "POST /cranes/:id/permits /permits/:id/approve /permits/:id/move"),
       (planner, "POST PUT /cranes /cranes/:id/table /permits/:id/approve"),
-      (approver, "POST PUT /cranes/*"),
+      (approver, "POST PUT /cranes/* /permits/:id/move"),
       (leaver, "/* except /healthz"),
     ],
   }

@@ -1,18 +1,192 @@
 // Scenes about moving a permit's window. Those that are numbered are the cases of the ticket that
 // asked for it.
-import server/scenarios
-import ./diary { reopen_at_seven, schedule_of }
-import ./main { with_old_store }
+import tasks
+import server/scenarios { Reply, anonymous, start }
+import ./diary {
+  book, book_and_approve, is_booked_by, open_at_seven, reopen_at_seven, schedule_of, set_clock,
+  without_empty_moves,
+}
+import ./main {
+  Site, admin, approve, cancel, during, enroll, is_refused, move, path_of, table_json, today_at,
+  window_json, with_old_store, with_server,
+}
+
+// Whether a permit has this window, or the entry of it at a prefix such as "moves.0." does.
+fn has_window(reply: Reply, from: Str, to: Str, prefix: Str = "") -> Bool {
+  reply.text_at("{prefix}starts_at") == today_at(from)
+    and reply.text_at("{prefix}ends_at") == today_at(to)
+}
+
+fn is_unchanged(site: Site, earlier: Reply) -> Bool {
+  site.ann.get(path_of(earlier)).body == earlier.body
+}
+
+test "case 1: a moved permit holds its new window, and frees its old one" with scenarios {
+  with_server(() => {
+    site = open_at_seven()
+    p = book(site, during("08:00", "10:00"))
+    expect p.json_at("moves") == "[]"
+
+    set_clock("07:10")
+    path = path_of(p)
+    reply = move(site.pat, path, during("08:30", "10:30"))
+    expect reply.status() == 200 and reply.text_at("status") == "pending" and path_of(reply) == path
+    expect has_window(reply, "08:30", "10:30") and reply.int_at("moves.size") == 1
+    expect reply.text_at("moves.0.by") == "pat" and has_window(reply, "08:00", "10:00", "moves.0.")
+    expect reply.text_at("moves.0.at").starts_with("2027-03-01T07:10:00.")
+    expect book(site, during("08:00", "08:30")).status() == 201
+    expect is_booked_by(book(site, during("10:00", "11:00")), p)
+
+    set_clock("07:20")
+    expect approve(site.ann, path).status() == 200
+    for (clock, status) in [("08:15", "scheduled"), ("10:15", "approved"), ("10:30", "expired")] {
+      set_clock(clock)
+      expect site.status_of(path) == status
+    }
+  })
+}
+
+test "case 2: a permit that's cut short keeps its approval" with scenarios {
+  with_server(() => {
+    site = open_at_seven()
+    path = book_and_approve(site, during("08:00", "12:00"))
+    approvals = site.pat.get(path).json_at("approvals")
+
+    set_clock("09:00")
+    reply = move(site.pat, path, during("08:00", "10:00"))
+    expect reply.status() == 200 and reply.text_at("status") == "approved"
+    expect reply.json_at("approvals") == approvals and not reply.contains("voided_approvals")
+    expect book(site, during("10:00", "12:00")).status() == 201
+
+    set_clock("10:00")
+    expect site.status_of(path) == "expired"
+  })
+}
+
+test "case 3: a move can't overlap another permit, and reorders the schedule" with scenarios {
+  with_server(() => {
+    site = open_at_seven()
+    p = book(site, during("08:00", "09:00"))
+    (q, r) = (book(site, during("10:00", "11:00")), book(site, during("12:00", "13:00")))
+    expect is_booked_by(move(site.pat, path_of(p), during(each("10:30", "08:30"), "12:30")), q)
+    expect is_unchanged(site, p)
+
+    expect move(site.pat, path_of(p), during("11:00", "12:00")).status() == 200
+    expect schedule_of(site) == [q, p, r].map(path_of)
+  })
+}
+
+test "case 4: only its requester moves a permit, as a planner, to a good window" with scenarios {
+  with_server(() => {
+    site = open_at_seven()
+    p = book(site, during("08:00", "09:00"))
+    (path, later) = (path_of(p), during("09:00", "10:00"))
+    expect is_refused(move(enroll("cy", ["planner"]), path, later), 403, "not_requester")
+    for other in [site.ann, site.olga, admin()] {
+      expect is_refused(move(other, path, later), 403, "missing_role")
+    }
+
+    expect move(anonymous(), path, later).status() == 401
+    expect move(each(site.pat, site.ann), "/permits/unknown", later).status() == 404
+    expect move(site.pat, path, "\"ends_at\":\"{today_at("10:00")}\"").status() == 400
+    expect move(site.pat, path, "{later},\"object_kg\":9000").status() == 400
+    for window in [
+      during("09:00", "09:00"),
+      during("06:00", "07:00"),
+      window_json(today_at("08:00"), "2027-03-02T08:00:01Z"),
+      window_json("2027-03-01T09:00:00+0100", today_at("10:00")),
+    ] {
+      expect is_refused(move(site.pat, path, window), 400, "bad_window")
+    }
+
+    _ = admin().put("/people/pat/roles", `{"roles":["approver"]}`)
+    expect is_refused(move(site.pat, path, later), 403, "missing_role")
+    expect is_unchanged(site, p)
+  })
+}
+
+test "case 5: a permit that has ended can't be moved" with scenarios {
+  with_server(() => {
+    site = open_at_seven()
+    w = path_of(book(site, during("07:00", "08:00")))
+    x = path_of(book(site, during("09:00", "10:00")))
+    y = path_of(book(site, during("11:00", "12:00")))
+    refused = path_of(book(site, during("11:00", "12:00"), 9_000))
+    _ = cancel(site.pat, x)
+    set_clock("08:30")
+    site.set_table(table_json(percent: 75))
+
+    window = each(during("14:00", "15:00"), during("11:00", "12:00"))
+    for (path, status) in [
+      (w, "expired"),
+      (x, "canceled"),
+      (y, "superseded"),
+      (refused, "refused"),
+    ] {
+      expect is_refused(move(site.pat, path, window), 409, "already_ended")
+      expect site.status_of(path) == status
+    }
+  })
+}
+
+test "case 6: a permit is moved 20 times, and sending its own window isn't a move" with scenarios {
+  with_server(() => {
+    site = open_at_seven()
+    p = book(site, during("08:00", "09:00"))
+    path = path_of(p)
+    same =
+      move(site.pat, path, window_json("2027-03-01T09:00:00+01:00", "2027-03-01T10:00:00+01:00"))
+    expect same.status() == 200 and same.body == p.body
+
+    for minute in 1..=20 {
+      window = during("08:{minute.zero_pad(2)}", "09:{minute.zero_pad(2)}")
+      expect move(site.pat, path, window).status() == 200
+    }
+
+    expect is_refused(move(site.pat, path, during("08:21", "09:21")), 409, "too_many_moves")
+    expect move(site.pat, path, during("08:20", "09:20")).status() == 200
+
+    start([])
+    saved = site.pat.get(path)
+    expect has_window(saved, "08:20", "09:20") and saved.int_at("moves.size") == 20
+    expect has_window(saved, "08:00", "09:00", "moves.0.")
+    expect has_window(saved, "08:19", "09:19", "moves.19.")
+  })
+}
+
+test "case 7: of two moves at once to one window, one is made" with scenarios {
+  with_server(() => {
+    site = open_at_seven()
+    asked = [book(site, during("08:00", "09:00")), book(site, during("09:00", "10:00"))]
+    replies = simulate(only: [], () => tasks.map_index(2, i => {
+      move(site.pat, path_of(asked[i]), during("14:00", "15:00"))
+    }))
+
+    (won, lost) = if replies[0].status() == 200 { (0, 1) } else { (1, 0) }
+    expect has_window(replies[won], "14:00", "15:00") and is_unchanged(site, replies[won])
+    expect is_booked_by(replies[lost], asked[won]) and is_unchanged(site, asked[lost])
+  })
+}
 
 // The last build before there were moves wrote this store, and this is how it listed its permits.
 // One is pending, for 08:00 to 09:00, and one is scheduled, for 12:00 to 13:00.
 const old_store = embed "../test/before_moves/data/"
 const old_permits: Str = embed "../test/before_moves/permits.json"
 
-test "case 8: permits from before there were moves are as they were" with scenarios {
+test "case 8: permits from before there were moves are as they were, and can move" with scenarios {
   with_old_store(old_store, () => {
     site = reopen_at_seven()
-    expect site.pat.get("/permits").body == old_permits.replace("\n", "")
-    expect schedule_of(site).size == 2
+    expect without_empty_moves(site.pat.get("/permits")) == old_permits.replace("\n", "")
+
+    [pending, scheduled] = schedule_of(site) else panic("both are open")
+    expect move(site.pat, pending, during("10:00", "11:00")).status() == 200
+
+    // An old approval was for the window that was requested.
+    expect move(site.pat, scheduled, during("12:15", "12:45")).text_at("status") == "scheduled"
+    start([])
+    expect move(site.pat, scheduled, during("12:00", "13:00")).text_at("status") == "scheduled"
+    slipped = move(site.pat, scheduled, during("12:30", "13:30"))
+    expect slipped.text_at("status") == "pending"
+    expect has_window(slipped, "12:00", "13:00", "voided_approvals.0.")
   })
 }

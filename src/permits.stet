@@ -20,6 +20,7 @@ pub fn add_routes(edit router: http.Router<Text>) {
   router.read("GET /permits/:id", show)
   router.read("GET /cranes/:id/schedule", schedule)
   router.write("POST /cranes/:id/permits", request_permit)
+  router.write("POST /permits/:id/move", move)
   router.write("POST /permits/:id/approve", approve)
   router.write("POST /permits/:id/cancel", cancel)
   router.write("POST /permits/:id/complete", complete)
@@ -36,6 +37,13 @@ pub data SignatureView is Json { by: Text, at: Moment }
 
 fn signature_view(signature: Signature) -> SignatureView {
   SignatureView { by: signature.by, at: signature.at }
+}
+
+// A move, with the window that it replaced, or a voided approval, with the one that it was for.
+pub data PastWindowView is Json { by: Text, at: Moment, starts_at: Moment?, ends_at: Moment? }
+
+fn past_window_view(by: Str, at: Moment, window: Window?) -> PastWindowView {
+  PastWindowView { by, at, starts_at: window?.starts_at, ends_at: window?.ends_at }
 }
 
 pub data PermitView is Json {
@@ -55,6 +63,8 @@ pub data PermitView is Json {
   requested: SignatureView,
   approvals_needed: Int?,
   approvals: List<SignatureView>,
+  voided_approvals: List<PastWindowView>?,  // It's left out if there are none.
+  moves: List<PastWindowView>,
   canceled: SignatureView?,
   completed: SignatureView?,
 }
@@ -98,6 +108,10 @@ fn view(state: State, id: Str, stored: Permit, now: Moment) -> PermitView {
   claim result.id == id and result.shows(state, stored, now)
 
   application = stored.application
+  voided = stored.voided_approvals.map(approval => {
+    past_window_view(approval.by, approval.at, approval.signed_window(application))
+  })
+
   PermitView {
     id,
     status: state.status_of(stored, now),
@@ -115,6 +129,8 @@ fn view(state: State, id: Str, stored: Permit, now: Moment) -> PermitView {
     requested: signature_view(application.requested),
     approvals_needed: approvals_needed(application.verdict),
     approvals: stored.approvals.map(approval => SignatureView { by: approval.by, at: approval.at }),
+    voided_approvals: if voided.is_empty() { none } else { voided },
+    moves: stored.moves.map(made => past_window_view(made.by, made.at, made.from)),
     canceled: stored.canceled.map(signature_view),
     completed: stored.completed.map(signature_view),
   }
@@ -201,8 +217,8 @@ fn schedule(_: SignedIn<Text>, request: Request, id: Str, wanted: paging.Wanted)
 
 data NewPermit is Json { lift: format.Flat<Lift>, starts_at: Text, ends_at: Text }
 
-fn NewPermit.window(self) -> Window {
-  (some(starts_at), some(ends_at)) = (parse_time(@starts_at), parse_time(@ends_at))
+fn read_window(start: Str, end: Str) -> Window {
+  (some(starts_at), some(ends_at)) = (parse_time(start), parse_time(end))
     else fail bad_window("starts_at and ends_at must be RFC 3339 times, with Z or an offset")
   Window.between(starts_at, ends_at)
     else fail bad_window("ends_at must be after starts_at, by at most 24 hours")
@@ -214,7 +230,7 @@ fn bad_window(reason: error.Sentence) -> error.Error {
 
 // `id` is the crane's. A refused lift is saved for the record, so it gets 201 too.
 fn request_permit(caller: SignedIn<Text>, request: Request, id: Str, new: NewPermit) -> Response {
-  window = new.window()
+  window = read_window(new.starts_at, new.ends_at)
   database.write(request, caller, (state, tx) => {
     tx.log_after_commit("saved a request for crane {id}")
     Created(save_request(edit state, edit tx, id, new.lift.value, window)).respond()
@@ -300,6 +316,38 @@ fn explain(refusal: Refusal) -> error.Error {
     :not_approved(status) => error.conflict("this permit is {status}", code: "not_approved")
     :too_many_moves => error.conflict("a permit can be moved 20 times", code: "too_many_moves")
   }
+}
+
+data NewWindow is Json { starts_at: Text, ends_at: Text }
+
+fn move(caller: SignedIn<Text>, request: Request, id: Str, new: NewWindow) -> Response {
+  window = read_window(new.starts_at, new.ends_at)
+  database.write(request, rules.caller(caller).ignore_idempotency_key(), (state, tx) => {
+    tx.log_after_commit("set the window of permit {id}")
+    http.json_of(200, save_move(edit state, tx, id, window))
+  })
+}
+
+pub fn save_move(edit state: State, tx: Tx, id: Str, window: Window) -> PermitView {
+  if window.ends_at <= tx.now { fail bad_window("ends_at must be later than now") }
+
+  var stored = error.found(state.permits.get(id))
+  access.check_may_move(state, tx, stored)
+  is_new = stored.window() != window
+  signature = Signature { by: tx.user_id, at: tx.now }
+  stored.move(signature, window, state.table_state(stored)) catch refusal { fail explain(refusal) }
+
+  if is_new {
+    Application { crane_id, table_version, .. } = stored.application
+    if state.first_clash(crane_id, table_version, window, tx.now, moving: id) is some(holder) {
+      fail crane_booked(holder)
+    }
+
+    state.settle_since(crane_id, table_version, window.starts_at, tx.now)
+    state.permits.put(id, stored)
+  }
+
+  view(state, id, stored, tx.now)
 }
 
 fn approve(caller: SignedIn<Text>, request: Request, id: Str) -> Response {

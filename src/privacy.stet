@@ -13,6 +13,7 @@ pub type Change =
   | register(name: CraneName, chart: CapacityTable)
   | replace_table(crane_id: Text, chart: CapacityTable)
   | request_permit(crane_id: Text, lift: Lift, window: Window)
+  | move(id: Text, window: Window)
   | approve(id: Text)
   | cancel(id: Text)
   | complete(id: Text)
@@ -25,6 +26,7 @@ fn outcome_of(edit state: State, edit tx: Tx, change: Change) -> Outcome {
     :replace_table(id, chart) => :crane(cranes.save_table(edit state, edit tx, id, chart))
     :request_permit(id, lift, window) =>
       :permit(permits.save_request(edit state, edit tx, id, lift, window))
+    :move(id, window) => :permit(permits.save_move(edit state, tx, id, window))
     :approve(id) => :permit(permits.save_approval(edit state, tx, id))
     :cancel(id) => :permit(permits.save_cancellation(edit state, tx, id))
     :complete(id) => :permit(permits.save_completion(edit state, tx, id))

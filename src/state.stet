@@ -181,14 +181,21 @@ pub spec fn State.holds_crane(self, id: Str, crane_id: Str, window: Window, now:
 }
 
 // Returns the id of the earliest open permit that overlaps this window on the crane's current
-// table.
-pub fn State.first_clash(self, crane_id: Str, version: Int, window: Window, now: Moment) -> Text? {
+// table, other than the one that's `moving` there.
+pub fn State.first_clash(
+  self,
+  crane_id: Str,
+  version: Int,
+  window: Window,
+  now: Moment,
+  moving: Str? = none,
+) -> Text? {
   claim if result is some(id) and @cranes.row(crane_id)?.table_version == version {
-    @holds_crane(id, crane_id, window, now)
+    moving != id and @holds_crane(id, crane_id, window, now)
   }
 
-  from = max(now, window.starts_at)
-  [(id, first)] = @bookings_after(crane_id, version, from).limit(1).to_list() else return none
+  next = @bookings_after(crane_id, version, max(now, window.starts_at)).limit(2).to_list()
+  (id, first) = try next.first_where(((other_id, _)) => moving != other_id)
   held = first.window() else panic("a booking has a window")
   if now < held.ends_at and held.overlaps(window) { id } else { none }
 }
