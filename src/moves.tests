@@ -1,14 +1,14 @@
 // Scenes about moving a permit's window. Those that are numbered are the cases of the ticket that
 // asked for it.
 import tasks
-import server/scenarios { Reply, anonymous, start }
+import server/scenarios { Reply, anonymous, checkpoint, power_loss, server_log, start, wait }
 import ./diary {
   book, book_and_approve, is_booked_by, open_at_seven, reopen_at_seven, schedule_of, set_clock,
   without_empty_moves,
 }
 import ./main {
-  Site, admin, approve, cancel, during, enroll, is_refused, move, path_of, table_json, today_at,
-  window_json, with_old_store, with_server,
+  Site, admin, approve, cancel, complete, during, enroll, is_refused, move, path_of, table_json,
+  today_at, window_json, with_old_store, with_server,
 }
 
 // Whether a permit has this window, or the entry of it at a prefix such as "moves.0." does.
@@ -188,5 +188,173 @@ test "case 8: permits from before there were moves are as they were, and can mov
     slipped = move(site.pat, scheduled, during("12:30", "13:30"))
     expect slipped.text_at("status") == "pending"
     expect has_window(slipped, "12:00", "13:00", "voided_approvals.0.")
+  })
+}
+
+test "a move outside the signed window needs signing again, and the record shows both"
+    with scenarios {
+  with_server(() => {
+    site = open_at_seven()
+    path = book_and_approve(site, during("08:00", "10:00"))
+    signed_at = site.pat.get(path).json_at("approvals.0.at")
+
+    set_clock("09:00")
+    reply = move(
+      site.pat,
+      path,
+      each(
+        during("08:30", "10:30"),
+        during("07:59:59", "10:00"),
+        window_json(today_at("08:00"), "2027-03-01T10:00:00.000001Z"),
+      ),
+    )
+    expect reply.status() == 200 and reply.text_at("status") == "pending"
+    expect reply.json_at("approvals") == "[]"
+    expect reply.json_at("moves")
+      == "[\{\"by\":\"pat\",\"at\":{reply.json_at("moves.0.at")},{during("08:00", "10:00")}}]"
+    voided = "[\{\"by\":\"ann\",\"at\":{signed_at},{during("08:00", "10:00")}}]"
+    expect reply.json_at("voided_approvals") == voided
+    expect is_refused(complete(site.pat, path), 409, "not_approved")
+    expect is_booked_by(book(site, during("09:00", "09:30")), reply)
+
+    // Going back revives nothing.
+    expect move(site.pat, path, during("08:00", "10:00")).text_at("status") == "pending"
+    expect is_refused(approve(site.pat, path), 403, "own_request")
+    again = approve(each(site.ann, site.bo), path)
+    expect again.text_at("status") == "approved" and again.json_at("voided_approvals") == voided
+
+    power_loss()
+    start([])
+    expect is_unchanged(site, again)
+  })
+}
+
+test "each of two approvals counts within the window that it was signed for" with scenarios {
+  with_server(() => {
+    site = open_at_seven()
+    path = path_of(book(site, during("08:00", "12:00"), 3_000))
+    _ = approve(site.ann, path)
+    _ = move(site.pat, path, during("08:00", "10:00"))
+    expect approve(site.bo, path).text_at("status") == "scheduled"
+
+    reply = move(site.pat, path, during("09:00", "11:00"))
+    expect reply.text_at("status") == "pending" and reply.text_at("approvals.0.by") == "ann"
+    expect reply.text_at("voided_approvals.0.by") == "bo"
+    expect has_window(reply, "08:00", "10:00", "voided_approvals.0.")
+    expect is_refused(approve(site.ann, path), 409, "already_approved")
+    expect approve(site.bo, path).text_at("status") == "scheduled"
+  })
+}
+
+test "a move that's turned away voids no approval" with scenarios {
+  with_server(() => {
+    site = open_at_seven()
+    signed = site.pat.get(book_and_approve(site, during("08:00", "09:00")))
+    other = book(site, during("09:00", "10:00"))
+    expect is_booked_by(move(site.pat, path_of(signed), during("08:30", "09:30")), other)
+
+    site.fill_disk()
+    expect is_refused(move(site.pat, path_of(signed), during("14:00", "15:00")), 507, "full")
+    expect move(site.pat, path_of(signed), during("08:00", "09:00")).body == signed.body
+    expect is_unchanged(site, signed)
+  })
+}
+
+test "an approval that races with a move counts only if it came second" with scenarios {
+  with_server(() => {
+    site = open_at_seven()
+    path = path_of(book(site, during("08:00", "09:00")))
+    replies = simulate(only: [], () => tasks.map_index(2, i => {
+      if i == 0 { approve(site.ann, path) } else { move(site.pat, path, during("14:00", "15:00")) }
+    }))
+
+    expect replies.all(reply => reply.status() == 200)
+    came_second = has_window(replies[0], "14:00", "15:00")
+    expect site.status_of(path) == (if came_second { "scheduled" } else { "pending" })
+  })
+}
+
+test "of a move and a request at once for one window, one is saved" with scenarios {
+  with_server(() => {
+    site = open_at_seven()
+    (path, wanted) = (path_of(book(site, during("08:00", "09:00"))), during("14:00", "15:00"))
+    statuses = simulate(only: [], () => tasks.map_index(2, i => {
+      if i == 0 { move(site.pat, path, wanted).status() } else { book(site, wanted).status() }
+    }))
+
+    expect statuses == [200, 409] or statuses == [409, 201]
+  })
+}
+
+test "a move ignores its Idempotency-Key" with scenarios {
+  with_server(() => {
+    site = open_at_seven()
+    keyed = Site { ..site, pat: site.pat.with_header("idempotency-key", "k") }
+    path = path_of(book(keyed, during("08:00", "09:00")))
+    pat = site.pat.with_header("idempotency-key", each("k", "new", "k".repeat(2_000)))
+    expect move(pat, path, during("09:00", "10:00")).int_at("moves.size") == 1
+    expect move(pat, path, during("10:00", "11:00")).int_at("moves.size") == 2
+
+    _ = cancel(site.pat, path)
+    expect is_refused(move(pat, path, during("10:00", "11:00")), 409, "already_ended")
+  })
+}
+
+test "a moved permit's expiry is saved at its new end, and not at its old one" with scenarios {
+  with_server(() => {
+    site = open_at_seven()
+    path = path_of(book(site, during("07:00", "09:00")))
+    end = each("08:00", "10:00")
+    _ = move(site.pat, path, during("07:00", end))
+
+    since = checkpoint()
+    set_clock("09:00")
+    wait(5s)
+    expect server_log(since.heard).is_empty()
+
+    set_clock("07:30")
+    expect site.status_of(path) == (if end == "08:00" { "expired" } else { "pending" })
+  })
+}
+
+test "a new table supersedes a permit by the window that it has now" with scenarios {
+  with_server(() => {
+    site = open_at_seven()
+    early = path_of(book(site, during("12:00", "13:00")))
+    late = path_of(book(site, during("08:00", "09:00")))
+    _ = move(site.pat, late, during("14:00", "15:00"))
+    _ = move(site.pat, early, during("08:00", "09:00"))
+
+    set_clock("10:00")
+    site.set_table(table_json(percent: 75))
+    expect site.status_of(early) == "expired" and site.status_of(late) == "superseded"
+  })
+}
+
+test "a permit that has just been moved over stays expired if the clock is set back"
+    with scenarios {
+  with_server(() => {
+    site = open_at_seven()
+    first = book_and_approve(site, during("07:00", "08:00"))
+    second = path_of(book(site, during("08:00", "09:00")))
+    set_clock("08:00")
+    expect move(site.pat, second, during("07:00", "09:00")).status() == 200
+    set_clock("07:30")
+    expect site.status_of(first) == "expired" and schedule_of(site) == [second]
+  })
+}
+
+test "whatever fails, a move is made whole or not at all, and kept if acknowledged" with scenarios {
+  with_server(() => {
+    site = open_at_seven()
+    signed = site.pat.get(book_and_approve(site, during("08:00", "09:00")))
+    (path, later) = (path_of(signed), during("14:00", "15:00"))
+    reply = simulate(() => move(site.pat, path, later))
+    if reply.end is :status(200) { expect is_unchanged(site, reply) }
+
+    is_moved = not is_unchanged(site, signed)
+    expect is_booked_by(book(site, if is_moved { later } else { during("08:00", "09:00") }), signed)
+    retried = move(site.pat, path, later)
+    expect retried.int_at("moves.size") == 1 and retried.int_at("voided_approvals.size") == 1
   })
 }
