@@ -1,7 +1,9 @@
 // Scenes about moving a permit's window. Those that are numbered are the cases of the ticket that
 // asked for it.
 import tasks
-import server/scenarios { Reply, anonymous, checkpoint, power_loss, server_log, start, wait }
+import server/scenarios {
+  Reply, anonymous, checkpoint, power_loss, server_log, set_disk_fault, start, wait,
+}
 import ./diary {
   book, book_and_approve, is_booked_by, open_at_seven, reopen_at_seven, schedule_of, set_clock,
   without_empty_moves,
@@ -356,5 +358,28 @@ test "whatever fails, a move is made whole or not at all, and kept if acknowledg
     expect is_booked_by(book(site, if is_moved { later } else { during("08:00", "09:00") }), signed)
     retried = move(site.pat, path, later)
     expect retried.int_at("moves.size") == 1 and retried.int_at("voided_approvals.size") == 1
+  })
+}
+
+test "a permit that's extended at the last moment is never shown as ended" with scenarios {
+  with_server(() => {
+    site = open_at_seven()
+    path = book_and_approve(site, during("07:00", "08:00"))
+    set_clock("07:59:59")
+    wait(800ms)
+
+    // The old window ends while the move is on its way to the disk.
+    set_disk_fault(:slow(500ms))
+    _ = tasks.map_index(3, i => {
+      if i > 0 { wait(300ms) }
+      match i {
+        0 => expect move(site.pat, path, during("07:00", "09:00")).status() == 200
+        1 => expect site.status_of(path) == "pending"
+        else => expect schedule_of(site) == [path]
+      }
+    })
+
+    wait(5s)
+    expect site.status_of(path) == "pending"
   })
 }

@@ -139,8 +139,8 @@ fn view(state: State, id: Str, stored: Permit, now: Moment) -> PermitView {
 const longest_save = 2s
 
 // Returns the time that a read goes by. If a window has just ended, a change from its last moment
-// may still be on its way to the disk, and the permit would show as expired and then as completed.
-// So this waits for `settle`, which is saved after any such change.
+// may still be on its way to the disk, and the permit would show as expired and then as completed,
+// or as moved. So this waits for `settle`, which is saved after any such change.
 fn settled_now() -> Moment {
   var now = Clock.now()
   _ = store.on_sync.wait_until(longest_save, () => {
@@ -203,7 +203,7 @@ fn list(_: SignedIn<Text>, request: Request, search: Search) -> PermitsPage {
 
 // `id` is the crane's. Its open permits come earliest first, and no ended one is read.
 fn schedule(_: SignedIn<Text>, request: Request, id: Str, wanted: paging.Wanted) -> PermitsPage {
-  now = Clock.now()
+  now = settled_now()
   database.read(request, state => {
     version = error.found(state.cranes.read(id, crane => crane.table_version))
     page = state.bookings_after(id, version, now)
