@@ -3,7 +3,7 @@
 // and stores each permit's status, which the server works out.
 import json { Json }
 import server/scenarios { Reply, TestClient, move_clock, power_loss, start }
-import ./main { admin, enroll, register, window_json, with_new_token, with_server }
+import ./main { admin, enroll, is_refused, register, window_json, with_new_token, with_server }
 
 // There are few of everything, so that actions meet and loads land on the limits.
 type Who = olga | otto | pat | ann
@@ -39,6 +39,8 @@ type Age = Int where 0 <= it <= 2
 
 type Action =
   | ask(Who, Which, Lift, Hours)
+  | move(Who, Age, Hours)
+  | move_own(Age, Hours)
   | approve(Who, Age)
   | cancel(Who, Age)
   | complete(Who, Age)
@@ -55,6 +57,9 @@ type Actions = List<Action> where 8 <= it.size <= 24
 data Person { client: TestClient, roles: Roles, has_token: Bool = true }
 data Crane { id: Text, owner: Who, rows: List<Row>, percent: Int, version: Int = 1 }
 
+// Who moved a permit from these hours, or approved it for them.
+data Entry { by: Who, starts: Int, ends: Int }
+
 data Permit {
   id: Text,
   crane: Which,
@@ -67,12 +72,25 @@ data Permit {
   percent: Int,
   needed: Int,
   status: Text,
-  approvers: List<Who> = [],
+  approvals: List<Entry> = [],
+  voided: List<Entry> = [],
+  moves: List<Entry> = [],
   canceled_by: Who? = none,
   completed_by: Who? = none,
 }
 
 fn Permit.is_open(self) -> Bool { @status is "pending" | "scheduled" | "approved" }
+
+// This is only for an open permit.
+fn Permit.update_status(edit self, hour: Int) {
+  @status = if @approvals.size < @needed {
+    "pending"
+  } else if @starts <= hour {
+    "approved"
+  } else {
+    "scheduled"
+  }
+}
 
 fn Crane.capacity_at(self, radius_m: Int) -> Int? {
   inner = try @rows.filter(row => row.radius_m <= radius_m).max_by(row => row.radius_m)
@@ -86,8 +104,14 @@ fn table_json(rows: [Row], percent: Int) -> Text {
   "\{\"rows\":{json.encode(copy rows)},\"second_approver_percent\":{percent}}"
 }
 
-// Each method sends one request, follows it in the model, and expects the model's status code.
+// Each action sends one request, follows it in the model, and expects the model's status code.
 data Desk { people: List<Person>, cranes: List<Crane>, permits: List<Permit> = [], hour: Int = 9 }
+
+fn Desk.holders(self, which: Which, starts: Int, ends: Int) -> List<Permit> {
+  @permits.filter(held => {
+    held.crane == which and held.is_open() and max(starts, held.starts) < min(ends, held.ends)
+  })
+}
 
 fn Desk.ask(edit self, who: Who, which: Which, lift: Lift, hours: Hours) {
   (person, crane) = (@people[Int(who)], @cranes[Int(which)])
@@ -101,10 +125,7 @@ fn Desk.ask(edit self, who: Who, which: Which, lift: Lift, hours: Hours) {
   load = lift.object_kg + lift.rigging_kg
   capacity_kg = crane.capacity_at(lift.radius_m)
   limit = capacity_kg else 0
-  clashes = @permits.filter(held => {
-    held.crane == which and held.is_open() and max(starts, held.starts) < min(ends, held.ends)
-  })
-
+  clashes = @holders(which, starts, ends)
   if load <= limit and clashes.min_by(held => held.starts) is some(first) {
     expect reply.text_at("error") == "crane_booked" and reply.text_at("message").contains(first.id)
     return expect_status(reply, 409)
@@ -126,19 +147,54 @@ fn Desk.ask(edit self, who: Who, which: Which, lift: Lift, hours: Hours) {
   })
 }
 
+fn Desk.move(edit self, who: Who, age: Age, hours: Hours) {
+  person = @people[Int(who)]
+  var permit = @permits[@permits.size - 1 - age]
+  (starts, ends) = (@hour + hours.from, @hour + hours.from + hours.length)
+  body = "\{{window_json(time_at(starts), time_at(ends))}}"
+  reply = person.client.post("/permits/{permit.id}/move", body)
+  if not person.has_token { return expect_status(reply, 401) }
+  if ends <= starts or ends <= @hour { return expect_status(reply, 400) }
+  if not person.roles.planner or who != permit.by { return expect_status(reply, 403) }
+  if not permit.is_open() { return expect_conflict(reply, "already_ended") }
+  if starts == permit.starts and ends == permit.ends { return expect_status(reply, 200) }
+  if permit.moves.size == 20 { return expect_conflict(reply, "too_many_moves") }
+
+  clashes = @holders(permit.crane, starts, ends).filter(held => held.id != permit.id)
+  if clashes.min_by(held => held.starts) is some(first) {
+    expect reply.text_at("message").contains(first.id)
+    return expect_conflict(reply, "crane_booked")
+  }
+
+  expect_status(reply, 200)
+  permit.moves.push(Entry { by: who, starts: permit.starts, ends: permit.ends })
+  permit.starts = starts
+  permit.ends = ends
+  for approval in replace(edit permit.approvals, []) {
+    if every hour in starts..ends { approval.starts <= hour < approval.ends } {
+      permit.approvals.push(approval)
+    } else {
+      permit.voided.push(approval)
+    }
+  }
+
+  permit.update_status(@hour)
+  @permits[@permits.size - 1 - age] = permit
+}
+
 fn Desk.approve(edit self, who: Who, age: Age) {
   person = @people[Int(who)]
   edit permit = @permits[@permits.size - 1 - age]
   reply = person.client.post("/permits/{permit.id}/approve", "")
   if not person.has_token { return expect_status(reply, 401) }
   if not person.roles.approver or who == permit.by { return expect_status(reply, 403) }
-  if permit.status != "pending" or permit.approvers.has(who) { return expect_status(reply, 409) }
+  if permit.status != "pending" or permit.approvals.any(it => it.by == who) {
+    return expect_status(reply, 409)
+  }
 
   expect_status(reply, 200)
-  permit.approvers.push(who)
-  if permit.approvers.size == permit.needed {
-    permit.status = if permit.starts <= @hour { "approved" } else { "scheduled" }
-  }
+  permit.approvals.push(Entry { by: who, starts: permit.starts, ends: permit.ends })
+  permit.update_status(@hour)
 }
 
 fn Desk.next_hour(edit self) {
@@ -222,6 +278,8 @@ fn Desk.set_roles(edit self, who: Who, roles: Roles) {
 fn Desk.act(edit self, action: Action) {
   match action {
     :ask(who, which, lift, hours) => @ask(who, which, lift, hours)
+    :move(who, age, hours) => @move(who, age, hours)
+    :move_own(age, hours) => @move(@permits[@permits.size - 1 - age].by, age, hours)
     :approve(who, age) => @approve(who, age)
     :cancel(who, age) => @cancel(who, age)
     :complete(who, age) => @complete(who, age)
@@ -249,6 +307,14 @@ fn Desk.act(edit self, action: Action) {
 
 fn expect_status(reply: Reply, status: Int) { expect reply.status() == status }
 
+fn expect_conflict(reply: Reply, code: Str) { expect is_refused(reply, 409, code) }
+
+fn expect_entries(shown: json.Node, entries: [Entry]) {
+  expect shown.items()
+      .map(it => "{it.at("by").text()} {it.at("starts_at").text()} {it.at("ends_at").text()}")
+    == entries.map(it => "{it.by} {time_at(it.starts)} {time_at(it.ends)}")
+}
+
 fn Desk.expect_same_permits(self) {
   listed = json.parse(admin().get("/permits").body)
   shown_permits = listed.at("permits").items().list()
@@ -268,7 +334,14 @@ fn Desk.expect_same_permits(self) {
     expect shown.at("second_approver_percent").int() == permit.percent
     expect shown.at("requested").at("by").text() == permit.by.name
     expect shown.at("approvals").items().map(approval => approval.at("by").text())
-      == permit.approvers.map(who => "{who}")
+      == permit.approvals.map(it => "{it.by}")
+    expect_entries(shown.at("moves"), permit.moves)
+    if permit.voided.is_empty() {
+      expect shown.get("voided_approvals") is none
+    } else {
+      expect_entries(shown.at("voided_approvals"), permit.voided)
+    }
+
     expect shown.at("canceled").at("by").opt_text() == permit.canceled_by.map(who => "{who}")
     expect shown.at("completed").at("by").opt_text() == permit.completed_by.map(who => "{who}")
   }
