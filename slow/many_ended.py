@@ -1,5 +1,5 @@
 #!/usr/bin/env python3
-"""Times a request and a schedule on a crane with 100,000 ended permits, and on a new one.
+"""Times a request, a move and a schedule on a crane with 100,000 ended permits, and on a new one.
 
 Run it in an empty folder, with the built server's path in PROGRAM and a free port in PORT.
 """
@@ -62,14 +62,22 @@ try:
     assert call(200, planner, "GET", f"{busy}/schedule") == {"permits": []}
 
     # The cranes take turns, so a busy machine slows both alike.
-    times = {(crane, route): [] for crane in [busy, new] for route in ["permits", "schedule"]}
+    routes = ["permits", "move", "schedule"]
+    times = {(crane, route): [] for crane in [busy, new] for route in routes}
     for hour in range(200):
         lift = LIFT | window(hour)
         for crane in [busy, new]:
             times[crane, "permits"].append(seconds_for(201, planner, "POST", f"{crane}/permits", lift))
             times[crane, "schedule"].append(seconds_for(200, planner, "GET", f"{crane}/schedule"))
 
-    for route in ["permits", "schedule"]:
+    # Each move reaches back over the time in which the ended permits expired.
+    for crane in [busy, new]:
+        first = call(200, planner, "GET", f"{crane}/schedule?limit=1")["permits"][0]["id"]
+        for hours in range(1, 21):
+            longer = window(0) | {"starts_at": window(-hours)["starts_at"]}
+            times[crane, "move"].append(seconds_for(200, planner, "POST", f"/permits/{first}/move", longer))
+
+    for route in routes:
         on_busy, on_new = (statistics.median(times[crane, route]) for crane in [busy, new])
         print(f"{route}: {on_busy * 1000:.2f} ms, and {on_new * 1000:.2f} ms on a new crane")
         assert on_busy < 2 * on_new, route

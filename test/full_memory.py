@@ -38,6 +38,10 @@ try:
 
     fill_memory()
 
+    unmoved = call(200, planner, "GET", first)
+    call(507, planner, "POST", f"{first}/move", window(1))
+    assert call(200, planner, "POST", f"{first}/move", window(0)) == unmoved
+
     call(200, planner, "POST", f"{first}/cancel")
     call(200, owner, "PUT", f"{cranes[1]}/table", table(0))
     call(200, planner, "POST", f"{third}/complete", None, "done")

@@ -50,6 +50,19 @@ try:
         approvals = [(token, "POST", f"/permits/{id}/approve") for id in ids for token in approvers]
         list(pool.map(lambda approval: call(200, *approval), approvals))
 
+        # A whole page of permits with the longest record: 20 moves, each voiding two approvals.
+        # The quota is used up, and moves don't count toward it.
+        def slip(i):
+            permit = f"/permits/{ids[i]}"
+            for hour in [1000 + i, i] * 10:
+                call(200, planner, "POST", f"{permit}/move", window(hour))
+                for token in approvers:
+                    call(200, token, "POST", f"{permit}/approve")
+            refusal = call(409, planner, "POST", f"{permit}/move", window(1000 + i))
+            assert refusal["error"] == "too_many_moves", refusal
+
+        list(pool.map(slip, range(200)))
+
     # It's all really on the disk.
     server.kill()
     server.wait()
@@ -59,7 +72,9 @@ try:
     assert [permit["id"] for permit in approved] == ids[:1]
     assert sorted(permit["id"] for permit in scheduled) == sorted(ids[1:])
     assert all(len(permit["approvals"]) == 2 for permit in approved + scheduled)
-    assert [permit["id"] for permit in list_all(planner, "", f"{path}/schedule")] == ids
+    schedule = list_all(planner, "", f"{path}/schedule")
+    assert [permit["id"] for permit in schedule] == ids
+    assert all((len(it["moves"]), len(it["voided_approvals"])) == (20, 40) for it in schedule[:200])
 
     call(200, owner, "PUT", f"{path}/table", table(1000, 99))
     for status in ["approved", "scheduled"]:
