@@ -221,9 +221,33 @@ pub fn Permit.split_approvals(self, window: Window) -> (List<Approval>, List<App
   )
 }
 
+pub spec fn Permit.was_signed_for(self, approval: Approval, window: Window) -> Bool {
+  (approval.window else @application.window) is some(signed)
+    and signed.starts_at <= window.starts_at
+    and window.ends_at <= signed.ends_at
+}
+
+// Whether this is `was` after one more move. Each approval either still counts or is on record.
+pub spec fn Permit.is_move_of(self, was: Permit, signature: Signature, to: Window) -> Bool {
+  was.window() is some(from)
+    and @moves == was.moves + [Move { by: signature.by, at: signature.at, from, to }]
+    and @window() == to
+    and @approvals == was.approvals.filter(approval => was.was_signed_for(approval, to))
+    and @voided_approvals
+      == was.voided_approvals
+        + was.approvals.filter(approval => not was.was_signed_for(approval, to))
+    and @application == was.application
+    and (@canceled, @completed, @lapse) == (was.canceled, was.completed, was.lapse)
+}
+
 // An approver vouches only for the window that they signed, so a move that goes outside it voids
 // their approval, for good. It stays on record, and they may sign again.
 pub fn Permit.move(edit self, signature: Signature, to: Window, chart: TableState) {
+  spec was = old self
+  spec is_same = was.window() == to
+  claim succeeds == (was.status(chart, signature.at).is_open() and (is_same or was.moves.size < 20))
+  claim if fails or is_same { identical(self, was) } else { @is_move_of(was, signature, to) }
+
   status = @status(chart, signature.at)
   if not status.is_open() { fail Refusal.already_ended(status) }
 

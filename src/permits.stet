@@ -78,6 +78,18 @@ spec fn shows_if_signed(shown: SignatureView?, signed: Signature?) -> Bool {
   shown is some(found) and found.shows(signature)
 }
 
+spec fn PastWindowView.shows(self, by: Str, at: Moment, window: Window?) -> Bool {
+  @by == by and @at == at and @starts_at == window?.starts_at and @ends_at == window?.ends_at
+}
+
+spec fn shows_voided(shown: List<PastWindowView>?, stored: Permit) -> Bool {
+  voided = stored.voided_approvals
+  entries = shown else return voided.is_empty()
+  entries.size == voided.size and every i in 0..voided.size {
+    entries[i].shows(voided[i].by, voided[i].at, voided[i].window else stored.application.window)
+  }
+}
+
 // An approver signs for what the permit shows, so every field has to be the stored permit's.
 spec fn PermitView.shows(self, state: State, stored: Permit, now: Moment) -> Bool {
   application = stored.application
@@ -99,6 +111,11 @@ spec fn PermitView.shows(self, state: State, stored: Permit, now: Moment) -> Boo
     and @approvals.size == stored.approvals.size
     and every i in 0..@approvals.size {
       @approvals[i].by == stored.approvals[i].by and @approvals[i].at == stored.approvals[i].at
+    }
+    and shows_voided(@voided_approvals, stored)
+    and @moves.size == stored.moves.size
+    and every i in 0..@moves.size {
+      @moves[i].shows(stored.moves[i].by, stored.moves[i].at, stored.moves[i].from)
     }
     and shows_if_signed(@canceled, stored.canceled)
     and shows_if_signed(@completed, stored.completed)
@@ -329,6 +346,34 @@ fn move(caller: SignedIn<Text>, request: Request, id: Str, new: NewWindow) -> Re
 }
 
 pub fn save_move(edit state: State, tx: Tx, id: Str, window: Window) -> PermitView {
+  spec before = old state
+  spec is_same = before.permits.row(id)?.window() == window
+  spec is_in_order = tx.now < window.ends_at
+    and before.was_given(tx.user_id, :planner)
+    and before.status_by_id(id, tx.now) is some(:pending | :scheduled | :approved)
+    and before.permits.row(id) is some(own)
+    and own.application.requested.by == tx.user_id
+    and (is_same or own.moves.size < 20)
+  claim if is_in_order and fails {
+    not is_same and before.permits.row(id) is some(was) and any other: Text {
+      other != id and before.holds_crane(other, was.application.crane_id, window, tx.now)
+    }
+  }
+
+  claim if fails or is_same { identical(state, before) }
+  claim if succeeds {
+    is_in_order
+      and before.permits.row(id) is some(was)
+      and state.permits.row(id) is some(saved)
+      and (is_same or saved.is_move_of(was, Signature { by: tx.user_id, at: tx.now }, window))
+      and result.id == id
+      and result.shows(state, saved, tx.now)
+  }
+
+  claim if succeeds {
+    every other: Text { other == id or state.at_most_settles(before, other, tx.now) }
+  }
+
   if window.ends_at <= tx.now { fail bad_window("ends_at must be later than now") }
 
   var stored = error.found(state.permits.get(id))

@@ -194,10 +194,25 @@ pub fn State.first_clash(
     moving != id and @holds_crane(id, crane_id, window, now)
   }
 
-  next = @bookings_after(crane_id, version, max(now, window.starts_at)).limit(2).to_list()
-  (id, first) = try next.first_where(((other_id, _)) => moving != other_id)
-  held = first.window() else panic("a booking has a window")
+  var next = try @next_booking(crane_id, version, max(now, window.starts_at))
+  if moving == next.0 { next = try @next_booking(crane_id, version, next.1.ends_at) }
+
+  (id, held) = next
   if now < held.ends_at and held.overlaps(window) { id } else { none }
+}
+
+// Returns the id and the window of the first of `bookings_after`.
+fn State.next_booking(self, crane_id: Str, version: Int, time: Moment) -> (Text, Window)? {
+  claim if result is some((id, held)) {
+    @permits.row(id) is some(stored)
+      and not stored.is_settled()
+      and stored.application.crane_id == crane_id
+      and stored.application.table_version == version
+      and stored.window() == held
+  }
+
+  [(id, first)] = @bookings_after(crane_id, version, time).limit(1).to_list() else return none
+  (id, first.window() else panic("a booking has a window"))
 }
 
 // Settles the crane's permits that have expired since `start`, which a window that began then would

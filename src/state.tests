@@ -344,6 +344,7 @@ test "a permit that has ended isn't moved" {
   replaced.cranes.put("tower", Crane { ..tower(), chart: chart_for(2_000), table_version: 2 })
   expect not may_save_permit(replaced, "pat", later)
 
+  // Nor is an expired one revived by a move that's dated before its end.
   over = Permit(booking(-1, 0))
   var revived = copy over
   revived.move(Signature { by: "pat", at: Moment.epoch() - 1ms }, hours(1, 2), :current)
