@@ -13,8 +13,8 @@ It listens on http://127.0.0.1:8080 and keeps its data in data/. Set HOST, PORT 
 those. Tokens travel in the clear, so put a TLS proxy in front before other machines call it.
 
 **Upgrading from a build without time windows expires every pending and approved permit.** They have
-no window, so their planners have to ask again. Other permits keep their status. Back up data/ first,
-since the old build won't start on it once this one has saved a permit.
+no window, so their planners have to ask again. Other permits keep their status. Back up data/ before
+any upgrade, since an older build may not start on it once this one has saved a permit.
 
 The admin enrolls people, an owner enters a crane, and a planner asks to lift 3,200 kg at 12.5 m in
 the next hour. That's between the rows, so the capacity is 4,000 kg. The load is 80% of it, and takes
@@ -53,6 +53,7 @@ and `approver`. The admin has none of them.
 | `GET /cranes`, `GET /cranes/:id` | anyone signed in | Lists cranes, or shows one with its table |
 | `POST /cranes/:id/permits` | a planner | Takes `radius_m`, `object_kg`, `rigging_kg`, `starts_at` and `ends_at` |
 | `GET /cranes/:id/schedule` | anyone signed in | Lists its open permits, earliest start first |
+| `POST /permits/:id/move` | its requester, as a planner | Takes `starts_at` and `ends_at`, and makes that an open permit's window |
 | `POST /permits/:id/approve` | an approver | Adds their approval |
 | `POST /permits/:id/cancel` | its requester, an approver or the crane's owner | Ends an open permit |
 | `POST /permits/:id/complete` | the same | Records that an approved lift is done |
@@ -61,12 +62,23 @@ and `approver`. The admin has none of them.
 
 A list takes `limit` (up to 200), and `from`, which is the previous page's `next`. An error is
 `{"error": CODE, "message": TEXT}`. Retry a request under one `Idempotency-Key` to save it only once.
-An approval, a cancellation or a completion needs no key, and its repeat gets 409.
+An approval, a cancellation or a completion needs no key, and its repeat gets 409. Nor does a move,
+since sending the window that a permit has changes nothing.
 
 A permit covers one lift in one window. `starts_at` and `ends_at` are RFC 3339 times, with `Z` or an
 offset. The end is after the start, by at most 24 hours, and later than now. A pending, scheduled or
 approved permit is *open*, and holds its crane from its start up to its end. A request that overlaps
 one gets 409 `crane_booked`, whose message has the earliest such permit's id.
+
+A permit can be moved 20 times, to any window that a request could have if the permit weren't there.
+It keeps its id and its lift, and frees the time that it gave up. Its `moves`, oldest first, each have
+`by`, `at`, and the `starts_at` and `ends_at` that were replaced. A move that's turned away changes
+nothing, and its 409 is `already_ended`, `too_many_moves` or `crane_booked`.
+
+**A move outside the window that an approver signed for voids their approval,** even during the lift.
+The permit is then `pending`, and holds its new window while it's signed again. The approval goes from
+`approvals` to `voided_approvals`, with the `starts_at` and `ends_at` that it was for. That list is left
+out while it's empty. A move that stays inside the signed window keeps the approval.
 
 **Only the status `approved` permits a lift,** so read it just before lifting. A 201 only means that
 the request was recorded, even if it was refused.
@@ -101,17 +113,25 @@ The check of a lift:
 After any sequence of changes, by any route, including one that's added later:
 - An approved permit is within its crane's table as it is now, and isn't canceled or completed. It has
   an approver, or two different ones at or above the share, and none of them is its requester.
-- A permit is only approved inside the window that was requested, by the server's clock.
+- A permit is only approved inside its current window, and inside the one that each of its `approvals`
+  was signed for, by the server's clock.
 - A permit that has ended keeps that status as time goes on. It does even if the clock is set back,
   except for an expiry that isn't saved yet. That each is soon saved is only tested.
-- Requests, approvals, cancellations and completions are saved in the caller's own name, with the time
-  of the change, and none is edited or removed. Only a planner requests, and only an approver approves.
+- Requests, moves, approvals, cancellations and completions are saved in the caller's own name, with the
+  time of the change, and none is edited or removed. Only a planner requests, and only an approver
+  approves. An approval is only voided by a move outside its window, and is still kept.
+- A permit's window only changes by a move, which records the one that it replaced. Only its requester
+  makes one, as a planner, while it's open.
 - Only its owner changes a crane, and none is renamed. Only the admin changes people.
 
 Of each change that today's routes make:
 - A planner's request for a known crane, in a window that isn't over, is saved with the radius, weights
   and window that it was given. It's only turned away if the lift passes its check and an open permit on
   that crane overlaps it. That every overlap is found, and the earliest named, is only tested.
+- Their move of an open permit of their own, to a window that isn't over, is saved with that window. It's
+  only turned away if the permit has had 20, or another open permit on that crane overlaps it. Finding
+  every overlap is only tested here too. A move that's turned away, or that gives the window that the
+  permit has, changes nothing.
 - A pending permit takes the approval of any approver who didn't request it and hasn't yet approved
   it, and is scheduled or approved as soon as it has enough.
 - An open permit can be canceled, and an approved one completed, by its requester, an approver or the
@@ -122,7 +142,7 @@ Of each change that today's routes make:
   and changes no other permit's status.
 - A person has just the roles that the admin last gave them. The hash of a replaced or revoked token
   is overwritten, and a hash only ever finds the person whose row has it.
-- The reply has the stored permit's or crane's own numbers, names, times and status. `GET` of one,
+- The reply has the stored permit's or crane's own numbers, names, times, moves and status. `GET` of one,
   and the list of permits, build theirs by the same function.
 - No reply or refusal of a change to a crane or a permit depends on another person's roles or token,
   or on whether they're enrolled.
@@ -143,10 +163,11 @@ Tests cover:
   no token reaches the log or the disk, even if it's sent in a path.
 - Which rows a list has and in what order, and that no `GET` tells anyone but the admin who else is
   enrolled.
-- Reading RFC 3339 times, and opening data that was saved before there were windows.
+- Reading RFC 3339 times, and opening data that was saved before there were windows, or moves.
 - That a change in a window's last moment isn't shown as an expiry while it's being saved.
-- That a request and a schedule are no slower on a crane with 100,000 ended permits. That script is
-  slow/many_ended.py, which is run by hand.
+- That a request, a move and a schedule are no slower on a crane with 100,000 ended permits. That script
+  is slow/many_ended.py, which is run by hand.
+- That a move ignores its key and the quota, and gets 507 on a full store.
 - Simultaneous callers, and keeping what was acknowledged through crashes and disk faults.
 - Canceling, completing, lowering a 1,000-row table, and taking away a token or a role when the store is
   full. The disk is a simulated one, and the memory is the built server's. On a full disk these can still
