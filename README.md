@@ -112,14 +112,18 @@ The check of a lift:
 
 After any sequence of changes, by any route, including one that's added later:
 - An approved permit is within its crane's table as it is now, and isn't canceled or completed. It has
-  an approver, or two different ones at or above the share, and none of them is its requester.
-- A permit is only approved inside its current window, and inside the one that each of its `approvals`
-  was signed for, by the server's clock.
+  an approver, or two different ones at or above the share, and none of them is its requester. Each had
+  the role when they signed, and still counts if they lose it or their token.
+- A permit is only approved inside its current window, and inside the one that it had when each of its
+  `approvals` arrived. **That may not be the window that the approver read,** since a planner can move
+  the permit before an approval, or its repeat, arrives. So approvers should check the reply's window.
 - A permit that has ended keeps that status as time goes on. It does even if the clock is set back,
-  except for an expiry that isn't saved yet. That each is soon saved is only tested.
+  unless it expired and that isn't saved yet. That an expiry is soon saved is only tested, and a full
+  disk puts it off.
 - Requests, moves, approvals, cancellations and completions are saved in the caller's own name, with the
   time of the change, and none is edited or removed. Only a planner requests, and only an approver
-  approves. An approval is only voided by a move outside its window, and is still kept.
+  approves.
+- An approval is only voided by a move outside its window, and it stays on record.
 - A permit's window only changes by a move, which records the one that it replaced. Only its requester
   makes one, as a planner, while it's open.
 - Only its owner changes a crane, and none is renamed. Only the admin changes people.
@@ -127,31 +131,36 @@ After any sequence of changes, by any route, including one that's added later:
 Of each change that today's routes make:
 - A planner's request for a known crane, in a window that isn't over, is saved with the radius, weights
   and window that it was given. It's only turned away if the lift passes its check and an open permit on
-  that crane overlaps it. That every overlap is found, and the earliest named, is only tested.
-- Their move of an open permit of their own, to a window that isn't over, is saved with that window. It's
-  only turned away if the permit has had 20, or another open permit on that crane overlaps it. Finding
-  every overlap is only tested here too. A move that's turned away, or that gives the window that the
-  permit has, changes nothing.
-- A pending permit takes the approval of any approver who didn't request it and hasn't yet approved
-  it, and is scheduled or approved as soon as it has enough.
+  that crane overlaps it.
+- A planner can move their own open permit to any window that isn't over. The move is only turned away
+  if the permit has been moved 20 times, or another open permit on that crane overlaps the new window.
+- A move changes nothing if it's turned away, or if the permit already has that window.
+- A pending permit takes the approval of any approver who didn't request it and isn't already in its
+  `approvals`. It's scheduled or approved as soon as it has enough.
 - An open permit can be canceled, and an approved one completed, by its requester, an approver or the
-  crane's owner, and by nobody else.
+  crane's owner while they have that role, and by nobody else.
 - An owner's new crane is accepted unless a crane of theirs is found under that name, and it replaces
   no other. Which names count as the same is only tested.
 - An owner's table is saved as it was given. A different one supersedes that crane's open permits,
   and changes no other permit's status.
 - A person has just the roles that the admin last gave them. The hash of a replaced or revoked token
   is overwritten, and a hash only ever finds the person whose row has it.
-- The reply has the stored permit's or crane's own numbers, names, times, moves and status. `GET` of one,
-  and the list of permits, build theirs by the same function.
+- The reply has the stored permit's or crane's own numbers, names, times, moves and status. A `GET` shows
+  permits, or one crane, by the same code.
 - No reply or refusal of a change to a crane or a permit depends on another person's roles or token,
   or on whether they're enrolled.
 
-**Where the proofs stop.** That last list is about the `save_` functions, and the values that they
-take and return. Reading a request into those values, passing them on, and writing the reply's JSON
-are only tested. A change that they accept can still be turned away by a quota or a full store. The
-list before it is about data that this server saved, starting from an empty store, and doesn't cover
-files that were edited by hand. No proof says that a call finishes or doesn't panic.
+**Where the proofs stop.**
+- That a crane is never booked twice isn't proved. It's checked on every change, by a rule that refuses
+  to save an overlap. That `crane_booked` is sent for every overlap, and names the earliest, is only tested.
+- The proofs go by the server's clock, and by what has been saved. If a change is made in a window's last
+  moment, and the disk takes over 2 seconds to save it, the permit can show `expired` and then another
+  status, even `approved`.
+- Reading a request's JSON, passing its values on, and writing the reply's JSON are only tested.
+- A change that's accepted above can still be turned away by a quota or a full store.
+- The proofs cover data that this build saved, starting from an empty store. Opening an older build's
+  data is only tested, and nothing covers files that were edited by hand.
+- No proof says that a call finishes or doesn't panic.
 
 ## What's only tested, or checked at run time
 
@@ -173,5 +182,4 @@ Tests cover:
   full. The disk is a simulated one, and the memory is the built server's. On a full disk these can still
   fail once its reserve is used up, as NOTES.md explains.
 
-That no two open permits on a crane overlap is checked on every change, by a rule that refuses to save
-them. Ranges, quotas and the uniqueness of crane names are checked on every call.
+Ranges, quotas and the uniqueness of crane names are checked on every call.
