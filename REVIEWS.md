@@ -54,3 +54,72 @@ or clock.
   0.4 s and a search by status 0.06 s.
 
 I didn't try damaged data files or a copy-on-write disk, or run the tests of older builds' data.
+
+## 2027-01-06, of 89ffcb6
+
+The code hasn't changed since the review above, so its bug is still open. This one looked elsewhere.
+
+### Bugs
+**1. A permit shows `expired` and then `approved`, though its save took less than 2 seconds.** It happens
+when another permit's window ended just before. I ran the built server with each disk sync slowed to
+1.2 s, by `strace -f -p PID -e inject=fsync,fdatasync:delay_exit=1200000`. T is a whole second.
+
+1. Crane A has a permit that ends at T. Crane B has P, which was signed up to T + 1 hour, and then cut
+   short to end at T + 1 s.
+2. At T + 0.05 s, Ann sends `GET /permits/P`.
+3. At T + 0.9 s, Pat moves P's end back to T + 1 hour. At T + 2.4 s that gets 200 and `approved`.
+
+- **The right answer** to Ann is `approved`, since P never expired. Rule 8 says that an ending is final.
+  README.md and NOTES.md only make an exception for a save that takes over 2 seconds, and this one took
+  1.5 s. Without the permit on A, Ann does get `approved`.
+- **The program** answers Ann at T + 2.05 s with `expired`, and every later read says `approved`. A crew
+  that believed her would stop a permitted lift. If Pat completes P in step 3, it shows `expired` and then
+  `completed`.
+
+A faster disk will do if more windows end at T. With 100 of them and 0.3 s syncs, or 998 and 0.2 s syncs,
+a read at T + 0.2 s showed `expired` for a permit that ended at T + 2 s, and whose move at T + 1.95 s was
+saved in under 0.6 s. I didn't see it with 0.05 s syncs, or on an unslowed disk.
+
+**2. An owner can enter a crane twice, under Turkish names that differ only in case.** This one is minor.
+Olga has `Kırmızı vinç`, which takes 4,000 kg at 20 m, and enters `KIRMIZI VİNÇ` with 1,000 kg.
+
+- **The right answer** is 409 `name_taken`. NOTES.md says that her names have to differ by more than case,
+  and `Straße` and `STRASSE` do clash.
+- **The program** answers 201, and the first crane still passes a lift of 1,200 kg there.
+
+It also takes a name that is only U+2800, a blank braille cell, though a name "has to show something".
+
+### For the owner to decide
+I saw each of these happen. README.md or NOTES.md names or implies each.
+
+1. **On a full disk, one owner can leave everyone unable to cancel.** After 91 changes that raised a
+   1,000-row table, an approver's cancellation on another crane got 507, and that lift stayed `approved`.
+   The disk was simulated.
+2. **A stolen token's approval still counts.** Ann's token signs a heavy lift, and the admin revokes it and
+   takes her role. Bo's approval alone then makes it `approved`, and the reply gives him no hint.
+3. **The admin can sign as both approvers,** by replacing each one's token. The permit names those two,
+   against rule 4.
+4. **A schedule that's read in pages can leave out an open permit,** if it's moved earlier meanwhile.
+5. **A data file that's cut short after a `kill -9` can bring a canceled lift back.** With the last two
+   changes cut from data/state.1, the server started, the permit was `approved` again, and a revoked
+   token worked. It logs a line if the cut is inside a record, and nothing if it's between two. After a
+   clean stop, it refuses to start on such a file. This is the store's own recovery, and README.md says
+   that nothing covers edited files, so I don't count it as a bug.
+
+### Tried, with no bug
+- Data from the builds at a68e80d, 0c25f48 and 9dbcc24, upgraded through each in turn with 700 random
+  actions on each, after clean stops and after kills. Only what README.md says changed, and lists and
+  schedules agreed. Each older build then refused the data, and left it intact.
+- Each data file removed or emptied, and the journal with a bit flipped at 72 places. The server either
+  refused to start or had everything. So it did with the journal cut or zeroed after a clean stop.
+- A second server on the same data, data behind a link, a copy of a running store, and data that's
+  removed, renamed or overwritten in use. No write was acknowledged and then lost.
+- Odd people's names, bad roles, eight enrollments at once under one key, 200 token replacements read on
+  other connections, a new `ADMIN_TOKEN`, and tokens in queries, field names and headers, which reached
+  neither the log nor the disk.
+- Both quotas with sixteen callers at once, the same table with its numbers spelled differently, 12,000
+  table changes under keys in 32 MB, and growing a table in full memory.
+- 10,000 windows that end at once, with the server up or down. Writes took about 0.01 s, and reads at
+  most 2 s.
+
+I didn't try a copy-on-write disk or a real power cut.
