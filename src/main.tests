@@ -403,6 +403,10 @@ pub fn Site.status_of(self, path: Str) -> Text { @pat.get(path).text_at("status"
 
 pub fn approve(client: TestClient, path: Str) -> Reply { client.post("{path}/approve", "") }
 
+pub fn approve_for(client: TestClient, path: Str, window: Str) -> Reply {
+  client.post("{path}/approve", "\{{window}}")
+}
+
 test "a light lift needs one approver, who isn't its requester" with scenarios {
   with_server(() => {
     site = open_site()

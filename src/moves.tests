@@ -19,7 +19,7 @@ fn has_window(reply: Reply, from: Str, to: Str, prefix: Str = "") -> Bool {
     and reply.text_at("{prefix}ends_at") == today_at(to)
 }
 
-fn is_unchanged(site: Site, earlier: Reply) -> Bool {
+pub fn is_unchanged(site: Site, earlier: Reply) -> Bool {
   site.ann.get(path_of(earlier)).body == earlier.body
 }
 
