@@ -64,8 +64,10 @@
 - Sending the same table again changes nothing. Going back to an earlier one revives no permit.
 - Only a crane's current table is kept. Each permit keeps the version, capacity and share that it was
   checked against.
-- A permit takes no more approvals than it needs. An approval's body is ignored, so an approver says
-  no by canceling.
+- A permit takes no more approvals than it needs. An approver says no by canceling.
+- An approval's body is empty, `{}`, or just `starts_at` and `ends_at`, whatever its content type.
+  Anything else gets 400, even nulls or only spaces, before the caller's role or the permit is looked
+  at. A cancellation's and a completion's body is ignored.
 - A crane's owner may approve a lift on it, if they're an approver too and didn't request it.
 - An approval outlasts its approver's role or token. After a stolen token, someone has to cancel the
   permits that it approved, including pending ones, where it still counts as the first of two.

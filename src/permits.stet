@@ -13,7 +13,7 @@ import ./capacity { Kilograms, Lift, ObjectWeight, Percent, Radius, Verdict }
 import ./paging { default_page_size, PageSize }
 import ./permit { Application, Approval, approvals_needed, Permit, Refusal, Signature, Status }
 import ./state { database, State }
-import ./window { parse_time, Window }
+import ./window { NamedWindow, parse_time, Window }
 
 pub fn add_routes(edit router: http.Router<Text>) {
   router.read("GET /permits", list)
@@ -234,10 +234,13 @@ fn schedule(_: SignedIn<Text>, request: Request, id: Str, wanted: paging.Wanted)
 
 data NewPermit is Json { lift: format.Flat<Lift>, starts_at: Text, ends_at: Text }
 
-fn read_window(start: Str, end: Str) -> Window {
-  (some(starts_at), some(ends_at)) = (parse_time(start), parse_time(end))
+fn read_time(text: Str) -> Moment {
+  parse_time(text)
     else fail bad_window("starts_at and ends_at must be RFC 3339 times, with Z or an offset")
-  Window.between(starts_at, ends_at)
+}
+
+fn read_window(start: Str, end: Str) -> Window {
+  Window.between(read_time(start), read_time(end))
     else fail bad_window("ends_at must be after starts_at, by at most 24 hours")
 }
 
@@ -395,7 +398,29 @@ pub fn save_move(edit state: State, tx: Tx, id: Str, window: Window) -> PermitVi
   view(state, id, stored, tx.now)
 }
 
-fn approve(caller: SignedIn<Text>, request: Request, id: Str) -> Response {
+data ApprovalBody { starts_at: Text?, ends_at: Text? }
+ApprovalBody is Json { null_is_none = false }
+
+// Returns none if the body names no window. One that says anything else may mean "no", so it's
+// refused.
+fn read_named_window(body: [u8]) -> NamedWindow? {
+  if body.is_empty() { return none }
+
+  sent = json.decode_strict<ApprovalBody>(body) catch _ { fail bad_approval() }
+  match (sent.starts_at, sent.ends_at) {
+    (none, none) => none
+    (some(start), some(end)) => NamedWindow { starts_at: read_time(start), ends_at: read_time(end) }
+    else => fail bad_approval()
+  }
+}
+
+fn bad_approval() -> error.Error {
+  error.bad_request("an approval takes just starts_at and ends_at. To say no, cancel the permit")
+}
+
+fn approve(caller: SignedIn<Text>, request: Request, id: Str, body: http.Body) -> Response {
+  _ = read_named_window(body.bytes)
+
   // A stored reply could say "approved" of a permit that no longer is. A repeat gets 409 instead.
   database.write(request, rules.caller(caller).ignore_idempotency_key(), (state, tx) => {
     tx.log_after_commit("added an approval to permit {id}")

@@ -31,6 +31,9 @@ pub fn Window.contains(self, other: Window) -> Bool {
   @starts_at <= other.starts_at and other.ends_at <= @ends_at
 }
 
+// The times that an approver says they're signing for. They needn't make a Window.
+pub data NamedWindow { starts_at: Moment, ends_at: Moment }
+
 // `time.parse` also takes offsets such as +01 and +0100, which aren't RFC 3339.
 pub fn parse_time(text: Str) -> Moment? {
   has_zone = text.ends_with("Z") or text.ends_with("z") or text.get(text.size - 3) == ':'
