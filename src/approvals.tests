@@ -2,8 +2,66 @@
 // of the ticket that had them name a window.
 import server/scenarios { BodyType }
 import ./diary { book, book_and_approve, open_at_seven }
-import ./main { approve_for, cancel, during, is_refused, path_of, today_at, with_server }
+import ./main {
+  approve, approve_for, cancel, during, is_refused, move, path_of, today_at, window_json,
+  with_server,
+}
 import ./moves { is_unchanged }
+
+test "case 1: an approver who read one window doesn't sign for another" with scenarios {
+  with_server(() => {
+    site = open_at_seven()
+    path = path_of(book(site, during("20:00", "21:00")))
+    moved = move(site.pat, path, during("07:00", "23:00"))
+    expect is_refused(approve_for(site.ann, path, during("20:00", "21:00")), 409, "window_changed")
+    expect is_refused(approve(site.ann, path), 409, "window_changed")
+    expect is_refused(site.ann.post("{path}/approve", `{}`), 409, "window_changed")
+    expect is_unchanged(site, moved)
+    expect moved.text_at("status") == "pending" and moved.json_at("approvals") == "[]"
+
+    elsewhere = window_json("2027-03-01T08:00:00+01:00", "2027-03-02T00:00:00+01:00")
+    reply = approve_for(site.ann, path, elsewhere)
+    expect reply.status() == 200 and reply.text_at("status") == "approved"
+  })
+}
+
+test "case 2: an approval that's sent again doesn't sign for a new window" with scenarios {
+  with_server(() => {
+    site = open_at_seven()
+    (morning, night) = (during("08:00", "09:00"), during("22:00", "23:00"))
+    (path, ann) =
+      (path_of(book(site, morning, 3_000)), site.ann.with_header("idempotency-key", "k"))
+    expect approve(ann, path).text_at("status") == "pending"
+    expect approve_for(site.bo, path, morning).text_at("status") == "scheduled"
+
+    moved = move(site.pat, path, night)
+    expect is_refused(approve(ann, path), 409, "window_changed")
+    expect is_refused(approve_for(site.bo, path, morning), 409, "window_changed")
+    expect is_unchanged(site, moved) and moved.text_at("status") == "pending"
+    expect moved.json_at("approvals") == "[]" and moved.int_at("voided_approvals.size") == 2
+
+    for client in [ann, site.bo] { expect approve_for(client, path, night).status() == 200 }
+    expect site.status_of(path) == "scheduled"
+  })
+}
+
+test "case 3: a permit that's moved, even back, needs its exact window named" with scenarios {
+  with_server(() => {
+    site = open_at_seven()
+    whole = during("08:00", "12:00")
+    path = path_of(book(site, whole, 3_000))
+    _ = approve(site.ann, path)
+    _ = move(site.pat, path, during("08:00", "10:00"))
+    expect is_refused(approve_for(site.bo, path, whole), 409, "window_changed")
+    expect is_refused(approve_for(site.ann, path, whole), 409, "already_approved")
+
+    _ = move(site.pat, path, whole)
+    expect is_refused(approve(site.bo, path), 409, "window_changed")
+    reply = approve_for(site.bo, path, whole)
+    expect reply.status() == 200 and reply.text_at("status") == "scheduled"
+    expect reply.text_at("approvals.0.by") == "ann" and reply.text_at("approvals.1.by") == "bo"
+  })
+}
 
 test "case 4: saying no approves nothing" with scenarios {
   with_server(() => {
@@ -23,6 +81,31 @@ test "case 4: saying no approves nothing" with scenarios {
     canceled = site.ann.post("{path}/cancel", `{"reason": "wind"}`)
     expect canceled.status() == 200 and canceled.text_at("status") == "canceled"
     expect is_refused(approve_for(site.bo, path, during("09:00", "10:00")), 409, "not_pending")
+  })
+}
+
+test "any other two instants are the wrong window, which is the last thing that's checked"
+    with scenarios {
+  with_server(() => {
+    site = open_at_seven()
+    p = book(site, during("08:00", "09:00"))
+    path = path_of(p)
+    for wrong in [
+      window_json(today_at("08:00"), "2027-03-01T09:00:00.000001Z"),
+      window_json("2027-03-01T08:00:00.000001Z", today_at("09:00")),
+      during("09:00", "08:00"),
+      during("05:00", "06:00"),
+      window_json("0000-01-01T00:00:00Z", "9999-12-31T23:59:59Z"),
+    ] {
+      expect is_refused(approve_for(site.ann, path, wrong), 409, "window_changed")
+      expect is_refused(approve_for(site.olga, path, wrong), 403, "missing_role")
+      expect is_refused(approve_for(site.pat, path, wrong), 403, "own_request")
+      expect approve_for(site.ann, "/permits/unknown", wrong).status() == 404
+    }
+
+    // Sending the window that it has isn't a move.
+    expect move(site.pat, path, during("08:00", "09:00")).body == p.body
+    expect approve(site.ann, path).text_at("status") == "scheduled"
   })
 }
 
