@@ -37,11 +37,15 @@ fn time_at(hour: Int) -> Text {
 // A permit is picked by how many are newer.
 type Age = Int where 0 <= it <= 2
 
+// What an approver names: nothing, the permit's window, one that it had before its last move or
+// when it was requested, or any other.
+type Naming = nothing | current | previous | requested | other(Hours)
+
 type Action =
   | ask(Who, Which, Lift, Hours)
   | move(Who, Age, Hours)
   | move_own(Age, Hours)
-  | approve(Who, Age)
+  | approve(Who, Age, Naming)
   | cancel(Who, Age)
   | complete(Who, Age)
   | set_table(Who, Which, Rows, Share)
@@ -182,18 +186,35 @@ fn Desk.move(edit self, who: Who, age: Age, hours: Hours) {
   @permits[@permits.size - 1 - age] = permit
 }
 
-fn Desk.approve(edit self, who: Who, age: Age) {
+fn Desk.approve(edit self, who: Who, age: Age, naming: Naming) {
   person = @people[Int(who)]
   edit permit = @permits[@permits.size - 1 - age]
-  reply = person.client.post("/permits/{permit.id}/approve", "")
-  if not person.has_token { return expect_status(reply, 401) }
-  if not person.roles.approver or who == permit.by { return expect_status(reply, 403) }
-  if permit.status != "pending" or permit.approvals.any(it => it.by == who) {
-    return expect_status(reply, 409)
+  current = Entry { by: who, starts: permit.starts, ends: permit.ends }
+  named: Entry? = match naming {
+    :nothing => none
+    :current => current
+    :previous => permit.moves.last() else current
+    :requested => permit.moves.first() else current
+    :other(hours) => Entry {
+      by: who,
+      starts: @hour + hours.from,
+      ends: @hour + hours.from + hours.length,
+    }
   }
 
+  body = named.map(it => "\{{window_json(time_at(it.starts), time_at(it.ends))}}") else ""
+  reply = person.client.post("/permits/{permit.id}/approve", body)
+  if not person.has_token { return expect_status(reply, 401) }
+  if not person.roles.approver or who == permit.by { return expect_status(reply, 403) }
+  if permit.approvals.any(it => it.by == who) { return expect_conflict(reply, "already_approved") }
+  if permit.status != "pending" { return expect_conflict(reply, "not_pending") }
+
+  is_meant = named.map(it => it.starts == permit.starts and it.ends == permit.ends)
+    else permit.moves.is_empty()
+  if not is_meant { return expect_conflict(reply, "window_changed") }
+
   expect_status(reply, 200)
-  permit.approvals.push(Entry { by: who, starts: permit.starts, ends: permit.ends })
+  permit.approvals.push(current)
   permit.update_status(@hour)
 }
 
@@ -280,7 +301,7 @@ fn Desk.act(edit self, action: Action) {
     :ask(who, which, lift, hours) => @ask(who, which, lift, hours)
     :move(who, age, hours) => @move(who, age, hours)
     :move_own(age, hours) => @move(@permits[@permits.size - 1 - age].by, age, hours)
-    :approve(who, age) => @approve(who, age)
+    :approve(who, age, naming) => @approve(who, age, naming)
     :cancel(who, age) => @cancel(who, age)
     :complete(who, age) => @complete(who, age)
     :set_table(who, which, rows, share) => @set_table(who, which, rows.list(), share.percent)
@@ -388,8 +409,8 @@ fn open_desk() -> Desk {
     Lift { radius_m: 4, object_kg: 4, rigging_kg: 1 },
     Hours { from: 1, length: 2 },
   )
-  desk.approve(:ann, 0)
-  desk.approve(:ann, 2)
+  desk.approve(:ann, 0, :nothing)
+  desk.approve(:ann, 2, :current)
   desk
 }
 

@@ -1,7 +1,7 @@
 // A permit, from its request on.
 import server/store
 import ./capacity { CapacityTable, Kilograms, Lift, Percent, Verdict }
-import ./window { Window }
+import ./window { NamedWindow, Window }
 
 pub data Signature { by: Text, at: Moment }
 
@@ -190,7 +190,16 @@ pub type Refusal =
   | not_approved(Status)
   | too_many_moves
 
-pub fn Permit.approve(edit self, approval: Signature, chart: TableState) {
+// This is the only way to add an approval. `named` is none if its approver named no window.
+pub fn Permit.approve(edit self, approval: Signature, named: NamedWindow?, chart: TableState) {
+  // Nobody signs for a window that they didn't mean. If they named none, it has only ever had one.
+  claim if succeeds {
+    @approvals.last() is some(added) and added.window is some(signed) and match named {
+      some(meant) => signed.starts_at == meant.starts_at and signed.ends_at == meant.ends_at
+      none => @moves.is_empty() and signed == @application.window
+    }
+  }
+
   claim succeeds
     == (old @status(chart, approval.at) is :pending
       and approval.by != @application.requested.by

@@ -419,16 +419,16 @@ fn bad_approval() -> error.Error {
 }
 
 fn approve(caller: SignedIn<Text>, request: Request, id: Str, body: http.Body) -> Response {
-  _ = read_named_window(body.bytes)
+  named = read_named_window(body.bytes)
 
   // A stored reply could say "approved" of a permit that no longer is. A repeat gets 409 instead.
   database.write(request, rules.caller(caller).ignore_idempotency_key(), (state, tx) => {
     tx.log_after_commit("added an approval to permit {id}")
-    http.json_of(200, save_approval(edit state, tx, id))
+    http.json_of(200, save_approval(edit state, tx, id, named))
   })
 }
 
-pub fn save_approval(edit state: State, tx: Tx, id: Str) -> PermitView {
+pub fn save_approval(edit state: State, tx: Tx, id: Str, named: NamedWindow?) -> PermitView {
   spec before = old state
   claim succeeds
     == (before.was_given(tx.user_id, :approver)
@@ -449,7 +449,7 @@ pub fn save_approval(edit state: State, tx: Tx, id: Str) -> PermitView {
   access.check_role(state, tx, :approver)
   var stored = error.found(state.permits.get(id))
   approval = Signature { by: tx.user_id, at: tx.now }
-  stored.approve(approval, state.table_state(stored)) catch refusal { fail explain(refusal) }
+  stored.approve(approval, named, state.table_state(stored)) catch refusal { fail explain(refusal) }
   state.permits.put(id, stored)
   view(state, id, stored, tx.now)
 }

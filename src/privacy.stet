@@ -6,7 +6,7 @@ import ./capacity { CapacityTable, Lift }
 import ./cranes { CraneView }
 import ./permits { PermitView }
 import ./state { CraneName, Person, State }
-import ./window { Window }
+import ./window { NamedWindow, Window }
 
 // Add a case for each new change that isn't the admin's.
 pub type Change =
@@ -14,7 +14,7 @@ pub type Change =
   | replace_table(crane_id: Text, chart: CapacityTable)
   | request_permit(crane_id: Text, lift: Lift, window: Window)
   | move(id: Text, window: Window)
-  | approve(id: Text)
+  | approve(id: Text, named: NamedWindow?)
   | cancel(id: Text)
   | complete(id: Text)
 
@@ -27,7 +27,7 @@ fn outcome_of(edit state: State, edit tx: Tx, change: Change) -> Outcome {
     :request_permit(id, lift, window) =>
       :permit(permits.save_request(edit state, edit tx, id, lift, window))
     :move(id, window) => :permit(permits.save_move(edit state, tx, id, window))
-    :approve(id) => :permit(permits.save_approval(edit state, tx, id))
+    :approve(id, named) => :permit(permits.save_approval(edit state, tx, id, named))
     :cancel(id) => :permit(permits.save_cancellation(edit state, tx, id))
     :complete(id) => :permit(permits.save_completion(edit state, tx, id))
   } catch refusal {

@@ -215,7 +215,7 @@ test "a planner makes at most 1,000 requests a day" {
 fn approved_by(names: [Str]) -> Permit {
   var made = Permit(heavy_lift())
   for name in names {
-    made.approve(signed(name), :current) catch _ { panic("{name} can approve") }
+    made.approve(signed(name), none, :current) catch _ { panic("{name} can approve") }
   }
 
   made
