@@ -1,15 +1,7 @@
 # Notes
 
 ## Open questions
-1. Should a signed permit that's moved need signing again? The ticket lets any open permit move, and
-   doesn't mention its approvals, but rule 11 says that they only cover the window that was signed. So
-   the move is made, and voids each approval whose window it goes outside, even by a minute. A lift
-   that's under way and is extended is `pending` until it's signed again. The other way to keep rule 11
-   is to refuse such a move.
-2. Should an approval name the window that it's for? Today it has no body, and signs for the window that
-   the permit has when it arrives. If the planner moves the permit after an approver has read it, or
-   before they retry, they sign for a window that they haven't seen. The reply shows it, and they can
-   cancel.
+None.
 
 ## Rules that must always hold
 1. No lift is permitted if the object and its rigging together weigh more than the crane's table
@@ -28,6 +20,8 @@
 11. No permit is approved outside the window that its approvers signed for.
 12. A move that's turned away changes nothing, so the planner keeps the slot that they had.
 13. A permit shows every window that it has had, and who moved it when.
+14. An approval is only saved for the window that its approver named, or, if they named none, for a
+    permit that has never been moved.
 
 ## Other rules
 - A radius is 0 to 10,000 m, with at most three decimals. Weights are whole kilograms, up to a
@@ -68,6 +62,8 @@
 - An approval's body is empty, `{}`, or just `starts_at` and `ends_at`, whatever its content type.
   Anything else gets 400, even nulls or only spaces, before the caller's role or the permit is looked
   at. A cancellation's and a completion's body is ignored.
+- `window_changed` is an approval's last check. Any two times that aren't the permit's get it, even if
+  they couldn't be a window. They're compared to the microsecond.
 - A crane's owner may approve a lift on it, if they're an approver too and didn't request it.
 - An approval outlasts its approver's role or token. After a stolen token, someone has to cancel the
   permits that it approved, including pending ones, where it still counts as the first of two.

@@ -54,7 +54,7 @@ and `approver`. The admin has none of them.
 | `POST /cranes/:id/permits` | a planner | Takes `radius_m`, `object_kg`, `rigging_kg`, `starts_at` and `ends_at` |
 | `GET /cranes/:id/schedule` | anyone signed in | Lists its open permits, earliest start first |
 | `POST /permits/:id/move` | its requester, as a planner | Takes `starts_at` and `ends_at`, and makes that an open permit's window |
-| `POST /permits/:id/approve` | an approver | Adds their approval |
+| `POST /permits/:id/approve` | an approver | Takes the `starts_at` and `ends_at` that they read, and adds their approval |
 | `POST /permits/:id/cancel` | its requester, an approver or the crane's owner | Ends an open permit |
 | `POST /permits/:id/complete` | the same | Records that an approved lift is done |
 | `GET /permits`, `GET /permits/:id` | anyone signed in | Lists the newest first, by `crane_id` and `status` if given, or shows one |
@@ -74,6 +74,11 @@ A permit can be moved 20 times, to any window that a request could have if the p
 It keeps its id and its lift, and frees the time that it gave up. Its `moves`, oldest first, each have
 `by`, `at`, and the `starts_at` and `ends_at` that were replaced. A move that's turned away changes
 nothing, and its 409 is `already_ended`, `too_many_moves` or `crane_booked`.
+
+**An approval names the window that it's for.** Unless its `starts_at` and `ends_at` are the same instants
+as the permit's, it gets 409 `window_changed`, and the approver should read the permit again. With no
+body, or `{}`, it only works on a permit that has never been moved. Any other body gets 400, so an
+approver says no by canceling.
 
 **A move outside the window that an approver signed for voids their approval,** even during the lift.
 The permit is then `pending`, and holds its new window while it's signed again. The approval goes from
@@ -115,8 +120,7 @@ After any sequence of changes, by any route, including one that's added later:
   an approver, or two different ones at or above the share, and none of them is its requester. Each had
   the role when they signed, and still counts if they lose it or their token.
 - A permit is only approved inside its current window, and inside the one that it had when each of its
-  `approvals` arrived. **That may not be the window that the approver read,** since a planner can move
-  the permit before an approval, or its repeat, arrives. So approvers should check the reply's window.
+  `approvals` arrived.
 - A permit that has ended keeps that status as time goes on. It does even if the clock is set back,
   unless it expired and that isn't saved yet. That an expiry is soon saved is only tested, and a full
   disk puts it off.
@@ -135,8 +139,10 @@ Of each change that today's routes make:
 - A planner can move their own open permit to any window that isn't over. The move is only turned away
   if the permit has been moved 20 times, or another open permit on that crane overlaps the new window.
 - A move changes nothing if it's turned away, or if the permit already has that window.
-- A pending permit takes the approval of any approver who didn't request it and isn't already in its
-  `approvals`. It's scheduled or approved as soon as it has enough.
+- An approval is only saved for the window that its approver named, or, if they named none, for a permit
+  that has never been moved.
+- A pending permit takes such an approval from any approver who didn't request it and isn't already in
+  its `approvals`. It's scheduled or approved as soon as it has enough.
 - An open permit can be canceled, and an approved one completed, by its requester, an approver or the
   crane's owner while they have that role, and by nobody else.
 - An owner's new crane is accepted unless a crane of theirs is found under that name, and it replaces

@@ -882,7 +882,7 @@ test "the log names the person, crane or permit of each change that's saved" wit
     since = checkpoint()
     path = site.heavy_permit()
     _ = move(site.pat, path, at_hour(14))
-    _ = approve(site.ann, path)
+    _ = approve_for(site.ann, path, at_hour(14))
     _ = cancel(site.ann, path)
     done = site.light_permit()
     _ = approve(site.ann, done)
@@ -971,6 +971,7 @@ fn set_up_crew(name: Str) -> Customer {
   slipped = path_of(planner.post("{crane}/permits", lift_json(4_500, window: at_hour(17))))
   _ = approve(approver, slipped)
   _ = move(planner, slipped, at_hour(16))
+  _ = approve_for(all_rounder, slipped, at_hour(16))
 
   Customer {
     people: [all_rounder, owner, planner, approver],

@@ -9,8 +9,8 @@ import ./diary {
   without_empty_moves,
 }
 import ./main {
-  Site, admin, approve, cancel, complete, during, enroll, is_refused, move, path_of, table_json,
-  today_at, window_json, with_old_store, with_server,
+  Site, admin, approve, approve_for, cancel, complete, during, enroll, is_refused, move, path_of,
+  table_json, today_at, window_json, with_old_store, with_server,
 }
 
 // Whether a permit has this window, or the entry of it at a prefix such as "moves.0." does.
@@ -40,7 +40,7 @@ test "case 1: a moved permit holds its new window, and frees its old one" with s
     expect is_booked_by(book(site, during("10:00", "11:00")), p)
 
     set_clock("07:20")
-    expect approve(site.ann, path).status() == 200
+    expect approve_for(site.ann, path, during("08:30", "10:30")).status() == 200
     for (clock, status) in [("08:15", "scheduled"), ("10:15", "approved"), ("10:30", "expired")] {
       set_clock(clock)
       expect site.status_of(path) == status
@@ -222,7 +222,7 @@ test "a move outside the signed window needs signing again, and the record shows
     // Going back revives nothing.
     expect move(site.pat, path, during("08:00", "10:00")).text_at("status") == "pending"
     expect is_refused(approve(site.pat, path), 403, "own_request")
-    again = approve(each(site.ann, site.bo), path)
+    again = approve_for(each(site.ann, site.bo), path, during("08:00", "10:00"))
     expect again.text_at("status") == "approved" and again.json_at("voided_approvals") == voided
 
     power_loss()
@@ -237,14 +237,14 @@ test "each of two approvals counts within the window that it was signed for" wit
     path = path_of(book(site, during("08:00", "12:00"), 3_000))
     _ = approve(site.ann, path)
     _ = move(site.pat, path, during("08:00", "10:00"))
-    expect approve(site.bo, path).text_at("status") == "scheduled"
+    expect approve_for(site.bo, path, during("08:00", "10:00")).text_at("status") == "scheduled"
 
     reply = move(site.pat, path, during("09:00", "11:00"))
     expect reply.text_at("status") == "pending" and reply.text_at("approvals.0.by") == "ann"
     expect reply.text_at("voided_approvals.0.by") == "bo"
     expect has_window(reply, "08:00", "10:00", "voided_approvals.0.")
     expect is_refused(approve(site.ann, path), 409, "already_approved")
-    expect approve(site.bo, path).text_at("status") == "scheduled"
+    expect approve_for(site.bo, path, during("09:00", "11:00")).text_at("status") == "scheduled"
   })
 }
 
@@ -262,17 +262,25 @@ test "a move that's turned away voids no approval" with scenarios {
   })
 }
 
-test "an approval that races with a move counts only if it came second" with scenarios {
+test "an approval that races with a move never counts for the new window" with scenarios {
   with_server(() => {
     site = open_at_seven()
     path = path_of(book(site, during("08:00", "09:00")))
+    body = each("", "\{{during("08:00", "09:00")}}")
     replies = simulate(only: [], () => tasks.map_index(2, i => {
-      if i == 0 { approve(site.ann, path) } else { move(site.pat, path, during("14:00", "15:00")) }
+      if i == 0 {
+        site.ann.post("{path}/approve", body)
+      } else {
+        move(site.pat, path, during("14:00", "15:00"))
+      }
     }))
 
-    expect replies.all(reply => reply.status() == 200)
-    came_second = has_window(replies[0], "14:00", "15:00")
-    expect site.status_of(path) == (if came_second { "scheduled" } else { "pending" })
+    expect replies[1].status() == 200 and site.status_of(path) == "pending"
+    if replies[1].contains("voided_approvals") {
+      expect replies[0].status() == 200 and has_window(replies[0], "08:00", "09:00")
+    } else {
+      expect is_refused(replies[0], 409, "window_changed") and is_unchanged(site, replies[1])
+    }
   })
 }
 

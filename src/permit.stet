@@ -189,6 +189,13 @@ pub type Refusal =
   | already_ended(Status)
   | not_approved(Status)
   | too_many_moves
+  | window_changed
+
+// Whether an approver who names this window, or none, can only mean the one that the permit has.
+pub fn Permit.is_meant_by(self, named: NamedWindow?) -> Bool {
+  meant = named else return @moves.is_empty()
+  @window()?.starts_at == meant.starts_at and @window()?.ends_at == meant.ends_at
+}
 
 // This is the only way to add an approval. `named` is none if its approver named no window.
 pub fn Permit.approve(edit self, approval: Signature, named: NamedWindow?, chart: TableState) {
@@ -203,7 +210,8 @@ pub fn Permit.approve(edit self, approval: Signature, named: NamedWindow?, chart
   claim succeeds
     == (old @status(chart, approval.at) is :pending
       and approval.by != @application.requested.by
-      and (old @approvals).all(earlier => earlier.by != approval.by))
+      and (old @approvals).all(earlier => earlier.by != approval.by)
+      and (old self).is_meant_by(named))
   claim if succeeds {
     @approvals
       == old @approvals + [Approval { by: approval.by, at: approval.at, window: @window() }]
@@ -218,6 +226,7 @@ pub fn Permit.approve(edit self, approval: Signature, named: NamedWindow?, chart
 
   status = @status(chart, approval.at)
   if status is not :pending { fail Refusal.not_pending(status) }
+  if not @is_meant_by(named) { fail Refusal.window_changed }
 
   @approvals.push(Approval { by: approval.by, at: approval.at, window: @window() })
 }

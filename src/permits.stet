@@ -335,6 +335,10 @@ fn explain(refusal: Refusal) -> error.Error {
     :already_ended(status) => error.conflict("this permit is {status}", code: "already_ended")
     :not_approved(status) => error.conflict("this permit is {status}", code: "not_approved")
     :too_many_moves => error.conflict("a permit can be moved 20 times", code: "too_many_moves")
+    :window_changed => error.conflict(
+      "read the permit again, and send its starts_at and ends_at",
+      code: "window_changed",
+    )
   }
 }
 
@@ -435,7 +439,14 @@ pub fn save_approval(edit state: State, tx: Tx, id: Str, named: NamedWindow?) ->
       and before.status_by_id(id, tx.now) == :pending
       and before.permits.row(id) is some(was)
       and was.application.requested.by != tx.user_id
-      and was.approvals.all(earlier => earlier.by != tx.user_id))
+      and was.approvals.all(earlier => earlier.by != tx.user_id)
+      and match named {
+        some(meant) => was.window() is some(held)
+          and held.starts_at == meant.starts_at
+          and held.ends_at == meant.ends_at
+        none => was.moves.is_empty()
+      })
+
   claim if succeeds {
     before.permits.row(id) is some(was)
       and state.permits.row(id) is some(saved)

@@ -57,7 +57,7 @@ try:
             for hour in [1000 + i, i] * 10:
                 call(200, planner, "POST", f"{permit}/move", window(hour))
                 for token in approvers:
-                    call(200, token, "POST", f"{permit}/approve")
+                    call(200, token, "POST", f"{permit}/approve", window(hour))
             refusal = call(409, planner, "POST", f"{permit}/move", window(1000 + i))
             assert refusal["error"] == "too_many_moves", refusal
 
