@@ -45,6 +45,7 @@ type Action =
   | ask(Who, Which, Lift, Hours)
   | move(Who, Age, Hours)
   | move_own(Age, Hours)
+  | repeat_move(Age)
   | approve(Who, Age, Naming)
   | cancel(Who, Age)
   | complete(Who, Age)
@@ -108,8 +109,17 @@ fn table_json(rows: [Row], percent: Int) -> Text {
   "\{\"rows\":{json.encode(copy rows)},\"second_approver_percent\":{percent}}"
 }
 
+// A move that got 200. Its key is its place in the Desk's list of them.
+data SentMove { by: Who, path: Text, body: Text }
+
 // Each action sends one request, follows it in the model, and expects the model's status code.
-data Desk { people: List<Person>, cranes: List<Crane>, permits: List<Permit> = [], hour: Int = 9 }
+data Desk {
+  people: List<Person>,
+  cranes: List<Crane>,
+  permits: List<Permit> = [],
+  sent_moves: List<SentMove> = [],
+  hour: Int = 9,
+}
 
 fn Desk.holders(self, which: Which, starts: Int, ends: Int) -> List<Permit> {
   @permits.filter(held => {
@@ -151,12 +161,27 @@ fn Desk.ask(edit self, who: Who, which: Which, lift: Lift, hours: Hours) {
   })
 }
 
+fn Desk.send_move(self, sent: SentMove, key: Int) -> Reply {
+  @people[Int(sent.by)].client.with_header("idempotency-key", "{key}").post(sent.path, sent.body)
+}
+
+// A test has too few actions for a day to pass.
+fn Desk.repeat_move(self, age: Age) {
+  key = @sent_moves.size - 1 - age
+  sent = @sent_moves.get(key) else return
+  reply = @send_move(sent, key)
+  if not @people[Int(sent.by)].has_token { return expect_status(reply, 401) }
+  expect_conflict(reply, "already_done")
+}
+
 fn Desk.move(edit self, who: Who, age: Age, hours: Hours) {
   person = @people[Int(who)]
   var permit = @permits[@permits.size - 1 - age]
   (starts, ends) = (@hour + hours.from, @hour + hours.from + hours.length)
   body = "\{{window_json(time_at(starts), time_at(ends))}}"
-  reply = person.client.post("/permits/{permit.id}/move", body)
+  sent = SentMove { by: who, path: "/permits/{permit.id}/move", body }
+  reply = @send_move(sent, key: @sent_moves.size)
+  if reply.status() == 200 { @sent_moves.push(sent) }
   if not person.has_token { return expect_status(reply, 401) }
   if ends <= starts or ends <= @hour { return expect_status(reply, 400) }
   if not person.roles.planner or who != permit.by { return expect_status(reply, 403) }
@@ -301,6 +326,7 @@ fn Desk.act(edit self, action: Action) {
     :ask(who, which, lift, hours) => @ask(who, which, lift, hours)
     :move(who, age, hours) => @move(who, age, hours)
     :move_own(age, hours) => @move(@permits[@permits.size - 1 - age].by, age, hours)
+    :repeat_move(age) => @repeat_move(age)
     :approve(who, age, naming) => @approve(who, age, naming)
     :cancel(who, age) => @cancel(who, age)
     :complete(who, age) => @complete(who, age)

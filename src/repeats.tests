@@ -1,8 +1,8 @@
 // Scenes about a move that arrives again under its Idempotency-Key. The numbered one is a case of
 // the ticket that had a move keep its key.
-import server/scenarios { Reply, TestClient, power_loss, start }
+import server/scenarios { Reply, TestClient, move_clock, power_loss, start }
 import ./diary { book, open_at_seven }
-import ./main { Site, approve_for, during, is_refused, move, path_of, with_server }
+import ./main { Site, approve_for, during, is_refused, move, path_of, window_json, with_server }
 import ./moves { is_unchanged }
 
 fn pat_under(site: Site, key: Str) -> TestClient { site.pat.with_header("idempotency-key", key) }
@@ -27,5 +27,63 @@ test "case 5: a late repeat of a move doesn't undo a newer one" with scenarios {
 
     keyless = move(site.pat, path, first)
     expect keyless.text_at("status") == "pending" and keyless.int_at("moves.size") == 3
+  })
+}
+
+// The windows are far enough ahead to outlast any test.
+type Hour = Int where 10 <= it <= 12
+
+fn in_april(hour: Hour) -> Text {
+  window_json("2027-04-01T{hour}:00:00Z", "2027-04-01T{hour}:30:00Z")
+}
+
+type MoveKey = m1 | m2 | m3
+type Step = send(MoveKey, Hour) | send_again(MoveKey) | send_keyless(Hour) | lose_power | wait_10h
+type Steps = List<Step> where 6 <= it.size <= 20
+
+data Sent { hour: Hour, age: Duration = 0s }
+
+test "however moves are sent and sent again, each key's is made once in a day" (steps: Steps)
+    with scenarios {
+  with_server(() => {
+    site = open_at_seven()
+    path = path_of(book(site, in_april(10)))
+    var used = Map<MoveKey, Sent>(), held: Hour = 10, move_count = 0
+    for step in steps {
+      (key, hour): (MoveKey?, Hour) = match step {
+        :send(sent_key, sent_hour) => (sent_key, sent_hour)
+        :send_again(sent_key) => (sent_key, used.get(sent_key)?.hour else 11)
+        :send_keyless(sent_hour) => (none, sent_hour)
+        :lose_power => {
+          power_loss()
+          start([])
+          continue
+        }
+        :wait_10h => {
+          move_clock(10h)
+          for _, edit sent in used { sent.age += 10h }
+          continue
+        }
+      }
+
+      reply = move(key.map(it => pat_under(site, it.name)) else site.pat, path, in_april(hour))
+      if key is some(known) and used.get(known) is some(first) and first.age < 24h {
+        expect is_refused(
+          reply,
+          409,
+          if first.hour == hour { "already_done" } else { "key_reused" },
+        )
+      } else {
+        // Sending the window that it has isn't a move, but it uses the key.
+        expect reply.status() == 200
+        if key is some(new) { used[new] = Sent { hour } }
+        if hour != held { move_count += 1 }
+        held = hour
+      }
+
+      shown = site.ann.get(path)
+      expect shown.text_at("starts_at") == "2027-04-01T{held}:00:00.000Z"
+      expect shown.int_at("moves.size") == move_count
+    }
   })
 }
