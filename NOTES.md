@@ -22,6 +22,7 @@ None.
 13. A permit shows every window that it has had, and who moved it when.
 14. An approval is only saved for the window that its approver named, or, if they named none, for a
     permit that has never been moved.
+15. A move that's repeated under its key, within a day, is made only once.
 
 ## Other rules
 - A radius is 0 to 10,000 m, with at most three decimals. Weights are whole kilograms, up to a
@@ -42,8 +43,9 @@ None.
 - Only its requester moves a permit, while they're a planner and it's open, and at most 20 times. The
   new window follows a request's rules, and may overlap only the permit's own. A move doesn't count
   toward the quota.
-- A move is checked in this order: a bad window (400), an unknown permit (404), the caller (403),
-  `already_ended`, the window that it already has (200, and no change), `too_many_moves`, `crane_booked`.
+- A move is checked in this order: a malformed window (400), its key, a window that's over (400), an
+  unknown permit (404), the caller (403), `already_ended`, the window that it already has (200, and no
+  change), `too_many_moves`, `crane_booked`.
 - An approval counts for as long as the permit's window stays inside the one that it had when the
   approval was given. A voided one stays on show, and moving back doesn't revive it. Its approver may
   sign again.
@@ -72,8 +74,9 @@ None.
 - The admin vouches that two names are two people. Everyone who is signed in reads every crane and
   permit, and only the list of people is hidden.
 - An approval ignores `Idempotency-Key`, so a repeat gets 409, and never an "approved" that's stale.
-  So do a cancellation and a completion, so that no limit on keys can refuse them. A move ignores it
-  too, so a late repeat of one can undo a newer move.
+  So do a cancellation and a completion, so that no limit on keys can refuse them.
+- A move that got 200 has used its key, even if the permit already had that window, so on a full store
+  that one can get 507 too. A move that was turned away hasn't.
 - Any other repeat under a key, within a day, changes nothing and gets the first reply, or 409 if that
   wasn't kept. Its status or table may be out of date. A caller's 100,001st key in a day gets 429, and
   in full memory their 1,001st may get 507. The same call then works without a key.

@@ -62,8 +62,10 @@ and `approver`. The admin has none of them.
 
 A list takes `limit` (up to 200), and `from`, which is the previous page's `next`. An error is
 `{"error": CODE, "message": TEXT}`. Retry a request under one `Idempotency-Key` to save it only once.
-An approval, a cancellation or a completion needs no key, and its repeat gets 409. Nor does a move,
-since sending the window that a permit has changes nothing.
+Do the same for a move, since a late repeat with no key can undo a newer one. Within a day, a move's
+repeat under its key changes nothing and gets 409 `already_done`, so read the permit for its status. An
+approval, a cancellation or a completion needs no key, and its repeat gets 409, unless it's an approval
+that was voided and the permit is back in the window that it names. That one signs again.
 
 A permit covers one lift in one window. `starts_at` and `ends_at` are RFC 3339 times, with `Z` or an
 offset. The end is after the start, by at most 24 hours, and later than now. A pending, scheduled or
@@ -182,7 +184,7 @@ Tests cover:
 - That a change in a window's last moment isn't shown as an expiry while it's being saved.
 - That a request, a move and a schedule are no slower on a crane with 100,000 ended permits. That script
   is slow/many_ended.py, which is run by hand.
-- That a move ignores its key and the quota, and gets 507 on a full store.
+- That a move is made once under its key, ignores the quota, and gets 507 on a full store.
 - Simultaneous callers, and keeping what was acknowledged through crashes and disk faults.
 - Canceling, completing, lowering a 1,000-row table, and taking away a token or a role when the store is
   full. The disk is a simulated one, and the memory is the built server's. On a full disk these can still

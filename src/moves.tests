@@ -296,20 +296,6 @@ test "of a move and a request at once for one window, one is saved" with scenari
   })
 }
 
-test "a move ignores its Idempotency-Key" with scenarios {
-  with_server(() => {
-    site = open_at_seven()
-    keyed = Site { ..site, pat: site.pat.with_header("idempotency-key", "k") }
-    path = path_of(book(keyed, during("08:00", "09:00")))
-    pat = site.pat.with_header("idempotency-key", each("k", "new", "k".repeat(2_000)))
-    expect move(pat, path, during("09:00", "10:00")).int_at("moves.size") == 1
-    expect move(pat, path, during("10:00", "11:00")).int_at("moves.size") == 2
-
-    _ = cancel(site.pat, path)
-    expect is_refused(move(pat, path, during("10:00", "11:00")), 409, "already_ended")
-  })
-}
-
 test "a moved permit's expiry is saved at its new end, and not at its old one" with scenarios {
   with_server(() => {
     site = open_at_seven()

@@ -346,7 +346,9 @@ data NewWindow is Json { starts_at: Text, ends_at: Text }
 
 fn move(caller: SignedIn<Text>, request: Request, id: Str, new: NewWindow) -> Response {
   window = read_window(new.starts_at, new.ends_at)
-  database.write(request, rules.caller(caller).ignore_idempotency_key(), (state, tx) => {
+  database.write(request, caller, (state, tx) => {
+    // This keeps the key and not the reply, whose status could go stale. A repeat gets 409.
+    tx.mark_response_secret()
     tx.log_after_commit("set the window of permit {id}")
     http.json_of(200, save_move(edit state, tx, id, window))
   })

@@ -1,8 +1,11 @@
 // Scenes about a move that arrives again under its Idempotency-Key. The numbered one is a case of
 // the ticket that had a move keep its key.
+import tasks
 import server/scenarios { Reply, TestClient, move_clock, power_loss, start }
-import ./diary { book, open_at_seven }
-import ./main { Site, approve_for, during, is_refused, move, path_of, window_json, with_server }
+import ./diary { book, book_and_approve, is_booked_by, open_at_seven, set_clock }
+import ./main {
+  Site, admin, approve_for, cancel, during, is_refused, move, path_of, window_json, with_server,
+}
 import ./moves { is_unchanged }
 
 fn pat_under(site: Site, key: Str) -> TestClient { site.pat.with_header("idempotency-key", key) }
@@ -85,5 +88,65 @@ test "however moves are sent and sent again, each key's is made once in a day" (
       expect shown.text_at("starts_at") == "2027-04-01T{held}:00:00.000Z"
       expect shown.int_at("moves.size") == move_count
     }
+  })
+}
+
+test "a repeat never shows an old status, whatever has become of the permit" with scenarios {
+  with_server(() => {
+    site = open_at_seven()
+    (path, shorter) = (book_and_approve(site, during("07:00", "09:00")), during("07:00", "08:00"))
+    expect move(pat_under(site, "k"), path, shorter).text_at("status") == "approved"
+    match each(0..4) {
+      0 => {}
+      1 => _ = cancel(site.ann, path)
+      2 => set_clock("08:30")
+      else => _ = admin().put("/people/pat/roles", `{"roles":[]}`)
+    }
+
+    repeat = move(pat_under(site, "k"), path, shorter)
+    expect is_already_done(repeat) and not repeat.contains("approved")
+  })
+}
+
+test "a move's key follows a request's rules" with scenarios {
+  with_server(() => {
+    site = open_at_seven()
+    p = book(Site { ..site, pat: pat_under(site, "asked") }, during("08:00", "09:00"))
+    (path, later) = (path_of(p), during("10:00", "11:00"))
+    expect is_refused(move(pat_under(site, "asked"), path, later), 409, "key_reused")
+
+    // A move that's turned away leaves its key unused.
+    (holder, pat) = (book(site, later), pat_under(site, each("k", "k".repeat(2_000))))
+    expect is_booked_by(move(pat, path, later), holder) and is_unchanged(site, p)
+    _ = cancel(site.pat, path_of(holder))
+    expect move(pat, path, later).int_at("moves.size") == 1
+    expect is_already_done(move(pat, path, later))
+  })
+}
+
+test "of two moves and their repeats at once, each is made once" with scenarios {
+  with_server(() => {
+    site = open_at_seven()
+    path = path_of(book(site, during("08:00", "09:00")))
+    replies = simulate(only: [], () => tasks.map_index(4, i => {
+      move(pat_under(site, "m{i % 2}"), path, in_april(10 + i % 2))
+    }))
+
+    expect replies.count(reply => reply.status() == 200) == 2
+    expect replies.count(is_already_done) == 2 and site.ann.get(path).int_at("moves.size") == 2
+  })
+}
+
+test "whatever fails, a move and its key are saved together" with scenarios {
+  with_server(() => {
+    site = open_at_seven()
+    path = path_of(book(site, during("08:00", "09:00")))
+    first = simulate(() => move(pat_under(site, "k"), path, in_april(10)))
+    was_made = move(site.pat, path, in_april(11)).int_at("moves.size") == 2
+    if first.end is :status(200) { expect was_made }
+
+    repeat = move(pat_under(site, "k"), path, in_april(10))
+    expect if was_made { is_already_done(repeat) } else { repeat.status() == 200 }
+    expect site.ann.get(path).int_at("moves.size") == 2
   })
 }
