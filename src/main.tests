@@ -164,6 +164,39 @@ test "a name that shows nothing is blank" with scenarios {
   })
 }
 
+test "a Turkish name in capitals is the same name, and a blank braille cell is a space"
+    with scenarios {
+  with_server(() => {
+    olga = enroll("olga", ["owner"])
+    for name in ["Kırmızı vinç", "Tower 1"] { expect register(olga, name).status() == 201 }
+    for name in ["KIRMIZI VİNÇ", "Kirmizi vinç", "Tower\u{2800}1"] {
+      expect is_refused(register(olga, name, table_json(1_000)), 409, "name_taken")
+    }
+
+    expect register(olga, "\u{2800}").status() == 400
+  })
+}
+
+// The last build that told I from ı wrote this store.
+const store_with_twins = embed "../test/before_dotless_i/data/"
+
+test "cranes that were saved under names that now clash, or are blank, keep them" with scenarios {
+  with_old_store(store_with_twins, () => {
+    start([])
+    olga = with_new_token("olga")
+    cranes = olga.get("/cranes")
+    expect cranes.int_at("cranes.size") == 3
+    for i, name in ["Kırmızı vinç", "KIRMIZI VİNÇ", "\u{2800}"] {
+      expect cranes.text_at("cranes.{i}.name") == name
+      changed = olga.put("/cranes/{cranes.text_at("cranes.{i}.id")}/table", table_json(0))
+      expect changed.text_at("name") == name
+    }
+
+    expect is_refused(register(olga, "Kirmizi vinç"), 409, "name_taken")
+    expect register(olga, "Tower 1").status() == 201
+  })
+}
+
 // Each table has what a reader sees, and a way in which it may have been typed or pasted.
 table Word    | seen: Str | typed: Str {
   tower       | "tower"   | "Tower"

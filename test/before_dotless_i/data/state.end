@@ -1,0 +1,2 @@
+
+503553666 3147 10 2 2356
