@@ -206,6 +206,10 @@ table Word    | seen: Str | typed: Str {
   accented    | "krán"    | "Kr\u{e1}n"
   decomposed  | "krán"    | "Kra\u{301}n"
   interrupted | "krán"    | "Kra\u{200b}\u{301}n"
+  latin_i     | "vinç"    | "Vinç"
+  capital_i   | "vinç"    | "VINÇ"
+  dotted_i    | "vinç"    | "VİNÇ"
+  dotless_i   | "vinç"    | "Vınç"
   picture     | "🏗"       | "🏗"
   in_color    | "🏗"       | "🏗\u{fe0f}"
 }
@@ -220,6 +224,7 @@ table Gap    | seen: Str | typed: Str {
   two_spaces | " "       | " \u{200b} "
   no_break   | " "       | "\u{a0}"
   wide       | " "       | "\u{3000}"
+  braille    | " "       | "\u{2800}"
   line_end   | " "       | "\r\n"
   tab        | " "       | "\t"
 }
