@@ -84,8 +84,8 @@ None.
   changes and is never freed. Someone who leaves has their token revoked.
 - A crane's name is up to 200 bytes, has to show something, and is kept as it was typed. It has to
   differ from its owner's other cranes' by more than case, the kind or number of spaces, or
-  characters that don't show. Look-alike letters, such as a Latin and a Cyrillic o, do differ. Cranes
-  that were saved before this rule keep their names.
+  characters that don't show. I, i, İ and ı count as one letter, and a blank braille cell (U+2800) as a
+  space. Cranes that were saved before any of these rules keep their names.
 - An owner has at most 1,000 cranes, and a planner makes at most 1,000 requests in a UTC day,
   counting refused ones. Past either, they get 409. A body is at most 64 KiB.
 - The log names the person, crane or permit in a change's path only once the change is saved, since a

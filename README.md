@@ -67,6 +67,10 @@ repeat under its key changes nothing and gets 409 `already_done`, so read the pe
 approval, a cancellation or a completion needs no key, and its repeat gets 409, unless it's an approval
 that was voided and the permit is back in the window that it names. That one signs again.
 
+An owner's cranes need names that differ by more than case or spacing, or the new one gets 409
+`name_taken`. I, i, İ and ı count as one letter, and U+2800 as a space. **Other look-alikes can still
+pass,** such as a Latin and a Cyrillic o, and the first crane's table then stays in use.
+
 A permit covers one lift in one window. `starts_at` and `ends_at` are RFC 3339 times, with `Z` or an
 offset. The end is after the start, by at most 24 hours, and later than now. A pending, scheduled or
 approved permit is *open*, and holds its crane from its start up to its end. A request that overlaps
@@ -180,7 +184,8 @@ Tests cover:
   no token reaches the log or the disk, even if it's sent in a path.
 - Which rows a list has and in what order, and that no `GET` tells anyone but the admin who else is
   enrolled.
-- Reading RFC 3339 times, and opening data that was saved before there were windows, or moves.
+- Reading RFC 3339 times, and opening data that was saved before there were windows or moves, or that has
+  crane names which would now be refused.
 - That a change in a window's last moment isn't shown as an expiry while it's being saved.
 - That a request, a move and a schedule are no slower on a crane with 100,000 ended permits. That script
   is slow/many_ended.py, which is run by hand.
