@@ -1,9 +1,9 @@
 // Scenes about reading a permit as its window ends, on a disk that's slow or full. Those that are
 // numbered are the cases of the ticket that reported a false expiry.
 import tasks
-import server/scenarios { Reply, set_disk_fault, wait }
+import server/scenarios { Reply, power_loss, set_disk_fault, start, wait }
 import ./diary { book, book_and_approve, open_at_seven, set_clock }
-import ./main { complete, during, move, with_server }
+import ./main { Site, cancel, complete, during, move, paths_in, register, table_json, with_server }
 
 test "case 6: a read that waits for another permit doesn't show this one as expired"
     with scenarios {
@@ -55,5 +55,145 @@ test "case 7: on a full disk, an expiry is still shown" with scenarios {
     expect site.status_of(path) == "expired"
     expect site.ann.get("/permits").text_at("permits.0.status") == "expired"
     expect site.ann.get("{site.crane}/schedule").json_at("permits") == "[]"
+  })
+}
+
+table Sync | takes: Duration {
+  usual    | 5ms
+  slow     | 200ms
+  slower   | 1.2s
+  too_slow | 3s
+  stuck    | 25s
+}
+
+// What's done in a window's last moment, and the status that it leaves if it's saved.
+table Change | status: Str {
+  nothing    | "expired"
+  completion | "completed"
+  stop       | "canceled"
+  extension  | "approved"
+  overrun    | "pending"
+  new_table  | "superseded"
+}
+
+type Read = permit | list | list_of_crane | list_of_expired | schedule
+type Millis = Int where 1 <= it <= 3_000
+type Count = Int where 0 <= it <= 12
+
+fn send_change(site: Site, path: Str, change: Change) -> Reply? {
+  match change {
+    :nothing => none
+    :completion => complete(site.pat, path)
+    :stop => cancel(site.ann, path)
+    :extension => move(site.pat, path, during("07:00", "09:00"))
+    :overrun => move(site.pat, path, during("07:00", "10:00"))
+    :new_table => site.olga.put("{site.crane}/table", table_json(3_000))
+  }
+}
+
+// Whether a read tells its reader that the newest permit has expired, or none if it gets 503. A
+// schedule can only say that the permit has ended.
+fn shows_expiry(site: Site, path: Str, kind: Read) -> Bool? {
+  reply = site.ann.get(match kind {
+    :permit => path
+    :list => "/permits"
+    :list_of_crane => "/permits?crane_id={site.crane.trim_prefix("/cranes/")}"
+    :list_of_expired => "/permits?status=expired"
+    :schedule => "{site.crane}/schedule"
+  })
+
+  if reply.status() == 503 { return none }
+
+  match kind {
+    :permit => reply.text_at("status") == "expired"
+    :list | :list_of_crane => reply.text_at("permits.0.status") == "expired"
+    :list_of_expired => paths_in(reply).has(path)
+    :schedule => not paths_in(reply).has(path)
+  }
+}
+
+// Books other cranes until 08:00. Then it returns an approved permit that ends a second later, and
+// was signed until 09:00.
+fn book_last_to_end(site: Site, others: Int) -> Text {
+  for i in 0..others {
+    crane = "/cranes/{register(site.olga, "{i}").text_at("id")}"
+    expect book(Site { ..site, crane }, during("07:00", "08:00")).status() == 201
+  }
+
+  path = book_and_approve(site, during("07:00", "09:00"))
+  expect move(site.pat, path, during("07:00", "08:00:01")).status() == 200
+  path
+}
+
+const read_times = [1.95s, 2.05s, 2.5s, 3.001s, 3.1s, 4s, 5.5s, 9s]
+
+// Times count from 07:59:58, so the other windows end at 2s, and this one at 3s.
+fn read_around_the_end(sync: Sync, is_full: Bool, others: Int, change: Change, lead: Duration) {
+  with_server(() => {
+    site = open_at_seven()
+    path = book_last_to_end(site, others)
+    if is_full { site.fill_disk() }
+    set_clock("07:59:55")
+    set_disk_fault(:slow(sync.takes), optional: true)
+    wait(3s)
+
+    reads = read_times.flat_map(time => Read.all.map(kind => (time, kind)))
+    seen = tasks.map_index(reads.size + 1, i => {
+      if reads.get(i) is some((time, kind)) {
+        wait(time)
+        return shows_expiry(site, path, kind)
+      }
+
+      wait(3s - lead)
+      send_change(site, path, change).map(reply => reply.status() == 200)
+    })
+
+    set_disk_fault(:ok)
+    wait(1m)
+    status = if seen[reads.size] == true { change.status } else { "expired" }
+    expect site.status_of(path) == status
+    for i, (time, kind) in reads {
+      if seen[i] is none { expect sync is :too_slow | :stuck }
+      if seen[i] == true {
+        expect status == "expired" or (kind is :schedule and status is not "approved" | "pending")
+      }
+
+      if seen[i] == false { expect status != "expired" or time < 3s }
+    }
+  })
+}
+
+test "however slow or full the disk, a read shows just the expiries that happened" (
+  sync: Sync,
+  is_full: Bool,
+  others: Count,
+  change: Change,
+  lead_ms: Millis,
+) with scenarios {
+  set_time_limit(120s)
+  read_around_the_end(sync, is_full, others, change, Duration.from_ms(lead_ms))
+}
+
+// Few drawn cases are this close to the end.
+test "no change from a window's last tenth of a second is shown as an expiry" with scenarios {
+  set_time_limit(120s)
+  read_around_the_end(each(Sync.slower, :too_slow), each(false, true), 1, each(Change.all), 100ms)
+}
+
+test "an expiry that was shown on a slow disk outlasts a power loss and a clock set back"
+    with scenarios {
+  with_server(() => {
+    site = open_at_seven()
+    path = book_last_to_end(site, each(0, 5))
+    set_clock("07:59:58")
+    set_disk_fault(:slow(3s))
+    wait(3.1s)
+    expect shows_expiry(site, path, each(Read.all)) == true
+
+    power_loss()
+    set_disk_fault(:ok)
+    set_clock("07:30")
+    start([])
+    expect site.status_of(path) == "expired"
   })
 }
