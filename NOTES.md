@@ -23,6 +23,7 @@ None.
 14. An approval is only saved for the window that its approver named, or, if they named none, for a
     permit that has never been moved.
 15. A move that's repeated under its key, within a day, is made only once.
+16. A slow disk never makes a permit show `expired` and then anything else.
 
 ## Other rules
 - A radius is 0 to 10,000 m, with at most three decimals. Weights are whole kilograms, up to a
@@ -32,11 +33,13 @@ None.
 - A window includes its start and excludes its end. It lasts at most 24 hours, and has to end later
   than now by the server's clock. A bad one gets 400, even if the lift would have been refused.
   Its times are kept to the microsecond, and finer digits are dropped. An offset needs its colon.
-- An expiry shows at once, and is saved just afterward, or at the next start. From then on it's final,
-  so permits that a fast clock expired stay expired once it's put right. A full disk puts that save
-  off, and until it's made, setting the clock back reopens the permit.
-- For up to 2 seconds after a window ends, reading permits or a schedule waits for that save, so that a
-  change from its last moment isn't shown as an expiry. A disk that takes longer can still show that.
+- An expiry is saved just after the window ends, or at the next start. From then on it's final, so
+  permits that a fast clock expired stay expired once it's put right.
+- A read waits for that save if it could show the permit: a read of that one, of its crane's schedule or
+  list, or of the list of all. After 10 seconds on a slow or failing disk, it gets 503 `unsettled`. A
+  read that waited gives each status as it was at some moment since the read arrived.
+- A full disk or full memory puts that save off. A read then only waits for the changes that came
+  before, and until the save is made, setting the clock back reopens the permit.
 - A pending, scheduled or approved permit is open, and holds its crane until it ends. A request that
   overlaps one gets 409, isn't saved, and doesn't count toward the quota. A refused lift is saved
   whether or not the crane is booked, and holds nothing.

@@ -92,7 +92,8 @@ The permit is then `pending`, and holds its new window while it's signed again. 
 out while it's empty. A move that stays inside the signed window keeps the approval.
 
 **Only the status `approved` permits a lift,** so read it just before lifting. A 201 only means that
-the request was recorded, even if it was refused.
+the request was recorded, even if it was refused. On a slow disk, a read just after a window's end waits
+to learn how the permit ended, and may get 503. Send it again.
 
 | `status` | Meaning |
 |-|-|
@@ -165,9 +166,10 @@ Of each change that today's routes make:
 **Where the proofs stop.**
 - That a crane is never booked twice isn't proved. It's checked on every change, by a rule that refuses
   to save an overlap. That `crane_booked` is sent for every overlap, and names the earliest, is only tested.
-- The proofs go by the server's clock, and by what has been saved. If a change is made in a window's last
-  moment, and the disk takes over 2 seconds to save it, the permit can show `expired` and then another
-  status, even `approved`.
+- The proofs go by the server's clock, and by what has been saved. That a read never shows an expiry
+  while a change from the window's last moment is still being saved is only tested.
+- **If the clock is set back while the disk or the memory is full,** a permit that showed `expired` can
+  open again, even as `approved`, since its expiry couldn't be saved.
 - Reading a request's JSON, passing its values on, and writing the reply's JSON are only tested.
 - A change that's accepted above can still be turned away by a quota or a full store.
 - The proofs cover data that this build saved, starting from an empty store. Opening an older build's
@@ -186,7 +188,9 @@ Tests cover:
   enrolled.
 - Reading RFC 3339 times, and opening data that was saved before there were windows or moves, or that has
   crane names which would now be refused.
-- That a change in a window's last moment isn't shown as an expiry while it's being saved.
+- Every kind of read around a window's end, against every kind of last-moment change, on disks that are
+  slow, full or both. slow/last_moment.py, which is run by hand and needs strace, tries the built server
+  on a slowed disk, and with 10,000 windows that end at once.
 - That a request, a move and a schedule are no slower on a crane with 100,000 ended permits. That script
   is slow/many_ended.py, which is run by hand.
 - That a move is made once under its key, ignores the quota, and gets 507 on a full store.

@@ -1,9 +1,12 @@
 // Scenes about reading a permit as its window ends, on a disk that's slow or full. Those that are
 // numbered are the cases of the ticket that reported a false expiry.
 import tasks
-import server/scenarios { Reply, power_loss, set_disk_fault, start, wait }
-import ./diary { book, book_and_approve, open_at_seven, set_clock }
-import ./main { Site, cancel, complete, during, move, paths_in, register, table_json, with_server }
+import server/scenarios { Reply, checkpoint, power_loss, server_log, set_disk_fault, start, wait }
+import ./diary { book, book_and_approve, open_at_seven, schedule_of, set_clock }
+import ./main {
+  Site, cancel, complete, during, is_refused, move, path_of, paths_in, register, table_json,
+  with_server,
+}
 
 test "case 6: a read that waits for another permit doesn't show this one as expired"
     with scenarios {
@@ -195,5 +198,102 @@ test "an expiry that was shown on a slow disk outlasts a power loss and a clock 
     set_clock("07:30")
     start([])
     expect site.status_of(path) == "expired"
+  })
+}
+
+fn time_taken(work: fn()) -> Duration {
+  began = checkpoint().at
+  work()
+  Duration.from_ms(checkpoint().at - began)
+}
+
+test "on an ordinary disk or a full one, a read waits for one save at most" with scenarios {
+  with_server(() => {
+    site = open_at_seven()
+    one_write = time_taken(() => { _ = book(site, during("10:00", "11:00"), 9_000) })
+    path = book_last_to_end(site, 20)
+    if each(false, true) { site.fill_disk() }
+    set_clock("08:00:01")
+    expect time_taken(() => { expect shows_expiry(site, path, each(Read.all)) == true })
+      <= one_write + 2ms
+  })
+}
+
+test "on a disk that's stuck, only a read that can't tell gets 503" with scenarios {
+  with_server(() => {
+    site = open_at_seven()
+    (ending, other) = (book_last_to_end(site, 0), site.with_other_crane())
+    lasting = book_and_approve(other, during("07:00", "09:00"))
+    set_clock("07:59:58")
+    set_disk_fault(:slow(25s))
+    wait(4s)
+
+    expect is_refused(site.ann.get(ending), 503, "unsettled")
+    expect site.status_of(lasting) == "approved" and schedule_of(other) == [lasting]
+  })
+}
+
+test "a list is answered while windows end faster than the disk can save them" with scenarios {
+  with_server(() => {
+    site = open_at_seven()
+    clocks = List.filled_by(31, second => "08:00:{second.zero_pad(2)}")
+    paths = List.filled_by(30, i => path_of(book(site, during(clocks[i], clocks[i + 1]))))
+    set_clock("07:59:58")
+    set_disk_fault(:slow(3s))
+    wait(4.5s)
+
+    expired = paths_in(site.ann.get("/permits?status=expired")).reversed()
+    expect expired.size >= 2 and expired == paths[..expired.size]
+  })
+}
+
+test "once a full disk has room, its expiries are saved, and reads wait for new ones again"
+    with scenarios {
+  with_server(() => {
+    site = open_at_seven()
+    first = book_and_approve(site, during("07:00", "08:00"))
+    set_disk_fault(:full)
+    set_clock("09:00")
+    expect site.status_of(first) == "expired"
+
+    since = checkpoint()
+    wait(10m)
+    expect server_log(since.heard).size < 20
+
+    set_disk_fault(:ok)
+    wait(2s)
+    set_clock("07:30")
+    expect site.status_of(first) == "expired"
+
+    second = book_and_approve(site, during("07:00", "08:00"))
+    set_clock("07:59:59")
+    set_disk_fault(:slow(3s))
+    _ = tasks.map_index(4, i => {
+      if i == 0 {
+        expect complete(site.pat, second).status() == 200
+      } else {
+        wait(1.1s)
+        expect site.status_of(second) == "completed"
+      }
+    })
+  })
+}
+
+test "whatever fails, a permit that was shown as expired stays so" with scenarios {
+  with_server(() => {
+    site = open_at_seven()
+    path = book_and_approve(site, during("07:00", "08:00"))
+    set_clock("07:59:59")
+    wait(990ms)
+    replies = simulate(() => tasks.map_index(2, i => {
+      if i == 0 { return complete(site.pat, path) }
+      wait(10ms)
+      site.ann.get(path)
+    }))
+
+    wait(1s)
+    status = site.status_of(path)
+    if replies[0].end is :status(200) { expect status == "completed" }
+    if replies[1].end is :status(200) { expect replies[1].text_at("status") == status }
   })
 }

@@ -3,16 +3,15 @@ import error
 import format
 import json { Json }
 import server/http { Created, Reply, Request, Response, SignedIn }
-import server/jobs
 import server/rules
 import server/saved_state { Tx }
-import server/store
 import server/verbs { Verbs }
 import ./access
 import ./capacity { Kilograms, Lift, ObjectWeight, Percent, Radius, Verdict }
 import ./paging { default_page_size, PageSize }
 import ./permit { Application, Approval, approvals_needed, Permit, Refusal, Signature, Status }
-import ./state { database, State }
+import ./settling { reading_of }
+import ./state { database, Scope, State }
 import ./window { NamedWindow, parse_time, Window }
 
 pub fn add_routes(edit router: http.Router<Text>) {
@@ -24,14 +23,8 @@ pub fn add_routes(edit router: http.Router<Text>) {
   router.write("POST /permits/:id/approve", approve)
   router.write("POST /permits/:id/cancel", cancel)
   router.write("POST /permits/:id/complete", complete)
-  router.background(
-    () => jobs.when_due(database, s => s.permits.times(it => it.window_ends), settle)
-  )
+  router.background(() => settling.keep_settling())
 }
-
-// A permit expires even if this can't be saved, so it leaves a full store's reserve for the changes
-// that stop a lift.
-fn settle(edit state: State, edit tx: Tx, id: Str) { state.settle(id, tx.now) }
 
 pub data SignatureView is Json { by: Text, at: Moment }
 
@@ -153,25 +146,9 @@ fn view(state: State, id: Str, stored: Permit, now: Moment) -> PermitView {
   }
 }
 
-const longest_save = 2s
-
-// Returns the time that a read goes by. If a window has just ended, a change from its last moment
-// may still be on its way to the disk, and the permit would show as expired and then as completed,
-// or as moved. So this waits for `settle`, which is saved after any such change.
-fn settled_now() -> Moment {
-  var now = Clock.now()
-  _ = store.on_sync.wait_until(longest_save, () => {
-    now = Clock.now()
-    not database.state().has_unsettled_end(now - longest_save, now)
-  })
-
-  now
-}
-
 fn show(_: SignedIn<Text>, id: Str) -> PermitView {
-  now = settled_now()
-  state = database.state()
-  view(state, id, error.found(state.permits.get(id)), now)
+  reading = reading_of(:permit(id))
+  view(reading.state, id, error.found(reading.state.permits.get(id)), reading.now)
 }
 
 data Search is http.Query {
@@ -196,8 +173,9 @@ fn Search.view_if_found(self, state: State, id: Str, stored: Permit, now: Moment
 
 // The newest come first.
 fn list(_: SignedIn<Text>, request: Request, search: Search) -> PermitsPage {
-  now = settled_now()
-  database.read(request, state => {
+  reading = reading_of(search.crane_id.map(id => Scope.crane(id)) else :all)
+  now = reading.now
+  saved_state.read(request, reading.state, state => {
     page = if search.crane_id is some(crane_id) {
       rows = state.permits.all_with_key(it => it.crane_id, crane_id).reversed()
       rows.page(
@@ -220,8 +198,9 @@ fn list(_: SignedIn<Text>, request: Request, search: Search) -> PermitsPage {
 
 // `id` is the crane's. Its open permits come earliest first, and no ended one is read.
 fn schedule(_: SignedIn<Text>, request: Request, id: Str, wanted: paging.Wanted) -> PermitsPage {
-  now = settled_now()
-  database.read(request, state => {
+  reading = reading_of(:crane(id))
+  now = reading.now
+  saved_state.read(request, reading.state, state => {
     version = error.found(state.cranes.read(id, crane => crane.table_version))
     page = state.bookings_after(id, version, now)
       .page(wanted.from, wanted.limit, (permit_id, stored) => {
