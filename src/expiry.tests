@@ -1,7 +1,9 @@
 // Scenes about reading a permit as its window ends, on a disk that's slow or full. Those that are
 // numbered are the cases of the ticket that reported a false expiry.
 import tasks
-import server/scenarios { Reply, checkpoint, power_loss, server_log, set_disk_fault, start, wait }
+import server/scenarios {
+  Reply, checkpoint, power_loss, server_log, set_disk_fault, start, stored_rows, wait,
+}
 import ./diary { book, book_and_approve, open_at_seven, schedule_of, set_clock }
 import ./main {
   Site, cancel, complete, during, is_refused, move, path_of, paths_in, register, table_json,
@@ -128,6 +130,7 @@ fn book_last_to_end(site: Site, others: Int) -> Text {
   path
 }
 
+const last_end_ms = 1_803_888_001_000  // 08:00:01
 const read_times = [1.95s, 2.05s, 2.5s, 3.001s, 3.1s, 4s, 5.5s, 9s]
 
 // Times count from 07:59:58, so the other windows end at 2s, and this one at 3s.
@@ -153,7 +156,13 @@ fn read_around_the_end(sync: Sync, is_full: Bool, others: Int, change: Change, l
 
     set_disk_fault(:ok)
     wait(1m)
-    status = if seen[reads.size] == true { change.status } else { "expired" }
+
+    // Unlike the other changes, a new table gets 200 even if its turn comes after the end.
+    // Its time isn't saved if the expiry already was.
+    is_late = change is :new_table
+      and not stored_rows("replaced_at")
+        .any(row => row.value.to_int() is some(ms) and ms < last_end_ms)
+    status = if seen[reads.size] == true and not is_late { change.status } else { "expired" }
     expect site.status_of(path) == status
     for i, (time, kind) in reads {
       if seen[i] is none { expect sync is :too_slow | :stuck }
