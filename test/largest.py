@@ -30,6 +30,8 @@ try:
     call(400, owner, "POST", "/cranes", {"name": "x", "table": table(1001, 100)})
     crane = call(201, owner, "POST", "/cranes", {"name": "x" * 200, "table": table(1000, 100)})
     path = f"/cranes/{crane['id']}"
+    call(201, owner, "POST", "/cranes", {"name": "İ" * 100, "table": table(1, 100)})
+    call(409, owner, "POST", "/cranes", {"name": "ı" * 100, "table": table(1, 100)})
 
     # A planner's whole quota for a day, which midnight in UTC would renew partway through.
     lift = {"radius_m": 10_000, "object_kg": HEAVIEST - 1, "rigging_kg": 1}
@@ -47,6 +49,8 @@ try:
         status, _ = send(*ask, lift | window(1000))
         assert status == 409 or time.gmtime().tm_yday != day, status
 
+        longest = {"starts_at": "9" * 32_000, "ends_at": "9" * 33_000}
+        call(400, approvers[0], "POST", f"/permits/{ids[0]}/approve", longest)
         approvals = [(token, "POST", f"/permits/{id}/approve") for id in ids for token in approvers]
         list(pool.map(lambda approval: call(200, *approval), approvals))
 
@@ -54,8 +58,8 @@ try:
         # The quota is used up, and moves don't count toward it.
         def slip(i):
             permit = f"/permits/{ids[i]}"
-            for hour in [1000 + i, i] * 10:
-                call(200, planner, "POST", f"{permit}/move", window(hour))
+            for turn, hour in enumerate([1000 + i, i] * 10):
+                call(200, planner, "POST", f"{permit}/move", window(hour), f"{i}-{turn}")
                 for token in approvers:
                     call(200, token, "POST", f"{permit}/approve", window(hour))
             refusal = call(409, planner, "POST", f"{permit}/move", window(1000 + i))
@@ -68,6 +72,9 @@ try:
     server.wait()
     server = start()
     assert call(200, planner, "GET", path) == crane
+    for i in range(200):
+        repeat = call(409, planner, "POST", f"/permits/{ids[i]}/move", window(1000 + i), f"{i}-0")
+        assert repeat["error"] == "already_done", repeat
     approved, scheduled = list_all(planner, "status=approved"), list_all(planner, "status=scheduled")
     assert [permit["id"] for permit in approved] == ids[:1]
     assert sorted(permit["id"] for permit in scheduled) == sorted(ids[1:])
