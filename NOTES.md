@@ -1,7 +1,9 @@
 # Notes
 
 ## Open questions
-None.
+1. Should a late repeat of a voided approval sign again, if the permit has been moved back to the window
+   that it names? It does today. An approval ignores its key, so the desk can't tell the repeat from a new
+   decision, and its approver did mean that window. Stopping it would take keeping the key, as a move does.
 
 ## Rules that must always hold
 1. No lift is permitted if the object and its rigging together weigh more than the crane's table
@@ -76,8 +78,8 @@ None.
   The admin reaches a departed owner's crane by replacing their token.
 - The admin vouches that two names are two people. Everyone who is signed in reads every crane and
   permit, and only the list of people is hidden.
-- An approval ignores `Idempotency-Key`, so a repeat gets 409, and never an "approved" that's stale.
-  So do a cancellation and a completion, so that no limit on keys can refuse them.
+- An approval ignores `Idempotency-Key`, so a repeat is judged afresh, and never gets an "approved"
+  that's stale. So do a cancellation and a completion, so that no limit on keys can refuse them.
 - A move that got 200 has used its key, even if the permit already had that window, so on a full store
   that one can get 507 too. A move that was turned away hasn't.
 - Any other repeat under a key, within a day, changes nothing and gets the first reply, or 409 if that

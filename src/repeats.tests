@@ -124,6 +124,19 @@ test "a move's key follows a request's rules" with scenarios {
   })
 }
 
+test "a full disk refuses a new key, and still knows a used one" with scenarios {
+  with_server(() => {
+    site = open_at_seven()
+    (path, later) = (path_of(book(site, during("08:00", "09:00"))), during("10:00", "11:00"))
+    expect move(pat_under(site, "used"), path, later).status() == 200
+
+    site.fill_disk()
+    expect is_already_done(move(pat_under(site, "used"), path, later))
+    expect is_refused(move(pat_under(site, "new"), path, later), 507, "full")
+    expect move(site.pat, path, later).status() == 200
+  })
+}
+
 test "of two moves and their repeats at once, each is made once" with scenarios {
   with_server(() => {
     site = open_at_seven()
