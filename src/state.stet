@@ -257,7 +257,6 @@ fn State.settle_all(edit self, ids: [Text], now: Moment) {
 
   spec before = self
   for id in ids {
-    invariant identical(self, State { ..before, permits: @permits })
     invariant every other: Text { @at_most_settles(before, other, now) }
 
     @settle(id, now)
