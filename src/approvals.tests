@@ -1,12 +1,10 @@
 // Scenes about what an approver says in an approval's body. Those that are numbered are the cases
 // of the ticket that had them name a window.
 import server/scenarios { BodyType }
-import ./diary { book, book_and_approve, open_at_seven }
-import ./main {
-  approve, approve_for, cancel, during, is_refused, move, path_of, today_at, window_json,
-  with_server,
+import ./scenes/helpers {
+  approve, approve_for, book, book_and_approve, cancel, during, is_refused, is_unchanged, move,
+  open_at_seven, path_of, today_at, window_json, with_server,
 }
-import ./moves { is_unchanged }
 
 test "case 1: an approver who read one window doesn't sign for another" with scenarios {
   with_server(() => {
@@ -138,9 +136,9 @@ type Members = List<Member> where it.size <= 3
 
 test "a body approves just when it's empty, an empty object, or the window and nothing else" (
   members: Members,
-  has_window: Bool,
+  ends_with_window: Bool,
 ) with scenarios {
-  sent = if has_window { members + [Member.start, :end] } else { members }
+  sent = if ends_with_window { members + [Member.start, :end] } else { members }
   is_window = sent.size == 2 and sent.has(:start) and sent.has(:end)
   with_server(() => {
     site = open_at_seven()

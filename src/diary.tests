@@ -1,42 +1,16 @@
 // Scenes about when a lift may go ahead. Those that are numbered are the cases of the ticket that
 // gave each lift a window.
 import tasks
-import time
 import server/scenarios {
-  Reply, anonymous, set_disk_fault, checkpoint, move_clock, wait, server_log, power_loss,
-  send_sigterm, start, stored_rows,
+  anonymous, checkpoint, power_loss, send_sigterm, server_log, set_disk_fault, start, stored_rows,
+  wait,
 }
-import ./main {
-  Site, complete, enroll, with_old_store, with_new_token, approve, cancel, paths_in, table_json,
-  during, is_refused, lift_json, open_site, path_of, today_at, window_json, with_server,
+import ./scenes/helpers {
+  Site, approve, book, book_and_approve, cancel, complete, count_permits, during, enroll,
+  is_booked_by, is_refused, open_at_seven, open_site, path_of, paths_in, reopen_at_seven,
+  schedule_of, set_clock, table_json, today_at, window_json, with_old_store, with_server,
+  without_empty_moves,
 }
-
-pub fn set_clock(clock: Str) {
-  wanted = time.parse(today_at(clock)) else panic("{clock} isn't a time")
-  move_clock(wanted - Moment.from_ms(checkpoint().at))
-}
-
-pub fn open_at_seven() -> Site {
-  set_clock("07:00")
-  open_site()
-}
-
-// Starts the server on an old store, which has one crane and one approver.
-pub fn reopen_at_seven() -> Site {
-  set_clock("07:00")
-  start([])
-  (olga, pat, ann) = (with_new_token("olga"), with_new_token("pat"), with_new_token("ann"))
-  Site { olga, pat, ann, bo: ann, crane: "/cranes/{pat.get("/cranes").text_at("cranes.0.id")}" }
-}
-
-// Asks for a lift that needs one approver, unless it's given another weight.
-pub fn book(site: Site, window: Str, object_kg: Int = 1_000) -> Reply {
-  site.ask(lift_json(object_kg, window: window))
-}
-
-fn count_permits(site: Site) -> Int { site.pat.get("/permits").int_at("permits.size") }
-
-pub fn schedule_of(site: Site) -> List<Text> { paths_in(site.ann.get("{site.crane}/schedule")) }
 
 test "a window is shown in UTC, to the microsecond" with scenarios {
   with_server(() => {
@@ -125,16 +99,6 @@ test "a retry under a key is answered, even once its window is over" with scenar
     set_clock("09:30")
     expect path_of(book(keyed, during("08:00", "09:00"))) == path_of(first)
   })
-}
-
-pub fn book_and_approve(site: Site, window: Str) -> Text {
-  path = path_of(book(site, window))
-  expect approve(site.ann, path).status() == 200
-  path
-}
-
-pub fn is_booked_by(reply: Reply, holder: Reply) -> Bool {
-  is_refused(reply, 409, "crane_booked") and reply.text_at("message").contains(holder.text_at("id"))
 }
 
 test "case 3: an open permit holds its crane, and no other" with scenarios {
@@ -340,12 +304,6 @@ test "changes of a table that end no permit don't pile up in the store" with sce
     for percent in 70..75 { site.set_table(table_json(percent: percent)) }
     expect stored_rows("replaced_at").size == 1
   })
-}
-
-// Expects that no permit on a page has moved, and returns the page as an older build showed it.
-pub fn without_empty_moves(page: Reply) -> Text {
-  expect page.body.count(`,"moves":[]`) == page.int_at("permits.size")
-  page.body.replace(`,"moves":[]`, "")
 }
 
 // The last build before there were windows wrote this store, and this is how it listed its permits,

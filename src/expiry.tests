@@ -4,10 +4,9 @@ import tasks
 import server/scenarios {
   Reply, checkpoint, power_loss, server_log, set_disk_fault, start, stored_rows, wait,
 }
-import ./diary { book, book_and_approve, open_at_seven, schedule_of, set_clock }
-import ./main {
-  Site, cancel, complete, during, is_refused, move, path_of, paths_in, register, table_json,
-  with_server,
+import ./scenes/helpers {
+  Site, book, book_and_approve, cancel, complete, during, is_refused, move, open_at_seven, path_of,
+  paths_in, register, schedule_of, set_clock, table_json, with_server,
 }
 
 test "case 6: a read that waits for another permit doesn't show this one as expired"

@@ -1,51 +1,22 @@
 // These tests run the real server on a simulated network, disk and clock.
-import json
 import tasks
 import server/access_test { Customer }
 import server/request_search
-import server/two_worlds
 import server/scenarios {
-  Reply, TestClient, anonymous, as_user, checkpoint, count_writes_containing, fill_in_path, kill,
-  move_clock, power_loss, served_routes, start, stored_rows, wait,
+  anonymous, checkpoint, count_writes_containing, fill_in_path, kill, move_clock, power_loss,
+  served_routes, start, stored_rows, wait,
 }
+import server/two_worlds
 import ./capacity { Kilograms }
-
-const admin_token = "the-admin-token-for-these-tests"
-
-pub fn with_server(scene: fn()) {
-  scenarios.run(main, settings: ["ADMIN_TOKEN={admin_token}"], scene)
+import ./scenes/helpers {
+  Site, admin, admin_token, approve, approve_for, at_hour, cancel, complete, enroll, holding,
+  is_refused, lift_json, move, open_site, path_of, paths_in, register, table_json, this_morning,
+  window_json, with_new_token, with_old_store, with_server,
 }
 
-// Puts the files of a store that an older build wrote on the disk. The scene starts the server.
-pub fn with_old_store(old_store: [(Str, [u8])], scene: fn()) {
-  paths = old_store.map(((name, _)) => "data/{name}")
-  files = List.filled_by(paths.size, i => (paths[i][..], old_store[i].1))
-  scenarios.run(
-    main,
-    autostart: false,
-    settings: ["ADMIN_TOKEN={admin_token}"],
-    files: files,
-    scene,
-  )
-}
-
-fn holding(token: Str, name: Str) -> TestClient {
-  as_user(name).with_header("authorization", "Bearer {token}")
-}
-
-pub fn admin() -> TestClient { holding(admin_token, "admin") }
-
-pub fn enroll(name: Str, roles: List<Text>) -> TestClient {
-  reply = admin().post("/people", json.object().put("name", name).put("roles", roles).finish())
-  holding(reply.text_at("token"), name)
-}
-
-pub fn with_new_token(name: Str) -> TestClient {
-  holding(admin().post("/people/{name}/token", "").text_at("token"), name)
-}
-
-pub fn is_refused(reply: Reply, status: Int, code: Str) -> Bool {
-  reply.status() == status and reply.text_at("error") == code
+// Only this file can name `main`. A scene calls this through `with_server` or `with_old_store`.
+pub fn run_main(token: Str, autostart: Bool, files: [(Str, [u8])], scene: fn()) {
+  scenarios.run(main, autostart, settings: ["ADMIN_TOKEN={token}"], files, scene)
 }
 
 test "the admin enrolls each name once" with scenarios {
@@ -109,16 +80,6 @@ test "only the admin manages people" with scenarios {
     expect first.json_at("people.0") == ann.get("/me").body
     expect admin().get("/people?from={first.text_at("next")}").text_at("people.0.name") == "bo"
   })
-}
-
-// Its capacity is 10 t at 5 m, and `far_kg` at 20 m.
-pub fn table_json(far_kg: Int = 4_000, percent: Int = 80) -> Text {
-  rows = `[{"radius_m":20,"capacity_kg":FAR},{"radius_m":5,"capacity_kg":10000}]`
-  "\{\"rows\":{rows.replace("FAR", "{far_kg}")},\"second_approver_percent\":{percent}}"
-}
-
-pub fn register(owner: TestClient, name: Str, chart: Str = table_json()) -> Reply {
-  owner.post("/cranes", "\{\"name\":{json.quote(name)},\"table\":{chart}}")
 }
 
 test "an owner enters a crane, and everyone on the site can read its table" with scenarios {
@@ -294,55 +255,7 @@ test "a table that makes no sense is refused" with scenarios {
   })
 }
 
-// Pat is an approver as well as a planner. `crane` is the path of Olga's crane.
-pub data Site { olga: TestClient, pat: TestClient, ann: TestClient, bo: TestClient, crane: Text }
-
-pub fn open_site() -> Site {
-  olga = enroll("olga", ["owner"])
-  Site {
-    olga,
-    pat: enroll("pat", ["planner", "approver"]),
-    ann: enroll("ann", ["approver"]),
-    bo: enroll("bo", ["approver"]),
-    crane: "/cranes/{register(olga, "Tower").text_at("id")}",
-  }
-}
-
-// A time on the day that a scene starts, such as "08:00" or "07:59:59", as the server shows it.
-pub fn today_at(clock: Str) -> Text {
-  "2027-03-01T{clock}{if clock.size == 5 { ":00" } else { "" }}.000Z"
-}
-
-pub fn window_json(starts_at: Str, ends_at: Str) -> Text {
-  "\"starts_at\":\"{starts_at}\",\"ends_at\":\"{ends_at}\""
-}
-
-pub fn during(from: Str, to: Str) -> Text { window_json(today_at(from), today_at(to)) }
-
-// A scene starts just after 09:00.
-fn this_morning() -> Text { during("09:00", "13:00") }
-
-fn at_hour(hour: Int) -> Text { during("{hour}:00", "{hour}:30") }
-
-pub fn lift_json(
-  object_kg: Int,
-  rigging_kg: Int = 200,
-  radius_m: Str = "12.5",
-  window: Str = this_morning(),
-) -> Text {
-  "\{\"radius_m\":{radius_m},\"object_kg\":{object_kg},\"rigging_kg\":{rigging_kg},{window}}"
-}
-
 fn with_window(lift: Str) -> Text { lift.replace("}", ",{this_morning()}}") }
-
-pub fn Site.ask(self, lift: Str) -> Reply { @pat.post("{@crane}/permits", lift) }
-
-// The same people, with a new crane of Olga's.
-pub fn Site.with_other_crane(self) -> Site {
-  Site { ..self, crane: "/cranes/{register(@olga, "Crawler").text_at("id")}" }
-}
-
-pub fn path_of(reply: Reply) -> Text { "/permits/{reply.text_at("id")}" }
 
 test "a request is checked with its rigging, against the lower of two rows" with scenarios {
   with_server(() => {
@@ -435,14 +348,6 @@ fn Site.light_permit(self, window: Str = this_morning()) -> Text {
 
 fn Site.heavy_permit(self, window: Str = this_morning()) -> Text {
   path_of(@ask(lift_json(3_000, window: window)))
-}
-
-pub fn Site.status_of(self, path: Str) -> Text { @pat.get(path).text_at("status") }
-
-pub fn approve(client: TestClient, path: Str) -> Reply { client.post("{path}/approve", "") }
-
-pub fn approve_for(client: TestClient, path: Str, window: Str) -> Reply {
-  client.post("{path}/approve", "\{{window}}")
 }
 
 test "a light lift needs one approver, who isn't its requester" with scenarios {
@@ -548,10 +453,6 @@ test "an approval that races with the loss of its role isn't saved after it" wit
   })
 }
 
-pub fn Site.set_table(self, chart: Str) {
-  expect @olga.put("{@crane}/table", chart).status() == 200
-}
-
 test "a new table supersedes its crane's pending and approved permits, for good" with scenarios {
   with_server(() => {
     site = open_site()
@@ -620,14 +521,6 @@ test "nothing that races with a lower table is left standing" with scenarios {
     expect site.status_of(path_of(replies[0])) == (if was_first { "superseded" } else { "refused" })
   })
 }
-
-pub fn move(client: TestClient, path: Str, window: Str) -> Reply {
-  client.post("{path}/move", "\{{window}}")
-}
-
-pub fn cancel(client: TestClient, path: Str) -> Reply { client.post("{path}/cancel", "") }
-
-pub fn complete(client: TestClient, path: Str) -> Reply { client.post("{path}/complete", "") }
 
 test "its requester, an approver or the crane's owner can cancel a permit" with scenarios {
   with_server(() => {
@@ -735,10 +628,6 @@ test "a permit shows all that was asked and signed, and when" with scenarios {
   })
 }
 
-pub fn paths_in(page: Reply) -> List<Text> {
-  List.filled_by(page.int_at("permits.size"), i => "/permits/{page.text_at("permits.{i}.id")}")
-}
-
 test "permits are listed newest first, by crane and by status" with scenarios {
   with_server(() => {
     site = open_site()
@@ -760,11 +649,6 @@ test "permits are listed newest first, by crane and by status" with scenarios {
     expect paths_in(site.ann.get("/permits?status=approved")).is_empty()
     expect paths_in(site.ann.get("/permits?status=superseded")) == [second, first]
   })
-}
-
-fn Site.ask_with_key(self, key: Int) -> Reply {
-  @pat.with_header("idempotency-key", "key-{key}")
-    .post("{@crane}/permits", lift_json(100, window: at_hour(14 + key)))
 }
 
 // These three run many times, with a crash, a power loss, a full disk or a failed sync at
@@ -818,12 +702,6 @@ test "whatever fails, a token or a role that was taken away stays away" with sce
       expect is_refused(approve(site.bo, path), 403, "missing_role")
     }
   })
-}
-
-// The store still has the room that it set aside. `set_disk_fault(:full)` would take that too.
-pub fn Site.fill_disk(self) {
-  scenarios.main_host().edit_disk(disk => { disk.free_bytes = 0 })
-  expect is_refused(@ask(lift_json(1, window: at_hour(23))), 507, "full")
 }
 
 fn longest_table_json(capacity_kg: Kilograms) -> Text {

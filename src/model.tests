@@ -3,7 +3,10 @@
 // and stores each permit's status, which the server works out.
 import json { Json }
 import server/scenarios { Reply, TestClient, move_clock, power_loss, start }
-import ./main { admin, enroll, is_refused, register, window_json, with_new_token, with_server }
+import ./scenes/helpers {
+  admin, approve, cancel, complete, enroll, is_refused, move, register, window_json, with_new_token,
+  with_server,
+}
 
 // There are few of everything, so that actions meet and loads land on the limits.
 type Who = olga | otto | pat | ann

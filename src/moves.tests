@@ -2,25 +2,13 @@
 // asked for it.
 import tasks
 import server/scenarios {
-  Reply, anonymous, checkpoint, power_loss, server_log, set_disk_fault, start, wait,
+  anonymous, checkpoint, power_loss, server_log, set_disk_fault, start, wait,
 }
-import ./diary {
-  book, book_and_approve, is_booked_by, open_at_seven, reopen_at_seven, schedule_of, set_clock,
+import ./scenes/helpers {
+  admin, approve, approve_for, book, book_and_approve, cancel, complete, during, enroll, has_window,
+  is_booked_by, is_refused, is_unchanged, move, open_at_seven, path_of, reopen_at_seven,
+  schedule_of, set_clock, table_json, today_at, window_json, with_old_store, with_server,
   without_empty_moves,
-}
-import ./main {
-  Site, admin, approve, approve_for, cancel, complete, during, enroll, is_refused, move, path_of,
-  table_json, today_at, window_json, with_old_store, with_server,
-}
-
-// Whether a permit has this window, or the entry of it at a prefix such as "moves.0." does.
-fn has_window(reply: Reply, from: Str, to: Str, prefix: Str = "") -> Bool {
-  reply.text_at("{prefix}starts_at") == today_at(from)
-    and reply.text_at("{prefix}ends_at") == today_at(to)
-}
-
-pub fn is_unchanged(site: Site, earlier: Reply) -> Bool {
-  site.ann.get(path_of(earlier)).body == earlier.body
 }
 
 test "case 1: a moved permit holds its new window, and frees its old one" with scenarios {

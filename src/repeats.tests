@@ -2,11 +2,10 @@
 // the ticket that had a move keep its key.
 import tasks
 import server/scenarios { Reply, TestClient, move_clock, power_loss, start }
-import ./diary { book, book_and_approve, is_booked_by, open_at_seven, set_clock }
-import ./main {
-  Site, admin, approve_for, cancel, during, is_refused, move, path_of, window_json, with_server,
+import ./scenes/helpers {
+  Site, admin, approve_for, book, book_and_approve, cancel, during, is_booked_by, is_refused,
+  is_unchanged, move, open_at_seven, path_of, set_clock, window_json, with_server,
 }
-import ./moves { is_unchanged }
 
 fn pat_under(site: Site, key: Str) -> TestClient { site.pat.with_header("idempotency-key", key) }
 
