@@ -2,8 +2,8 @@
 // of the ticket that had them name a window.
 import server/scenarios { BodyType }
 import ./scenes/helpers {
-  approve, approve_for, book, book_and_approve, cancel, during, is_refused, is_unchanged, move,
-  open_at_seven, path_of, today_at, window_json, with_server,
+  approve, approve_for, book, book_and_approve, cancel, during, heavy_kg, is_refused, is_unchanged,
+  move, open_at_seven, path_of, today_at, window_json, with_server,
 }
 
 test "case 1: an approver who read one window doesn't sign for another" with scenarios {
@@ -28,7 +28,7 @@ test "case 2: an approval that's sent again doesn't sign for a new window" with 
     site = open_at_seven()
     (morning, night) = (during("08:00", "09:00"), during("22:00", "23:00"))
     (path, ann) =
-      (path_of(book(site, morning, 3_000)), site.ann.with_header("idempotency-key", "k"))
+      (path_of(book(site, morning, heavy_kg)), site.ann.with_header("idempotency-key", "k"))
     expect approve(ann, path).text_at("status") == "pending"
     expect approve_for(site.bo, path, morning).text_at("status") == "scheduled"
 
@@ -47,7 +47,7 @@ test "case 3: a permit that's moved, even back, needs its exact window named" wi
   with_server(() => {
     site = open_at_seven()
     whole = during("08:00", "12:00")
-    path = path_of(book(site, whole, 3_000))
+    path = path_of(book(site, whole, heavy_kg))
     _ = approve(site.ann, path)
     _ = move(site.pat, path, during("08:00", "10:00"))
     expect is_refused(approve_for(site.bo, path, whole), 409, "window_changed")

@@ -6,7 +6,7 @@ import server/scenarios {
   wait,
 }
 import ./scenes/helpers {
-  Site, approve, book, book_and_approve, cancel, complete, count_permits, during, enroll,
+  Site, approve, book, book_and_approve, cancel, complete, count_permits, during, enroll, heavy_kg,
   is_booked_by, is_refused, open_at_seven, open_site, path_of, paths_in, reopen_at_seven,
   schedule_of, set_clock, table_json, today_at, window_json, with_old_store, with_server,
   without_empty_moves,
@@ -189,7 +189,7 @@ test "of a completion, a cancellation and a new table at once, one ends the perm
 test "case 5: a pending permit expires while the server is down" with scenarios {
   with_server(() => {
     site = open_at_seven()
-    path = path_of(book(site, during("08:00", "10:00"), 3_000))
+    path = path_of(book(site, during("08:00", "10:00"), heavy_kg))
     expect approve(site.ann, path).text_at("status") == "pending"
     set_clock("09:00")
     expect site.status_of(path) == "pending"

@@ -9,9 +9,9 @@ import server/scenarios {
 import server/two_worlds
 import ./capacity { Kilograms }
 import ./scenes/helpers {
-  Site, admin, admin_token, approve, approve_for, at_hour, cancel, complete, enroll, holding,
-  is_refused, lift_json, move, open_site, path_of, paths_in, register, table_json, this_morning,
-  window_json, with_new_token, with_old_store, with_server,
+  admin, admin_token, approve, approve_for, at_hour, book, cancel, complete, enroll, heavy_kg,
+  holding, is_refused, lift_json, move, open_site, path_of, paths_in, register, table_json,
+  this_morning, window_json, with_new_token, with_old_store, with_server,
 }
 
 // Only this file can name `main`. A scene calls this through `with_server` or `with_old_store`.
@@ -342,18 +342,10 @@ test "each limit takes its last value, and refuses the next" with scenarios {
   })
 }
 
-fn Site.light_permit(self, window: Str = this_morning()) -> Text {
-  path_of(@ask(lift_json(2_999, window: window)))
-}
-
-fn Site.heavy_permit(self, window: Str = this_morning()) -> Text {
-  path_of(@ask(lift_json(3_000, window: window)))
-}
-
 test "a light lift needs one approver, who isn't its requester" with scenarios {
   with_server(() => {
     site = open_site()
-    path = site.light_permit()
+    path = path_of(book(site, object_kg: heavy_kg - 1))
     expect is_refused(approve(site.pat, path), 403, "own_request")
     expect is_refused(approve(site.olga, path), 403, "missing_role")
     expect is_refused(approve(admin(), path), 403, "missing_role")
@@ -368,7 +360,7 @@ test "a light lift needs one approver, who isn't its requester" with scenarios {
 test "a lift at the owner's share needs a second, different approver" with scenarios {
   with_server(() => {
     site = open_site()
-    path = site.heavy_permit()
+    path = path_of(book(site, object_kg: heavy_kg))
     expect approve(site.ann, path).text_at("status") == "pending"
     expect is_refused(approve(site.ann, path), 409, "already_approved")
     expect is_refused(approve(with_new_token("ann"), path), 409, "already_approved")
@@ -395,7 +387,8 @@ test "a refused lift can't be approved" with scenarios {
 test "losing the role stops new approvals, and leaves those already given" with scenarios {
   with_server(() => {
     site = open_site()
-    (first, second) = (site.heavy_permit(), site.heavy_permit(at_hour(14)))
+    first = path_of(book(site, object_kg: heavy_kg))
+    second = path_of(book(site, at_hour(14), heavy_kg))
     _ = approve(site.ann, first)
     _ = admin().put("/people/ann/roles", `{"roles":[]}`)
     expect is_refused(approve(site.ann, second), 403, "missing_role")
@@ -406,7 +399,7 @@ test "losing the role stops new approvals, and leaves those already given" with 
 test "one approver who sends two approvals at once is counted once" with scenarios {
   with_server(() => {
     site = open_site()
-    path = site.heavy_permit()
+    path = path_of(book(site, object_kg: heavy_kg))
     statuses = simulate(only: [], () => tasks.map_index(2, _ => approve(site.ann, path).status()))
     expect statuses.sorted() == [200, 409] and site.status_of(path) == "pending"
   })
@@ -415,7 +408,8 @@ test "one approver who sends two approvals at once is counted once" with scenari
 test "of three approvers at once, two are counted" with scenarios {
   with_server(() => {
     site = open_site()
-    (path, approvers) = (site.heavy_permit(), [site.ann, site.bo, enroll("cy", ["approver"])])
+    path = path_of(book(site, object_kg: heavy_kg))
+    approvers = [site.ann, site.bo, enroll("cy", ["approver"])]
     statuses =
       simulate(only: [], () => tasks.map_index(3, i => approve(approvers[i], path).status()))
     expect statuses.sorted() == [200, 200, 409]
@@ -426,7 +420,7 @@ test "of three approvers at once, two are counted" with scenarios {
 test "an approval that races with its token's revocation isn't saved after it" with scenarios {
   with_server(() => {
     site = open_site()
-    path = site.light_permit()
+    path = path_of(book(site))
     seen = simulate(only: [], () => tasks.map_index(2, i => {
       if i == 0 { return "{approve(site.ann, path).status()}" }
       expect admin().delete("/people/ann/token").status() == 204
@@ -441,7 +435,7 @@ test "an approval that races with its token's revocation isn't saved after it" w
 test "an approval that races with the loss of its role isn't saved after it" with scenarios {
   with_server(() => {
     site = open_site()
-    path = site.light_permit()
+    path = path_of(book(site))
     seen = simulate(only: [], () => tasks.map_index(2, i => {
       if i == 0 { return "{approve(site.ann, path).status()}" }
       expect admin().put("/people/ann/roles", `{"roles":[]}`).status() == 200
@@ -456,7 +450,8 @@ test "an approval that races with the loss of its role isn't saved after it" wit
 test "a new table supersedes its crane's pending and approved permits, for good" with scenarios {
   with_server(() => {
     site = open_site()
-    (pending, approved) = (site.heavy_permit(at_hour(14)), site.light_permit())
+    pending = path_of(book(site, at_hour(14), heavy_kg))
+    approved = path_of(book(site, object_kg: heavy_kg - 1))
     refused = path_of(site.ask(lift_json(9_000)))
     other = register(site.olga, "Crawler").text_at("id")
     elsewhere = path_of(site.pat.post("/cranes/{other}/permits", lift_json(1)))
@@ -496,7 +491,8 @@ test "a request after a table's change is checked against the new table" with sc
 test "a repeated approval doesn't say that a superseded permit is approved" with scenarios {
   with_server(() => {
     site = open_site()
-    (path, ann) = (site.light_permit(), site.ann.with_header("idempotency-key", "k"))
+    path = path_of(book(site))
+    ann = site.ann.with_header("idempotency-key", "k")
     expect approve(ann, path).text_at("status") == "approved"
     site.set_table(table_json(3_000))
     expect is_refused(approve(ann, path), 409, "already_approved")
@@ -506,7 +502,7 @@ test "a repeated approval doesn't say that a superseded permit is approved" with
 test "nothing that races with a lower table is left standing" with scenarios {
   with_server(() => {
     site = open_site()
-    path = site.light_permit()
+    path = path_of(book(site, object_kg: heavy_kg - 1))
     replies = simulate(only: [], () => tasks.map_index(3, i => match i {
       0 => site.ask(lift_json(2_999, window: at_hour(14)))
       1 => approve(site.ann, path)
@@ -528,7 +524,7 @@ test "its requester, an approver or the crane's owner can cancel a permit" with 
     _ = admin().put("/people/pat/roles", `{"roles":["planner"]}`)
     outsider = enroll("otto", ["owner", "planner"])
     for client in [site.pat, site.bo, site.olga] {
-      (pending, approved) = (site.light_permit(at_hour(14)), site.light_permit())
+      (pending, approved) = (path_of(book(site, at_hour(14))), path_of(book(site)))
       _ = approve(site.ann, approved)
       for path in [pending, approved] {
         expect cancel(outsider, path).status() == 403 and cancel(admin(), path).status() == 403
@@ -548,7 +544,7 @@ test "its requester, an approver or the crane's owner can cancel a permit" with 
 test "a cancellation never depends on its Idempotency-Key, and doesn't keep it" with scenarios {
   with_server(() => {
     site = open_site()
-    (first, second) = (site.light_permit(), path_of(site.ask_with_key(1)))
+    (first, second) = (path_of(book(site)), path_of(site.ask_with_key(1)))
     for path in [first, second] { _ = approve(site.ann, path) }
 
     kept = stored_rows("kit_keys_used").size
@@ -564,7 +560,7 @@ test "a cancellation never depends on its Idempotency-Key, and doesn't keep it" 
 test "a cancellation that races with the last approval always stops the lift" with scenarios {
   with_server(() => {
     site = open_site()
-    path = site.light_permit()
+    path = path_of(book(site))
     replies = simulate(only: [], () => tasks.map_index(2, i => {
       if i == 0 { approve(site.ann, path) } else { cancel(site.bo, path) }
     }))
@@ -577,7 +573,7 @@ test "a cancellation that races with the last approval always stops the lift" wi
 test "no cache may keep a permit's status" with scenarios {
   with_server(() => {
     site = open_site()
-    for path in [site.light_permit(), "/permits", "{site.crane}/schedule"] {
+    for path in [path_of(book(site)), "/permits", "{site.crane}/schedule"] {
       expect site.pat.get(path).header("cache-control") == "no-store"
     }
   })
@@ -631,7 +627,8 @@ test "a permit shows all that was asked and signed, and when" with scenarios {
 test "permits are listed newest first, by crane and by status" with scenarios {
   with_server(() => {
     site = open_site()
-    (first, second) = (site.light_permit(), site.heavy_permit(at_hour(14)))
+    first = path_of(book(site))
+    second = path_of(book(site, at_hour(14), heavy_kg))
     other = register(site.olga, "Crawler").text_at("id")
     third = path_of(site.pat.post("/cranes/{other}/permits", lift_json(1)))
     _ = approve(site.ann, first)
@@ -669,7 +666,8 @@ test "whatever fails, an acknowledged request is kept and a retry doesn't save i
 test "whatever fails, an acknowledged approval, cancellation or table is kept" with scenarios {
   with_server(() => {
     site = open_site()
-    (wanted, unwanted) = (site.light_permit(), site.light_permit(at_hour(14)))
+    wanted = path_of(book(site))
+    unwanted = path_of(book(site, at_hour(14)))
     replies = simulate(() => [
       approve(site.ann, wanted),
       cancel(site.ann, unwanted),
@@ -691,7 +689,7 @@ test "whatever fails, an acknowledged approval, cancellation or table is kept" w
 test "whatever fails, a token or a role that was taken away stays away" with scenarios {
   with_server(() => {
     site = open_site()
-    path = site.heavy_permit()
+    path = path_of(book(site, object_kg: heavy_kg))
     replies = simulate(() => [
       admin().delete("/people/ann/token"),
       admin().put("/people/bo/roles", `{"roles":[]}`),
@@ -713,7 +711,8 @@ test "on a full disk, a lift can still be canceled and a capacity lowered" with 
   with_server(() => {
     site = open_site()
     site.set_table(longest_table_json(10_000))
-    (first, second) = (site.with_other_crane().light_permit(), site.light_permit())
+    first = path_of(book(site.with_other_crane()))
+    second = path_of(book(site))
     for path in [first, second] { _ = approve(site.ann, path) }
 
     site.fill_disk()
@@ -744,7 +743,7 @@ test "on a full disk, the admin can still take away a token or a role" with scen
 test "only the admin can tell who else is enrolled" with scenarios {
   two_worlds.run(with_server, worlds => {
     site = open_site()
-    _ = approve(site.ann, site.heavy_permit())
+    _ = approve(site.ann, path_of(book(site, object_kg: heavy_kg)))
     otto = enroll("otto", ["owner"])
     _ = worlds.secretly(
       owner: admin(),
@@ -796,11 +795,11 @@ test "the log names the person, crane or permit of each change that's saved" wit
   with_server(() => {
     site = open_site()
     since = checkpoint()
-    path = site.heavy_permit()
+    path = path_of(book(site, object_kg: heavy_kg))
     _ = move(site.pat, path, at_hour(14))
     _ = approve_for(site.ann, path, at_hour(14))
     _ = cancel(site.ann, path)
-    done = site.light_permit()
+    done = path_of(book(site))
     _ = approve(site.ann, done)
     _ = complete(site.ann, done)
     site.set_table(table_json(0))

@@ -6,7 +6,7 @@ import server/scenarios {
 }
 import ./scenes/helpers {
   admin, approve, approve_for, book, book_and_approve, cancel, complete, during, enroll, has_window,
-  is_booked_by, is_refused, is_unchanged, move, open_at_seven, path_of, reopen_at_seven,
+  heavy_kg, is_booked_by, is_refused, is_unchanged, move, open_at_seven, path_of, reopen_at_seven,
   schedule_of, set_clock, table_json, today_at, window_json, with_old_store, with_server,
   without_empty_moves,
 }
@@ -222,7 +222,7 @@ test "a move outside the signed window needs signing again, and the record shows
 test "each of two approvals counts within the window that it was signed for" with scenarios {
   with_server(() => {
     site = open_at_seven()
-    path = path_of(book(site, during("08:00", "12:00"), 3_000))
+    path = path_of(book(site, during("08:00", "12:00"), heavy_kg))
     _ = approve(site.ann, path)
     _ = move(site.pat, path, during("08:00", "10:00"))
     expect approve_for(site.bo, path, during("08:00", "10:00")).text_at("status") == "scheduled"

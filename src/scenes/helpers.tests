@@ -85,12 +85,13 @@ pub fn open_at_seven() -> Site {
   open_site()
 }
 
-// Starts the server on an old store, which has one crane and one approver.
+// Starts the server on an old store, which has Olga, Pat, Ann and one crane, but not Bo.
 pub fn reopen_at_seven() -> Site {
   set_clock("07:00")
   start([])
   (olga, pat, ann) = (with_new_token("olga"), with_new_token("pat"), with_new_token("ann"))
-  Site { olga, pat, ann, bo: ann, crane: "/cranes/{pat.get("/cranes").text_at("cranes.0.id")}" }
+  crane = "/cranes/{pat.get("/cranes").text_at("cranes.0.id")}"
+  Site { olga, pat, ann, bo: enroll("bo", ["approver"]), crane }
 }
 
 // The same people, with a new crane of Olga's.
@@ -124,12 +125,18 @@ pub fn Site.ask_with_key(self, key: Int) -> Reply {
     .post("{@crane}/permits", lift_json(100, window: at_hour(14 + key)))
 }
 
-// Asks for a lift that needs one approver, unless it's given another weight.
-pub fn book(site: Site, window: Str, object_kg: Int = 1_000) -> Reply {
+// What an object weighs. With its rigging, a light one needs one approver on `table_json()`, and a
+// heavy one is exactly at the share, so it needs two.
+const light_kg = 1_000
+pub const heavy_kg = 3_000
+
+// Pat requests a permit.
+pub fn book(site: Site, window: Str = this_morning(), object_kg: Int = light_kg) -> Reply {
   site.ask(lift_json(object_kg, window: window))
 }
 
-pub fn book_and_approve(site: Site, window: Str) -> Text {
+// Returns the path of a light lift's permit, which Ann has approved.
+pub fn book_and_approve(site: Site, window: Str = this_morning()) -> Text {
   path = path_of(book(site, window))
   expect approve(site.ann, path).status() == 200
   path
