@@ -143,15 +143,16 @@ fn read_around_the_end(sync: Sync, is_full: Bool, others: Int, change: Change, l
     wait(3s)
 
     reads = read_times.flat_map(time => Read.all.map(kind => (time, kind)))
-    seen = tasks.map_index(reads.size + 1, i => {
-      if reads.get(i) is some((time, kind)) {
+    (seen, is_accepted) = tasks.all(
+      () => tasks.map(reads, ((time, kind)) => {
         wait(time)
-        return shows_expiry(site, path, kind)
-      }
-
-      wait(3s - lead)
-      send_change(site, path, change).map(reply => reply.status() == 200)
-    })
+        shows_expiry(site, path, kind)
+      }),
+      () => {
+        wait(3s - lead)
+        send_change(site, path, change) is some(reply) and reply.status() == 200
+      },
+    )
 
     set_disk_fault(:ok)
     wait(1m)
@@ -161,7 +162,7 @@ fn read_around_the_end(sync: Sync, is_full: Bool, others: Int, change: Change, l
     is_late = change is :new_table
       and not stored_rows("replaced_at")
         .any(row => row.value.to_int() is some(ms) and ms < last_end_ms)
-    status = if seen[reads.size] == true and not is_late { change.status } else { "expired" }
+    status = if is_accepted and not is_late { change.status } else { "expired" }
     expect site.status_of(path) == status
     for i, (time, kind) in reads {
       if seen[i] is none { expect sync is :too_slow | :stuck }
