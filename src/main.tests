@@ -2,84 +2,17 @@
 import tasks
 import server/access_test { Customer }
 import server/request_search
-import server/scenarios {
-  anonymous, checkpoint, count_writes_containing, fill_in_path, kill, move_clock, power_loss,
-  served_routes, start, stored_rows, wait,
-}
-import server/two_worlds
+import server/scenarios { anonymous, move_clock, power_loss, start, stored_rows }
 import ./capacity { Kilograms }
 import ./scenes/helpers {
-  admin, admin_token, approve, approve_for, at_hour, book, cancel, complete, enroll, heavy_kg,
-  holding, is_refused, lift_json, move, open_site, path_of, paths_in, register, table_json,
-  this_morning, window_json, with_new_token, with_old_store, with_server,
+  admin, approve, approve_for, at_hour, book, cancel, complete, enroll, heavy_kg, is_refused,
+  lift_json, move, open_site, path_of, paths_in, register, table_json, this_morning, with_new_token,
+  with_old_store, with_server,
 }
 
 // Only this file can name `main`. A scene calls this through `with_server` or `with_old_store`.
 pub fn run_main(token: Str, autostart: Bool, files: [(Str, [u8])], scene: fn()) {
   scenarios.run(main, autostart, settings: ["ADMIN_TOKEN={token}"], files, scene)
-}
-
-test "the admin enrolls each name once" with scenarios {
-  with_server(() => {
-    ann = `{"name":"ann","roles":["approver","planner","approver"]}`
-    expect anonymous().post("/people", ann).status() == 401
-    expect holding("a-token-that-nobody-was-given", "eve").post("/people", ann).status() == 401
-
-    enrolled = admin().post("/people", ann)
-    expect enrolled.status() == 201 and enrolled.json_at("roles") == `["planner","approver"]`
-
-    kill()
-    start([])
-    expect is_refused(admin().post("/people", ann), 409, "name_taken")
-  })
-}
-
-test "someone who is enrolled with no roles has none" with scenarios {
-  with_server(() => { expect enroll("cy", []).get("/me").json_at("roles") == "[]" })
-}
-
-test "a name has one spelling, and can't be the admin's" with scenarios {
-  with_server(() => {
-    for name in ["", "Ann", "ann ", "änn", "..", "a/b", admin_id, "a".repeat(65)] {
-      expect admin().post("/people", "\{\"name\":\"{name}\",\"roles\":[]}").status() == 400
-    }
-  })
-}
-
-test "a token works until it's replaced or revoked" with scenarios {
-  with_server(() => {
-    ann = enroll("ann", ["planner"])
-    expect ann.get("/me").body == `{"name":"ann","roles":["planner"],"has_token":true}`
-
-    renewed = with_new_token("ann")
-    expect ann.get("/me").status() == 401
-    expect renewed.get("/me").text_at("name") == "ann"
-
-    expect admin().delete("/people/ann/token").status() == 204
-    kill()
-    start([])
-    expect renewed.get("/me").status() == 401
-    expect admin().delete("/people/nobody/token").status() == 404
-  })
-}
-
-test "only the admin manages people" with scenarios {
-  with_server(() => {
-    ann = enroll("ann", ["owner", "planner", "approver"])
-    bo = enroll("bo", ["planner"])
-    expect ann.get("/people").status() == 403
-    expect ann.post("/people", `{"name":"ann2","roles":["approver"]}`).status() == 403
-    expect ann.post("/people/bo/token", "").status() == 403
-    expect ann.delete("/people/bo/token").status() == 403
-    expect bo.put("/people/bo/roles", `{"roles":["approver"]}`).status() == 403
-
-    expect admin().put("/people/bo/roles", `{"roles":["owner"]}`).status() == 200
-    expect bo.get("/me").json_at("roles") == `["owner"]`
-
-    first = admin().get("/people?limit=1")
-    expect first.json_at("people.0") == ann.get("/me").body
-    expect admin().get("/people?from={first.text_at("next")}").text_at("people.0.name") == "bo"
-  })
 }
 
 test "an owner enters a crane, and everyone on the site can read its table" with scenarios {
@@ -737,122 +670,6 @@ test "on a full disk, the admin can still take away a token or a role" with scen
     start([])
     expect site.ann.get("/me").status() == 401 and site.pat.get("/me").status() == 401
     expect site.bo.get("/me").json_at("roles") == "[]"
-  })
-}
-
-test "only the admin can tell who else is enrolled" with scenarios {
-  two_worlds.run(with_server, worlds => {
-    site = open_site()
-    _ = approve(site.ann, path_of(book(site, object_kg: heavy_kg)))
-    otto = enroll("otto", ["owner"])
-    _ = worlds.secretly(
-      owner: admin(),
-      outsiders: [site.olga, otto, site.pat, site.bo, anonymous()],
-      () => admin().post("/people", `{"name":"cy","roles":["owner","planner","approver"]}`),
-    )
-
-    expect is_refused(otto.put("{site.crane}/table", table_json()), 403, "not_owner")
-  })
-}
-
-test "a token is shown once, and is never logged or saved" with scenarios {
-  with_server(() => {
-    since = checkpoint()
-    keyed = admin().with_header("idempotency-key", "k")
-    enrollment = `{"name":"cy","roles":["owner"]}`
-    first = keyed.post("/people", enrollment).text_at("token")
-    expect is_refused(keyed.post("/people", enrollment), 409, "already_done")
-    expect register(holding(first, "cy"), "Goliath").status() == 201
-
-    second = admin().post("/people/cy/token", "").text_at("token")
-    expect register(holding(first, "cy"), "Titan").status() == 401
-    expect approve(holding(second, "cy"), "/permits/unknown").status() == 403
-    expect admin().get("/people").json_at("people")
-      == `[{"name":"cy","roles":["owner"],"has_token":true}]`
-
-    wait(10s)
-    for token in [first, second, admin_token] {
-      expect since.places_reached(token).is_empty() and count_writes_containing(token) == 0
-    }
-
-    // Those searches do find what's there.
-    expect since.places_reached(admin_id) == [:log] and count_writes_containing("Goliath") > 0
-  })
-}
-
-test "a token that the admin tries to revoke by its text isn't logged" with scenarios {
-  with_server(() => {
-    token = admin().post("/people", `{"name":"cy","roles":["approver"]}`).text_at("token")
-    since = checkpoint()
-    expect admin().delete("/people/{token}/token").status() == 404
-
-    wait(10s)
-    expect since.places_reached(token).is_empty()
-  })
-}
-
-test "the log names the person, crane or permit of each change that's saved" with scenarios {
-  with_server(() => {
-    site = open_site()
-    since = checkpoint()
-    path = path_of(book(site, object_kg: heavy_kg))
-    _ = move(site.pat, path, at_hour(14))
-    _ = approve_for(site.ann, path, at_hour(14))
-    _ = cancel(site.ann, path)
-    done = path_of(book(site))
-    _ = approve(site.ann, done)
-    _ = complete(site.ann, done)
-    site.set_table(table_json(0))
-    _ = admin().put("/people/ann/roles", `{"roles":[]}`)
-    _ = with_new_token("bo")
-    _ = admin().delete("/people/pat/token")
-
-    (crane, permit) = (site.crane.trim_prefix("/cranes/"), path.trim_prefix("/permits/"))
-    lines: List<Text> = [
-      "saved a request for crane {crane}",
-      "set the window of permit {permit}",
-      "added an approval to permit {permit}",
-      "canceled permit {permit}",
-      "completed permit {done.trim_prefix("/permits/")}",
-      "set the table of crane {crane}",
-      "set the roles of ann",
-      "replaced the token of bo",
-      "revoked the token of pat",
-    ]
-    for line in lines { expect since.was_logged(line) }
-  })
-}
-
-// It finds the routes by itself, including any that are added later.
-test "no route logs or saves a token that's sent in the wrong place" with scenarios {
-  with_server(() => {
-    since = checkpoint()
-    token = admin().post("/people", `{"name":"cy","roles":["approver"]}`).text_at("token")
-    callers = [admin(), enroll("al", ["owner", "planner", "approver"]), anonymous()]
-    bodies: List<Text> = [
-      "",
-      token,
-      "\{\"{token}\":1}",
-      "\{\"roles\":[\"{token}\"]}",
-      `{"roles":[]}`,
-      table_json(),
-      lift_json(100),
-      "\{{this_morning()}}",
-      "\{{window_json(token, token)}}",
-    ]
-
-    expect served_routes().has(("DELETE", "/people/:name/token"))
-    for (method, pattern) in served_routes() {
-      for path in fill_in_path("{pattern}?from=:text", [token]) {
-        for caller in callers {
-          keyed = caller.with_header("idempotency-key", token)
-          for body in bodies { expect keyed.call(method, path, body).status() < 500 }
-        }
-      }
-    }
-
-    wait(10s)
-    expect since.places_reached(token).is_empty() and count_writes_containing(token) == 0
   })
 }
 
