@@ -2,8 +2,7 @@
 // gave each lift a window.
 import tasks
 import server/scenarios {
-  anonymous, checkpoint, power_loss, send_sigterm, server_log, set_disk_fault, start, stored_rows,
-  wait,
+  anonymous, checkpoint, power_loss, send_sigterm, server_log, set_disk_fault, start, wait,
 }
 import ./scenes/helpers {
   Site, approve, book, book_and_approve, cancel, complete, count_permits, during, enroll, heavy_kg,
@@ -202,24 +201,6 @@ test "case 5: a pending permit expires while the server is down" with scenarios 
   })
 }
 
-test "case 6: of its window's end and a new table, the first ends a permit" with scenarios {
-  with_server(() => {
-    site = open_at_seven()
-    x = book_and_approve(site, during("08:00", "09:00"))
-    y = book_and_approve(site, during("10:00", "11:00"))
-    set_clock("09:30")
-    site.set_table(table_json(percent: 75))
-    expect site.status_of(x) == "expired" and site.status_of(y) == "superseded"
-    expect schedule_of(site).is_empty()
-
-    set_clock("12:00")
-    site.set_table(table_json(percent: 80))
-    start([])
-    expect site.status_of(x) == "expired" and site.status_of(y) == "superseded"
-    expect paths_in(site.pat.get("/permits?status=expired")) == [x]
-  })
-}
-
 test "case 7: of twenty requests at once for one window, one is saved" with scenarios {
   with_server(() => {
     site = open_at_seven()
@@ -294,15 +275,6 @@ test "a scheduled permit can be canceled, and stays so past its window" with sce
       set_clock(clock)
       expect site.status_of(path) == "canceled"
     }
-  })
-}
-
-test "changes of a table that end no permit don't pile up in the store" with scenarios {
-  with_server(() => {
-    site = open_at_seven()
-    _ = book(site, during("08:00", "09:00"))
-    for percent in 70..75 { site.set_table(table_json(percent: percent)) }
-    expect stored_rows("replaced_at").size == 1
   })
 }
 

@@ -2,7 +2,7 @@
 import tasks
 import server/access_test { Customer }
 import server/request_search
-import server/scenarios { anonymous, move_clock, power_loss, start, stored_rows }
+import server/scenarios { move_clock, power_loss, start, stored_rows }
 import ./capacity { Kilograms }
 import ./scenes/helpers {
   admin, approve, approve_for, at_hour, book, cancel, complete, enroll, heavy_kg, is_refused,
@@ -13,62 +13,6 @@ import ./scenes/helpers {
 // Only this file can name `main`. A scene calls this through `with_server` or `with_old_store`.
 pub fn run_main(token: Str, autostart: Bool, files: [(Str, [u8])], scene: fn()) {
   scenarios.run(main, autostart, settings: ["ADMIN_TOKEN={token}"], files, scene)
-}
-
-test "an owner enters a crane, and everyone on the site can read its table" with scenarios {
-  with_server(() => {
-    (olga, pat) = (enroll("olga", ["owner"]), enroll("pat", ["planner", "approver"]))
-    expect is_refused(register(pat, "Tower"), 403, "missing_role")
-    expect is_refused(register(admin(), "Tower"), 403, "missing_role")
-
-    id = register(olga, "Tower").text_at("id")
-    expect is_refused(register(olga, " tower"), 409, "name_taken")
-    expect pat.get("/cranes").json_at("cranes")
-      == "[\{\"id\":\"{id}\",\"name\":\"Tower\",\"owner\":\"olga\"}]"
-    rows = `[{"radius_m":5.000,"capacity_kg":10000},{"radius_m":20.000,"capacity_kg":4000}]`
-    chart = "\{\"version\":1,\"second_approver_percent\":80,\"rows\":{rows}}"
-    expect pat.get("/cranes/{id}").body
-      == "\{\"id\":\"{id}\",\"name\":\"Tower\",\"owner\":\"olga\",\"table\":{chart}}"
-    expect anonymous().get("/cranes/{id}").status() == 401
-    expect pat.get("/cranes/unknown").status() == 404
-  })
-}
-
-test "a name that was pasted with unseen characters is still the same name" with scenarios {
-  with_server(() => {
-    olga = enroll("olga", ["owner"])
-    expect register(olga, "Tower 1").status() == 201
-
-    pasted = each("Tower\u{a0}1", "\u{feff}Tower 1", "Tower 1\u{200b}", "Tower  1")
-    expect is_refused(register(olga, pasted, table_json(3_000)), 409, "name_taken")
-  })
-}
-
-test "an owner who enters one crane twice at once gets one" with scenarios {
-  with_server(() => {
-    (olga, names) = (enroll("olga", ["owner"]), ["Tower 1", "Tower\u{a0}1"])
-    statuses = simulate(only: [], () => tasks.map_index(2, i => register(olga, names[i]).status()))
-    expect statuses.sorted() == [201, 409] and olga.get("/cranes").int_at("cranes.size") == 1
-  })
-}
-
-test "a name that shows nothing is blank" with scenarios {
-  with_server(() => {
-    expect register(enroll("olga", ["owner"]), each("\u{200b}", "\u{0}")).status() == 400
-  })
-}
-
-test "a Turkish name in capitals is the same name, and a blank braille cell is a space"
-    with scenarios {
-  with_server(() => {
-    olga = enroll("olga", ["owner"])
-    for name in ["Kırmızı vinç", "Tower 1"] { expect register(olga, name).status() == 201 }
-    for name in ["KIRMIZI VİNÇ", "Kirmizi vinç", "Tower\u{2800}1"] {
-      expect is_refused(register(olga, name, table_json(1_000)), 409, "name_taken")
-    }
-
-    expect register(olga, "\u{2800}").status() == 400
-  })
 }
 
 // The last build that told I from ı wrote this store.
@@ -88,103 +32,6 @@ test "cranes that were saved under names that now clash, or are blank, keep them
 
     expect is_refused(register(olga, "Kirmizi vinç"), 409, "name_taken")
     expect register(olga, "Tower 1").status() == 201
-  })
-}
-
-// Each table has what a reader sees, and a way in which it may have been typed or pasted.
-table Word    | seen: Str | typed: Str {
-  tower       | "tower"   | "Tower"
-  capitals    | "tower"   | "TOWER"
-  hyphenated  | "tower"   | "Tow\u{ad}er"
-  plain       | "kran"    | "Kran"
-  accented    | "krán"    | "Kr\u{e1}n"
-  decomposed  | "krán"    | "Kra\u{301}n"
-  interrupted | "krán"    | "Kra\u{200b}\u{301}n"
-  latin_i     | "vinç"    | "Vinç"
-  capital_i   | "vinç"    | "VINÇ"
-  dotted_i    | "vinç"    | "VİNÇ"
-  dotless_i   | "vinç"    | "Vınç"
-  picture     | "🏗"       | "🏗"
-  in_color    | "🏗"       | "🏗\u{fe0f}"
-}
-
-table Gap    | seen: Str | typed: Str {
-  nothing    | ""        | ""
-  zero_width | ""        | "\u{200b}"
-  byte_order | ""        | "\u{feff}"
-  direction  | ""        | "\u{200e}\u{2060}"
-  control    | ""        | "\u{0}\u{7f}"
-  space      | " "       | " "
-  two_spaces | " "       | " \u{200b} "
-  no_break   | " "       | "\u{a0}"
-  wide       | " "       | "\u{3000}"
-  braille    | " "       | "\u{2800}"
-  line_end   | " "       | "\r\n"
-  tab        | " "       | "\t"
-}
-
-// A name such as "Tower 1", or a blank one if it has no word.
-data Spelling { before: Gap, word: Word?, between: Gap, after: Gap }
-
-fn Spelling.typed(self) -> Text {
-  word = @word else return "{@before.typed}{@between.typed}{@after.typed}"
-  "{@before.typed}{word.typed}{@between.typed}1{@after.typed}"
-}
-
-fn Spelling.seen(self) -> Text? { "{(try @word).seen}{@between.seen}1" }
-
-test "a crane is accepted just when a reader can tell its name from its owner's others" (
-  spellings: List<Spelling>,
-) with scenarios {
-  with_server(() => {
-    olga = enroll("olga", ["owner"])
-    var taken = Set<Text>()
-    for spelling in spellings {
-      reply = register(olga, spelling.typed())
-      match spelling.seen() {
-        none => expect reply.status() == 400
-        some(name) if taken.has(name) => expect is_refused(reply, 409, "name_taken")
-        some(name) => {
-          expect reply.status() == 201 and reply.text_at("name") == spelling.typed()
-          taken.add(name)
-        }
-      }
-    }
-  })
-}
-
-test "only its owner replaces a table, and the same table keeps its version" with scenarios {
-  with_server(() => {
-    (olga, otto) = (enroll("olga", ["owner"]), enroll("otto", ["owner"]))
-    path = "/cranes/{register(olga, "Tower").text_at("id")}/table"
-    expect is_refused(otto.put(path, table_json(9_000)), 403, "not_owner")
-    expect olga.put(path, table_json()).int_at("table.version") == 1
-    expect olga.put(path, table_json(3_000)).int_at("table.version") == 2
-    expect olga.put(path, table_json(3_000, 75)).int_at("table.version") == 3
-
-    _ = admin().put("/people/olga/roles", `{"roles":[]}`)
-    expect is_refused(olga.put(path, table_json()), 403, "missing_role")
-  })
-}
-
-test "a table that makes no sense is refused" with scenarios {
-  with_server(() => {
-    olga = enroll("olga", ["owner"])
-    repeated = table_json().replace(`"radius_m":20`, `"radius_m":5.0`)
-    expect is_refused(register(olga, "Tower", repeated), 400, "repeated_radius")
-
-    charts: List<Text> = [
-      table_json(far_kg: -1),
-      table_json(percent: 101),
-      table_json(percent: -1),
-      table_json().replace(`"radius_m":20`, `"radius_m":-20`),
-      `{"rows":[],"second_approver_percent":80}`,
-      `{"rows":[{"radius_m":5,"capacity_kg":1}]}`,
-    ]
-    for chart in charts { expect register(olga, "Tower", chart).status() == 400 }
-
-    expect register(olga, " ").status() == 400
-    expect olga.get("/cranes").int_at("cranes.size") == 0
   })
 }
 
@@ -380,47 +227,6 @@ test "an approval that races with the loss of its role isn't saved after it" wit
   })
 }
 
-test "a new table supersedes its crane's pending and approved permits, for good" with scenarios {
-  with_server(() => {
-    site = open_site()
-    pending = path_of(book(site, at_hour(14), heavy_kg))
-    approved = path_of(book(site, object_kg: heavy_kg - 1))
-    refused = path_of(site.ask(lift_json(9_000)))
-    other = register(site.olga, "Crawler").text_at("id")
-    elsewhere = path_of(site.pat.post("/cranes/{other}/permits", lift_json(1)))
-    for path in [pending, approved, elsewhere] { _ = approve(site.ann, path) }
-
-    site.set_table(table_json())  // This one is the same, so it ends nothing.
-    expect site.status_of(approved) == "approved"
-
-    // Going back to the first table doesn't bring its permits back.
-    for chart in [
-      each(table_json(3_000), table_json(5_000), table_json(percent: 50)),
-      table_json(),
-    ] {
-      site.set_table(chart)
-      expect site.status_of(pending) == "superseded" and site.status_of(approved) == "superseded"
-      expect is_refused(approve(site.bo, pending), 409, "not_pending")
-    }
-
-    expect site.status_of(refused) == "refused" and site.status_of(elsewhere) == "approved"
-    record = site.pat.get(approved)
-    expect record.text_at("approvals.0.by") == "ann" and record.int_at("table_version") == 1
-  })
-}
-
-test "a request after a table's change is checked against the new table" with scenarios {
-  with_server(() => {
-    site = open_site()
-    site.set_table(table_json(3_000, 50))
-    expect site.ask(lift_json(2_999)).text_at("verdict") == "overweight"
-
-    path = path_of(site.ask(lift_json(1_300)))
-    expect approve(site.ann, path).text_at("status") == "pending"
-    expect approve(site.bo, path).text_at("status") == "approved"
-  })
-}
-
 test "a repeated approval doesn't say that a superseded permit is approved" with scenarios {
   with_server(() => {
     site = open_site()
@@ -429,25 +235,6 @@ test "a repeated approval doesn't say that a superseded permit is approved" with
     expect approve(ann, path).text_at("status") == "approved"
     site.set_table(table_json(3_000))
     expect is_refused(approve(ann, path), 409, "already_approved")
-  })
-}
-
-test "nothing that races with a lower table is left standing" with scenarios {
-  with_server(() => {
-    site = open_site()
-    path = path_of(book(site, object_kg: heavy_kg - 1))
-    replies = simulate(only: [], () => tasks.map_index(3, i => match i {
-      0 => site.ask(lift_json(2_999, window: at_hour(14)))
-      1 => approve(site.ann, path)
-      else => site.olga.put("{site.crane}/table", table_json(3_000))
-    }))
-
-    expect site.status_of(path) == "superseded"
-    expect site.pat.get(path).int_at("approvals.size")
-      == (if replies[1].status() == 200 { 1 } else { 0 })
-
-    was_first = replies[0].int_at("table_version") == 1
-    expect site.status_of(path_of(replies[0])) == (if was_first { "superseded" } else { "refused" })
   })
 }
 

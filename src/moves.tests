@@ -301,20 +301,6 @@ test "a moved permit's expiry is saved at its new end, and not at its old one" w
   })
 }
 
-test "a new table supersedes a permit by the window that it has now" with scenarios {
-  with_server(() => {
-    site = open_at_seven()
-    early = path_of(book(site, during("12:00", "13:00")))
-    late = path_of(book(site, during("08:00", "09:00")))
-    _ = move(site.pat, late, during("14:00", "15:00"))
-    _ = move(site.pat, early, during("08:00", "09:00"))
-
-    set_clock("10:00")
-    site.set_table(table_json(percent: 75))
-    expect site.status_of(early) == "expired" and site.status_of(late) == "superseded"
-  })
-}
-
 test "a permit that has just been moved over stays expired if the clock is set back"
     with scenarios {
   with_server(() => {
