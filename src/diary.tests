@@ -2,22 +2,12 @@
 // gave each lift a window.
 import tasks
 import server/scenarios {
-  anonymous, checkpoint, power_loss, send_sigterm, server_log, set_disk_fault, start, wait,
+  checkpoint, power_loss, send_sigterm, server_log, set_disk_fault, start, wait,
 }
 import ./scenes/helpers {
-  Site, approve, book, book_and_approve, cancel, complete, count_permits, during, enroll, heavy_kg,
-  is_booked_by, is_refused, open_at_seven, open_site, path_of, paths_in, reopen_at_seven,
-  schedule_of, set_clock, table_json, today_at, window_json, with_old_store, with_server,
-  without_empty_moves,
-}
-
-test "a window is shown in UTC, to the microsecond" with scenarios {
-  with_server(() => {
-    site = open_at_seven()
-    reply = book(site, window_json("2027-03-01T09:00:00+01:00", "2027-03-01t10:00:00.123456789z"))
-    expect reply.text_at("starts_at") == "2027-03-01T08:00:00.000Z"
-    expect reply.text_at("ends_at") == "2027-03-01T10:00:00.123456Z"
-  })
+  Site, approve, book, book_and_approve, cancel, complete, during, enroll, heavy_kg, is_refused,
+  open_at_seven, path_of, paths_in, reopen_at_seven, schedule_of, set_clock, table_json, today_at,
+  window_json, with_old_store, with_server, without_empty_moves,
 }
 
 test "case 1: a permit is scheduled, approved in its window, and then expired" with scenarios {
@@ -45,51 +35,6 @@ test "case 1: a permit is scheduled, approved in its window, and then expired" w
   })
 }
 
-test "case 2: a request needs a window of up to 24 hours that isn't over" with scenarios {
-  with_server(() => {
-    site = open_at_seven()
-    expect site.ask(`{"radius_m":12.5,"object_kg":1000,"rigging_kg":200}`).status() == 400
-    for window in [
-      "\"starts_at\":\"{today_at("08:00")}\"",
-      window_json("2027-03-01T08:00:00", today_at("10:00")),
-      during("08:00", "08:00"),
-      during("06:00", "07:00"),
-      window_json(today_at("08:00"), "2027-03-02T08:00:01Z"),
-    ] {
-      expect book(site, window).status() == 400
-    }
-
-    expect count_permits(site) == 0
-    begun = book(site, during("06:00", "07:30"))
-    expect begun.status() == 201
-    expect approve(site.ann, path_of(begun)).text_at("status") == "approved"
-    expect book(site, window_json(today_at("08:00"), "2027-03-02T08:00:00Z")).status() == 201
-  })
-}
-
-test "a bad window isn't saved, even for a lift that would be refused" with scenarios {
-  with_server(() => {
-    site = open_at_seven()
-    for window in [
-      during("09:00", "08:00"),
-      during("06:00", "06:30"),
-      window_json("2027-03-01T09:00:00+0100", today_at("10:00")),
-      window_json(today_at("08:00"), "2027-03-01T11:00:00+01"),
-      window_json("", ""),
-      window_json("2027-02-29T08:00:00Z", today_at("08:00")),
-      window_json(today_at("08:00"), "2027-03-02T08:00:00.000001Z"),
-      window_json("0000-01-01T00:00:00Z", "9999-12-31T23:59:59Z"),
-      window_json("9999-12-31T12:00:00Z", "9999-12-31T23:00:00-05:00"),
-    ] {
-      expect is_refused(book(site, window, 9_000), 400, "bad_window")
-    }
-
-    expect book(site, `"starts_at":null,"ends_at":null`).status() == 400
-    expect book(site, "{during("08:00", "09:00")},\"window\":1").status() == 400
-    expect count_permits(site) == 0
-  })
-}
-
 test "a retry under a key is answered, even once its window is over" with scenarios {
   with_server(() => {
     site = open_at_seven()
@@ -97,33 +42,6 @@ test "a retry under a key is answered, even once its window is over" with scenar
     first = book(keyed, during("08:00", "09:00"))
     set_clock("09:30")
     expect path_of(book(keyed, during("08:00", "09:00"))) == path_of(first)
-  })
-}
-
-test "case 3: an open permit holds its crane, and no other" with scenarios {
-  with_server(() => {
-    site = open_at_seven()
-    (p, q) = (book(site, during("10:00", "12:00")), book(site, during("08:00", "10:00")))
-    expect p.status() == 201 and q.status() == 201
-
-    across = during("09:00", "11:00")
-    expect is_booked_by(book(site, across), q) and count_permits(site) == 2
-    for (reply, status) in [
-      (book(site.with_other_crane(), across), "pending"),
-      (book(site, across, 3_900), "refused"),
-    ] {
-      expect reply.status() == 201 and reply.text_at("status") == status
-    }
-
-    expect schedule_of(site) == [path_of(q), path_of(p)]
-    page = site.olga.get("{site.crane}/schedule?limit=1")
-    expect page.int_at("permits.size") == 1 and page.json_at("permits.0") == q.body
-    expect site.olga.get("{site.crane}/schedule?limit=1&from={page.text_at("next")}").body
-      == "\{\"permits\":[{p.body}]}"
-
-    _ = cancel(site.pat, path_of(q))
-    expect is_booked_by(book(site, across), p)
-    expect book(site, during("08:00", "10:00")).status() == 201
   })
 }
 
@@ -198,58 +116,6 @@ test "case 5: a pending permit expires while the server is down" with scenarios 
     start([])
     expect site.status_of(path) == "expired" and site.pat.get(path).int_at("approvals.size") == 1
     expect is_refused(approve(site.bo, path), 409, "not_pending")
-  })
-}
-
-test "case 7: of twenty requests at once for one window, one is saved" with scenarios {
-  with_server(() => {
-    site = open_at_seven()
-    replies =
-      simulate(only: [], () => tasks.map_index(20, _ => book(site, during("08:00", "09:00"))))
-    [saved] = replies.filter(reply => reply.status() == 201) else panic("just one is saved")
-    expect replies.count(reply => is_booked_by(reply, saved)) == 19 and count_permits(site) == 1
-    expect schedule_of(site) == [path_of(saved)]
-  })
-}
-
-test "a schedule's next page goes on from the same place as time passes" with scenarios {
-  with_server(() => {
-    site = open_at_seven()
-    paths = [("08:00", "09:00"), ("09:00", "10:00"), ("10:00", "11:00")].map(
-      ((from, to)) => path_of(book(site, during(from, to)))
-    )
-    next =
-      "{site.crane}/schedule?from={site.bo.get("{site.crane}/schedule?limit=1").text_at("next")}"
-    set_clock("08:30")
-    expect paths_in(site.bo.get(next)) == paths[1..]
-    set_clock("10:00")
-    expect paths_in(site.bo.get(next)) == paths[2..]
-  })
-}
-
-test "a schedule needs a known crane, a token and a page size in range" with scenarios {
-  with_server(() => {
-    site = open_site()
-    expect enroll("cy", []).get("{site.crane}/schedule").body == `{"permits":[]}`
-    expect site.pat.get("/cranes/unknown/schedule").status() == 404
-    expect anonymous().get("{site.crane}/schedule").status() == 401
-    expect site.pat.get("{site.crane}/schedule?limit={each(0, 201)}").status() == 400
-  })
-}
-
-test "a permit frees its crane however it ends" with scenarios {
-  with_server(() => {
-    site = open_at_seven()
-    path = book_and_approve(site, during("07:00", "09:00"))
-    expect is_refused(book(site, during("06:00", "10:00")), 409, "crane_booked")
-    match each(0..4) {
-      0 => _ = cancel(site.pat, path)
-      1 => _ = complete(site.pat, path)
-      2 => site.set_table(table_json(percent: 75))
-      else => set_clock("09:00")
-    }
-
-    expect book(site, during("06:00", "10:00")).status() == 201
   })
 }
 

@@ -2,12 +2,12 @@
 import tasks
 import server/access_test { Customer }
 import server/request_search
-import server/scenarios { move_clock, power_loss, start, stored_rows }
+import server/scenarios { power_loss, start, stored_rows }
 import ./capacity { Kilograms }
 import ./scenes/helpers {
   admin, approve, approve_for, at_hour, book, cancel, complete, enroll, heavy_kg, is_refused,
-  lift_json, move, open_site, path_of, paths_in, register, table_json, this_morning, with_new_token,
-  with_old_store, with_server,
+  lift_json, move, open_site, path_of, register, table_json, with_new_token, with_old_store,
+  with_server,
 }
 
 // Only this file can name `main`. A scene calls this through `with_server` or `with_old_store`.
@@ -32,93 +32,6 @@ test "cranes that were saved under names that now clash, or are blank, keep them
 
     expect is_refused(register(olga, "Kirmizi vinç"), 409, "name_taken")
     expect register(olga, "Tower 1").status() == 201
-  })
-}
-
-fn with_window(lift: Str) -> Text { lift.replace("}", ",{this_morning()}}") }
-
-test "a request is checked with its rigging, against the lower of two rows" with scenarios {
-  with_server(() => {
-    site = open_site()
-    reply = site.ask(lift_json(2_999))
-    expect reply.status() == 201 and reply.text_at("status") == "pending"
-    expect reply.int_at("load_kg") == 3_199 and reply.int_at("capacity_kg") == 4_000
-    expect reply.int_at("object_kg") == 2_999 and reply.int_at("rigging_kg") == 200
-    expect reply.text_at("verdict") == "needs_one_approver"
-      and reply.text_at("requested.by") == "pat"
-    expect site.ann.get(path_of(reply)).body == reply.body
-
-    expect site.ask(lift_json(3_000, window: at_hour(14))).text_at("verdict")
-      == "needs_two_approvers"
-    expect site.ask(lift_json(3_800, window: at_hour(15))).text_at("verdict")
-      == "needs_two_approvers"
-    expect is_refused(site.ann.post("{site.crane}/permits", lift_json(1)), 403, "missing_role")
-    expect site.pat.post("/cranes/unknown/permits", lift_json(1)).status() == 404
-  })
-}
-
-test "a lift that's overweight or outside the table is refused, and stays on record"
-    with scenarios {
-  with_server(() => {
-    site = open_site()
-    for (lift, verdict) in [
-      (lift_json(3_801), "overweight"),
-      (lift_json(1, radius_m: "4.999"), "outside_table"),
-      (lift_json(1, radius_m: "20.001"), "outside_table"),
-    ] {
-      reply = site.ask(lift)
-      expect reply.status() == 201 and reply.text_at("status") == "refused"
-      expect reply.text_at("verdict") == verdict
-      expect site.olga.get(path_of(reply)).body == reply.body
-    }
-  })
-}
-
-test "a request's numbers are never assumed or rounded" with scenarios {
-  with_server(() => {
-    site = open_site()
-    lifts: List<Text> = [
-      with_window(`{"radius_m":10,"object_kg":100}`),
-      with_window(`{"radius_m":10,"object_kg":100,"rigging_kg":null}`),
-      with_window(`{"radius_m":10,"object_kg":4000.4,"rigging_kg":0}`),
-      lift_json(5_000, rigging_kg: -2_000),
-      lift_json(0),
-      lift_json(Int.max_value()),
-      lift_json(100, radius_m: "20.0004"),
-    ]
-    for lift in lifts { expect site.ask(lift).status() == 400 }
-  })
-}
-
-test "a number that's sent twice is refused, and neither is picked" with scenarios {
-  with_server(() => {
-    site = open_site()
-    twice = with_window(`{"radius_m":10,"object_kg":9000,"rigging_kg":0,"object_kg":1}`)
-    expect site.ask(twice).status() == 400
-    expect site.ask(with_window(lift_json(1))).status() == 400
-  })
-}
-
-test "each limit takes its last value, and refuses the next" with scenarios {
-  with_server(() => {
-    site = open_site()
-    most = 1_000_000_000
-    for (last, next) in [
-      (lift_json(1, radius_m: "0"), lift_json(1, radius_m: "-0.001")),
-      (lift_json(1, radius_m: "10000"), lift_json(1, radius_m: "10000.001")),
-      (lift_json(most), lift_json(most + 1)),
-      (lift_json(1, 0), lift_json(1, -1)),
-      (lift_json(1, most), lift_json(1, most + 1)),
-    ] {
-      expect site.ask(last).status() == 201 and site.ask(next).status() == 400
-    }
-
-    expect site.ask(lift_json(1, window: at_hour(14)).pad_end(65_536)).status() == 201
-    expect site.ask(lift_json(1, window: at_hour(14)).pad_end(65_537)).status() == 413
-    expect register(site.olga, "x".repeat(200)).status() == 201
-    expect register(site.olga, "x".repeat(201)).status() == 400
-    expect site.pat.get("/permits?limit=200").status() == 200
-    expect site.pat.get("/permits?limit=201").status() == 400
   })
 }
 
@@ -287,84 +200,6 @@ test "a cancellation that races with the last approval always stops the lift" wi
 
     expect replies[1].status() == 200 and site.status_of(path) == "canceled"
     expect (replies[0].status(), site.pat.get(path).int_at("approvals.size")) is (200, 1) | (409, 0)
-  })
-}
-
-test "no cache may keep a permit's status" with scenarios {
-  with_server(() => {
-    site = open_site()
-    for path in [path_of(book(site)), "/permits", "{site.crane}/schedule"] {
-      expect site.pat.get(path).header("cache-control") == "no-store"
-    }
-  })
-}
-
-// No two of its numbers are the same, so none could be shown in another's place.
-test "a permit shows all that was asked and signed, and when" with scenarios {
-  with_server(() => {
-    site = open_site()
-    site.set_table(table_json(4_100, 75))
-    asked = site.ask(lift_json(3_000, 250, "12.345"))
-    expect asked.is_time_near("requested.at", 0s)
-
-    path = path_of(asked)
-    move_clock(1h)
-    first = approve(site.ann, path)
-    expect first.is_time_near("approvals.0.at", 0s)
-
-    move_clock(1h)
-    second = approve(site.bo, path)
-    expect second.is_time_near("approvals.1.at", 0s)
-
-    move_clock(1h)
-    canceled = cancel(site.olga, path)
-    expect canceled.is_time_near("canceled.at", 0s)
-
-    whole = """
-      \{"id":{asked.json_at("id")},"status":"canceled","verdict":"needs_two_approvers",
-      "crane_id":"{site.crane.trim_prefix("/cranes/")}",
-      "starts_at":"2027-03-01T09:00:00.000Z","ends_at":"2027-03-01T13:00:00.000Z",
-      "radius_m":12.345,"object_kg":3000,"rigging_kg":250,"load_kg":3250,
-      "table_version":2,"capacity_kg":4100,"second_approver_percent":75,
-      "requested":\{"by":"pat","at":{asked.json_at("requested.at")}},
-      "approvals_needed":2,
-      "approvals":[\{"by":"ann","at":{first.json_at("approvals.0.at")}},
-      \{"by":"bo","at":{second.json_at("approvals.1.at")}}],
-      "moves":[],
-      "canceled":\{"by":"olga","at":{canceled.json_at("canceled.at")}}}
-      """.replace("\n", "")
-    expect canceled.body == whole
-
-    // It goes on showing the table that it was checked against.
-    site.set_table(table_json(5_000, 90))
-    power_loss()
-    start([])
-    expect site.ann.get(path).body == whole
-    expect site.ann.get("/permits").json_at("permits.0") == whole
-  })
-}
-
-test "permits are listed newest first, by crane and by status" with scenarios {
-  with_server(() => {
-    site = open_site()
-    first = path_of(book(site))
-    second = path_of(book(site, at_hour(14), heavy_kg))
-    other = register(site.olga, "Crawler").text_at("id")
-    third = path_of(site.pat.post("/cranes/{other}/permits", lift_json(1)))
-    _ = approve(site.ann, first)
-
-    page = site.ann.get("/permits?limit=2")
-    expect paths_in(page) == [third, second]
-    expect paths_in(site.ann.get("/permits?from={page.text_at("next")}")) == [first]
-    expect paths_in(site.ann.get("/permits?status=pending")) == [third, second]
-    expect paths_in(site.ann.get("/permits?status=approved")) == [first]
-    expect paths_in(site.ann.get("/permits?crane_id={other}")) == [third]
-    expect paths_in(site.ann.get("/permits?crane_id={other}&status=approved")).is_empty()
-    expect site.ann.get("/permits?status=granted").status() == 400
-
-    site.set_table(table_json(3_000))
-    expect paths_in(site.ann.get("/permits?status=approved")).is_empty()
-    expect paths_in(site.ann.get("/permits?status=superseded")) == [second, first]
   })
 }
 

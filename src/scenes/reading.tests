@@ -1,0 +1,93 @@
+// Scenes about what a permit shows, and how permits are listed.
+import server/scenarios { move_clock, power_loss, start }
+import ./helpers {
+  approve, at_hour, book, cancel, heavy_kg, lift_json, open_at_seven, open_site, path_of, paths_in,
+  register, table_json, window_json, with_server,
+}
+
+// No two of its numbers are the same, so none could be shown in another's place.
+test "a permit shows all that was asked and signed, and when" with scenarios {
+  with_server(() => {
+    site = open_site()
+    site.set_table(table_json(4_100, 75))
+    asked = site.ask(lift_json(3_000, 250, "12.345"))
+    expect asked.is_time_near("requested.at", 0s)
+
+    path = path_of(asked)
+    move_clock(1h)
+    first = approve(site.ann, path)
+    expect first.is_time_near("approvals.0.at", 0s)
+
+    move_clock(1h)
+    second = approve(site.bo, path)
+    expect second.is_time_near("approvals.1.at", 0s)
+
+    move_clock(1h)
+    canceled = cancel(site.olga, path)
+    expect canceled.is_time_near("canceled.at", 0s)
+
+    whole = """
+      \{"id":{asked.json_at("id")},"status":"canceled","verdict":"needs_two_approvers",
+      "crane_id":"{site.crane.trim_prefix("/cranes/")}",
+      "starts_at":"2027-03-01T09:00:00.000Z","ends_at":"2027-03-01T13:00:00.000Z",
+      "radius_m":12.345,"object_kg":3000,"rigging_kg":250,"load_kg":3250,
+      "table_version":2,"capacity_kg":4100,"second_approver_percent":75,
+      "requested":\{"by":"pat","at":{asked.json_at("requested.at")}},
+      "approvals_needed":2,
+      "approvals":[\{"by":"ann","at":{first.json_at("approvals.0.at")}},
+      \{"by":"bo","at":{second.json_at("approvals.1.at")}}],
+      "moves":[],
+      "canceled":\{"by":"olga","at":{canceled.json_at("canceled.at")}}}
+      """.replace("\n", "")
+    expect canceled.body == whole
+
+    // It goes on showing the table that it was checked against.
+    site.set_table(table_json(5_000, 90))
+    power_loss()
+    start([])
+    expect site.ann.get(path).body == whole
+    expect site.ann.get("/permits").json_at("permits.0") == whole
+  })
+}
+
+test "a window is shown in UTC, to the microsecond" with scenarios {
+  with_server(() => {
+    site = open_at_seven()
+    reply = book(site, window_json("2027-03-01T09:00:00+01:00", "2027-03-01t10:00:00.123456789z"))
+    expect reply.text_at("starts_at") == "2027-03-01T08:00:00.000Z"
+    expect reply.text_at("ends_at") == "2027-03-01T10:00:00.123456Z"
+  })
+}
+
+test "no cache may keep a permit's status" with scenarios {
+  with_server(() => {
+    site = open_site()
+    for path in [path_of(book(site)), "/permits", "{site.crane}/schedule"] {
+      expect site.pat.get(path).header("cache-control") == "no-store"
+    }
+  })
+}
+
+test "permits are listed newest first, by crane and by status" with scenarios {
+  with_server(() => {
+    site = open_site()
+    first = path_of(book(site))
+    second = path_of(book(site, at_hour(14), heavy_kg))
+    other = register(site.olga, "Crawler").text_at("id")
+    third = path_of(site.pat.post("/cranes/{other}/permits", lift_json(1)))
+    _ = approve(site.ann, first)
+
+    page = site.ann.get("/permits?limit=2")
+    expect paths_in(page) == [third, second]
+    expect paths_in(site.ann.get("/permits?from={page.text_at("next")}")) == [first]
+    expect paths_in(site.ann.get("/permits?status=pending")) == [third, second]
+    expect paths_in(site.ann.get("/permits?status=approved")) == [first]
+    expect paths_in(site.ann.get("/permits?crane_id={other}")) == [third]
+    expect paths_in(site.ann.get("/permits?crane_id={other}&status=approved")).is_empty()
+    expect site.ann.get("/permits?status=granted").status() == 400
+
+    site.set_table(table_json(3_000))
+    expect paths_in(site.ann.get("/permits?status=approved")).is_empty()
+    expect paths_in(site.ann.get("/permits?status=superseded")) == [second, first]
+  })
+}
