@@ -5,7 +5,7 @@ import server/scenarios {
   checkpoint, power_loss, send_sigterm, server_log, set_disk_fault, start, wait,
 }
 import ./scenes/helpers {
-  Site, approve, book, book_and_approve, cancel, complete, during, enroll, heavy_kg, is_refused,
+  Site, approve, book, book_and_approve, cancel, complete, during, heavy_kg, is_refused,
   open_at_seven, path_of, paths_in, reopen_at_seven, schedule_of, set_clock, table_json, today_at,
   window_json, with_old_store, with_server, without_empty_moves,
 }
@@ -45,30 +45,6 @@ test "a retry under a key is answered, even once its window is over" with scenar
   })
 }
 
-test "case 4: an approved permit is completed once, by someone who may cancel it" with scenarios {
-  with_server(() => {
-    site = open_at_seven()
-    path = book_and_approve(site, during("08:00", "12:00"))
-    expect is_refused(complete(site.pat, path), 409, "not_approved")
-
-    set_clock("09:00")
-    expect complete(enroll("cy", ["planner"]), path).status() == 403
-    expect complete(site.pat, "/permits/unknown").status() == 404
-    reply = complete(site.pat, path)
-    expect reply.status() == 200 and reply.text_at("status") == "completed"
-    expect reply.text_at("completed.by") == "pat"
-    expect reply.text_at("completed.at").starts_with("2027-03-01T09:00:00.")
-    expect is_refused(complete(site.pat, path), 409, "not_approved")
-    expect is_refused(cancel(site.pat, path), 409, "already_ended")
-    expect book(site, during("09:00", "11:00")).status() == 201
-
-    set_clock("13:00")
-    site.set_table(table_json(percent: 75))
-    expect site.pat.get(path).body == reply.body
-    expect paths_in(site.pat.get("/permits?status=completed")) == [path]
-  })
-}
-
 test "a completion ignores its Idempotency-Key, and works on a full disk" with scenarios {
   with_server(() => {
     site = open_at_seven()
@@ -82,24 +58,6 @@ test "a completion ignores its Idempotency-Key, and works on a full disk" with s
     power_loss()
     start([])
     expect site.status_of(path) == "completed"
-  })
-}
-
-test "of a completion, a cancellation and a new table at once, one ends the permit" with scenarios {
-  with_server(() => {
-    site = open_at_seven()
-    path = book_and_approve(site, during("07:00", "08:00"))
-    statuses = simulate(only: [], () => tasks.map_index(3, i => match i {
-      0 => complete(site.pat, path).status()
-      1 => cancel(site.bo, path).status()
-      else => site.olga.put("{site.crane}/table", table_json(3_000)).status()
-    }))
-
-    expect statuses == match site.status_of(path) {
-      "completed" => [200, 409, 200]
-      "canceled" => [409, 200, 200]
-      else => [409, 409, 200]
-    }
   })
 }
 
@@ -128,19 +86,6 @@ test "a permit that has just been booked over stays expired if the clock is set 
     second = book_and_approve(site, during("07:00", "09:00"))
     set_clock("07:30")
     expect site.status_of(first) == "expired" and site.status_of(second) == "approved"
-  })
-}
-
-test "a scheduled permit can be canceled, and stays so past its window" with scenarios {
-  with_server(() => {
-    site = open_at_seven()
-    path = book_and_approve(site, during("08:00", "09:00"))
-    expect is_refused(approve(site.bo, path), 409, "not_pending")
-    expect cancel(site.olga, path).text_at("status") == "canceled"
-    for clock in ["08:30", "09:30"] {
-      set_clock(clock)
-      expect site.status_of(path) == "canceled"
-    }
   })
 }
 

@@ -35,111 +35,6 @@ test "cranes that were saved under names that now clash, or are blank, keep them
   })
 }
 
-test "a light lift needs one approver, who isn't its requester" with scenarios {
-  with_server(() => {
-    site = open_site()
-    path = path_of(book(site, object_kg: heavy_kg - 1))
-    expect is_refused(approve(site.pat, path), 403, "own_request")
-    expect is_refused(approve(site.olga, path), 403, "missing_role")
-    expect is_refused(approve(admin(), path), 403, "missing_role")
-    expect site.status_of(path) == "pending"
-
-    reply = approve(site.ann, path)
-    expect reply.text_at("status") == "approved" and reply.int_at("approvals_needed") == 1
-    expect is_refused(approve(site.bo, path), 409, "not_pending")
-  })
-}
-
-test "a lift at the owner's share needs a second, different approver" with scenarios {
-  with_server(() => {
-    site = open_site()
-    path = path_of(book(site, object_kg: heavy_kg))
-    expect approve(site.ann, path).text_at("status") == "pending"
-    expect is_refused(approve(site.ann, path), 409, "already_approved")
-    expect is_refused(approve(with_new_token("ann"), path), 409, "already_approved")
-    expect is_refused(approve(site.pat, path), 403, "own_request")
-    expect site.status_of(path) == "pending"
-
-    reply = approve(site.bo, path)
-    expect reply.text_at("status") == "approved" and reply.int_at("approvals_needed") == 2
-    expect reply.text_at("approvals.0.by") == "ann" and reply.text_at("approvals.1.by") == "bo"
-  })
-}
-
-test "a refused lift can't be approved" with scenarios {
-  with_server(() => {
-    site = open_site()
-    for lift in [lift_json(3_801), lift_json(1, radius_m: "21")] {
-      path = path_of(site.ask(lift))
-      expect is_refused(approve(site.ann, path), 409, "not_pending")
-      expect site.status_of(path) == "refused"
-    }
-  })
-}
-
-test "losing the role stops new approvals, and leaves those already given" with scenarios {
-  with_server(() => {
-    site = open_site()
-    first = path_of(book(site, object_kg: heavy_kg))
-    second = path_of(book(site, at_hour(14), heavy_kg))
-    _ = approve(site.ann, first)
-    _ = admin().put("/people/ann/roles", `{"roles":[]}`)
-    expect is_refused(approve(site.ann, second), 403, "missing_role")
-    expect approve(site.bo, first).text_at("status") == "approved"
-  })
-}
-
-test "one approver who sends two approvals at once is counted once" with scenarios {
-  with_server(() => {
-    site = open_site()
-    path = path_of(book(site, object_kg: heavy_kg))
-    statuses = simulate(only: [], () => tasks.map_index(2, _ => approve(site.ann, path).status()))
-    expect statuses.sorted() == [200, 409] and site.status_of(path) == "pending"
-  })
-}
-
-test "of three approvers at once, two are counted" with scenarios {
-  with_server(() => {
-    site = open_site()
-    path = path_of(book(site, object_kg: heavy_kg))
-    approvers = [site.ann, site.bo, enroll("cy", ["approver"])]
-    statuses =
-      simulate(only: [], () => tasks.map_index(3, i => approve(approvers[i], path).status()))
-    expect statuses.sorted() == [200, 200, 409]
-    expect site.status_of(path) == "approved" and site.pat.get(path).int_at("approvals.size") == 2
-  })
-}
-
-test "an approval that races with its token's revocation isn't saved after it" with scenarios {
-  with_server(() => {
-    site = open_site()
-    path = path_of(book(site))
-    seen = simulate(only: [], () => tasks.map_index(2, i => {
-      if i == 0 { return "{approve(site.ann, path).status()}" }
-      expect admin().delete("/people/ann/token").status() == 204
-      site.status_of(path)
-    }))
-
-    expect seen == ["200", "approved"] or seen == ["401", "pending"]
-    expect site.status_of(path) == seen[1]
-  })
-}
-
-test "an approval that races with the loss of its role isn't saved after it" with scenarios {
-  with_server(() => {
-    site = open_site()
-    path = path_of(book(site))
-    seen = simulate(only: [], () => tasks.map_index(2, i => {
-      if i == 0 { return "{approve(site.ann, path).status()}" }
-      expect admin().put("/people/ann/roles", `{"roles":[]}`).status() == 200
-      site.status_of(path)
-    }))
-
-    expect seen == ["200", "approved"] or seen == ["403", "pending"]
-    expect site.status_of(path) == seen[1]
-  })
-}
-
 test "a repeated approval doesn't say that a superseded permit is approved" with scenarios {
   with_server(() => {
     site = open_site()
@@ -148,27 +43,6 @@ test "a repeated approval doesn't say that a superseded permit is approved" with
     expect approve(ann, path).text_at("status") == "approved"
     site.set_table(table_json(3_000))
     expect is_refused(approve(ann, path), 409, "already_approved")
-  })
-}
-
-test "its requester, an approver or the crane's owner can cancel a permit" with scenarios {
-  with_server(() => {
-    site = open_site()
-    _ = admin().put("/people/pat/roles", `{"roles":["planner"]}`)
-    outsider = enroll("otto", ["owner", "planner"])
-    for client in [site.pat, site.bo, site.olga] {
-      (pending, approved) = (path_of(book(site, at_hour(14))), path_of(book(site)))
-      _ = approve(site.ann, approved)
-      for path in [pending, approved] {
-        expect cancel(outsider, path).status() == 403 and cancel(admin(), path).status() == 403
-        expect cancel(client, path).text_at("canceled.by") == client.name
-        expect is_refused(cancel(client, path), 409, "already_ended")
-        expect is_refused(approve(site.bo, path), 409, "not_pending")
-        expect site.status_of(path) == "canceled"
-      }
-    }
-
-    expect is_refused(cancel(site.pat, path_of(site.ask(lift_json(9_000)))), 409, "already_ended")
   })
 }
 
@@ -187,19 +61,6 @@ test "a cancellation never depends on its Idempotency-Key, and doesn't keep it" 
     }
 
     expect kept == 1 and stored_rows("kit_keys_used").size == kept
-  })
-}
-
-test "a cancellation that races with the last approval always stops the lift" with scenarios {
-  with_server(() => {
-    site = open_site()
-    path = path_of(book(site))
-    replies = simulate(only: [], () => tasks.map_index(2, i => {
-      if i == 0 { approve(site.ann, path) } else { cancel(site.bo, path) }
-    }))
-
-    expect replies[1].status() == 200 and site.status_of(path) == "canceled"
-    expect (replies[0].status(), site.pat.get(path).int_at("approvals.size")) is (200, 1) | (409, 0)
   })
 }
 

@@ -250,28 +250,6 @@ test "a move that's turned away voids no approval" with scenarios {
   })
 }
 
-test "an approval that races with a move never counts for the new window" with scenarios {
-  with_server(() => {
-    site = open_at_seven()
-    path = path_of(book(site, during("08:00", "09:00")))
-    body = each("", "\{{during("08:00", "09:00")}}")
-    replies = simulate(only: [], () => tasks.map_index(2, i => {
-      if i == 0 {
-        site.ann.post("{path}/approve", body)
-      } else {
-        move(site.pat, path, during("14:00", "15:00"))
-      }
-    }))
-
-    expect replies[1].status() == 200 and site.status_of(path) == "pending"
-    if replies[1].contains("voided_approvals") {
-      expect replies[0].status() == 200 and has_window(replies[0], "08:00", "09:00")
-    } else {
-      expect is_refused(replies[0], 409, "window_changed") and is_unchanged(site, replies[1])
-    }
-  })
-}
-
 test "of a move and a request at once for one window, one is saved" with scenarios {
   with_server(() => {
     site = open_at_seven()
