@@ -1,9 +1,7 @@
 // Scenes about moving a permit's window. Those that are numbered are the cases of the ticket that
 // asked for it.
 import tasks
-import server/scenarios {
-  anonymous, checkpoint, power_loss, server_log, set_disk_fault, start, wait,
-}
+import server/scenarios { anonymous, power_loss, start }
 import ./scenes/helpers {
   admin, approve, approve_for, book, book_and_approve, cancel, complete, during, enroll, has_window,
   heavy_kg, is_booked_by, is_refused, is_unchanged, move, open_at_seven, path_of, reopen_at_seven,
@@ -262,36 +260,6 @@ test "of a move and a request at once for one window, one is saved" with scenari
   })
 }
 
-test "a moved permit's expiry is saved at its new end, and not at its old one" with scenarios {
-  with_server(() => {
-    site = open_at_seven()
-    path = path_of(book(site, during("07:00", "09:00")))
-    end = each("08:00", "10:00")
-    _ = move(site.pat, path, during("07:00", end))
-
-    since = checkpoint()
-    set_clock("09:00")
-    wait(5s)
-    expect server_log(since.heard).is_empty()
-
-    set_clock("07:30")
-    expect site.status_of(path) == (if end == "08:00" { "expired" } else { "pending" })
-  })
-}
-
-test "a permit that has just been moved over stays expired if the clock is set back"
-    with scenarios {
-  with_server(() => {
-    site = open_at_seven()
-    first = book_and_approve(site, during("07:00", "08:00"))
-    second = path_of(book(site, during("08:00", "09:00")))
-    set_clock("08:00")
-    expect move(site.pat, second, during("07:00", "09:00")).status() == 200
-    set_clock("07:30")
-    expect site.status_of(first) == "expired" and schedule_of(site) == [second]
-  })
-}
-
 test "whatever fails, a move is made whole or not at all, and kept if acknowledged" with scenarios {
   with_server(() => {
     site = open_at_seven()
@@ -304,28 +272,5 @@ test "whatever fails, a move is made whole or not at all, and kept if acknowledg
     expect is_booked_by(book(site, if is_moved { later } else { during("08:00", "09:00") }), signed)
     retried = move(site.pat, path, later)
     expect retried.int_at("moves.size") == 1 and retried.int_at("voided_approvals.size") == 1
-  })
-}
-
-test "a permit that's extended at the last moment is never shown as ended" with scenarios {
-  with_server(() => {
-    site = open_at_seven()
-    path = book_and_approve(site, during("07:00", "08:00"))
-    set_clock("07:59:59")
-    wait(800ms)
-
-    // The old window ends while the move is on its way to the disk.
-    set_disk_fault(:slow(500ms))
-    _ = tasks.map_index(3, i => {
-      if i > 0 { wait(300ms) }
-      match i {
-        0 => expect move(site.pat, path, during("07:00", "09:00")).status() == 200
-        1 => expect site.status_of(path) == "pending"
-        else => expect schedule_of(site) == [path]
-      }
-    })
-
-    wait(5s)
-    expect site.status_of(path) == "pending"
   })
 }

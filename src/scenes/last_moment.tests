@@ -1,16 +1,60 @@
-// Scenes about reading a permit as its window ends, on a disk that's slow or full. Those that are
-// numbered are the cases of the ticket that reported a false expiry.
+// Scenes about reading a permit as its window ends, on a disk that's slow or full.
 import tasks
 import server/scenarios {
   Reply, checkpoint, power_loss, server_log, set_disk_fault, start, stored_rows, wait,
 }
-import ./scenes/helpers {
+import ./helpers {
   Site, book, book_and_approve, cancel, complete, during, is_refused, move, open_at_seven, path_of,
   paths_in, register, schedule_of, set_clock, table_json, with_server,
 }
 
-test "case 6: a read that waits for another permit doesn't show this one as expired"
-    with scenarios {
+test "a permit that's completed at the last moment is never shown as expired" with scenarios {
+  with_server(() => {
+    site = open_at_seven()
+    path = book_and_approve(site, during("07:00", "08:00"))
+    set_clock("07:59:59")
+    wait(800ms)
+
+    // The window ends while the completion is on its way to the disk.
+    set_disk_fault(:slow(500ms))
+    seen = tasks.map_index(5, i => {
+      if i == 0 { return complete(site.pat, path).text_at("status") }
+      wait(300ms)
+      if i <= 2 {
+        site.status_of(path)
+      } else {
+        site.pat.get("/permits").text_at("permits.0.status")
+      }
+    })
+
+    expect seen == List.filled(5, "completed")
+  })
+}
+
+test "a permit that's extended at the last moment is never shown as ended" with scenarios {
+  with_server(() => {
+    site = open_at_seven()
+    path = book_and_approve(site, during("07:00", "08:00"))
+    set_clock("07:59:59")
+    wait(800ms)
+
+    // The old window ends while the move is on its way to the disk.
+    set_disk_fault(:slow(500ms))
+    _ = tasks.map_index(3, i => {
+      if i > 0 { wait(300ms) }
+      match i {
+        0 => expect move(site.pat, path, during("07:00", "09:00")).status() == 200
+        1 => expect site.status_of(path) == "pending"
+        else => expect schedule_of(site) == [path]
+      }
+    })
+
+    wait(5s)
+    expect site.status_of(path) == "pending"
+  })
+}
+
+test "a read that waits for another permit doesn't show this one as expired" with scenarios {
   with_server(() => {
     site = open_at_seven()
     _ = book(site.with_other_crane(), during("07:00", "08:00"))
@@ -31,7 +75,7 @@ test "case 6: a read that waits for another permit doesn't show this one as expi
   })
 }
 
-test "case 7: a completion that takes 3 seconds to save isn't shown as an expiry" with scenarios {
+test "a completion that takes 3 seconds to save isn't shown as an expiry" with scenarios {
   with_server(() => {
     site = open_at_seven()
     path = book_and_approve(site, during("07:00", "08:00"))
@@ -50,7 +94,7 @@ test "case 7: a completion that takes 3 seconds to save isn't shown as an expiry
   })
 }
 
-test "case 7: on a full disk, an expiry is still shown" with scenarios {
+test "on a full disk, an expiry is still shown" with scenarios {
   with_server(() => {
     site = open_at_seven()
     path = book_and_approve(site, during("07:00", "08:00"))
