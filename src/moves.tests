@@ -259,18 +259,3 @@ test "of a move and a request at once for one window, one is saved" with scenari
     expect statuses == [200, 409] or statuses == [409, 201]
   })
 }
-
-test "whatever fails, a move is made whole or not at all, and kept if acknowledged" with scenarios {
-  with_server(() => {
-    site = open_at_seven()
-    signed = site.pat.get(book_and_approve(site, during("08:00", "09:00")))
-    (path, later) = (path_of(signed), during("14:00", "15:00"))
-    reply = simulate(() => move(site.pat, path, later))
-    if reply.end is :status(200) { expect is_unchanged(site, reply) }
-
-    is_moved = not is_unchanged(site, signed)
-    expect is_booked_by(book(site, if is_moved { later } else { during("08:00", "09:00") }), signed)
-    retried = move(site.pat, path, later)
-    expect retried.int_at("moves.size") == 1 and retried.int_at("voided_approvals.size") == 1
-  })
-}

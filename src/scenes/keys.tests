@@ -1,17 +1,72 @@
-// Scenes about a move that arrives again under its Idempotency-Key. The numbered one is a case of
-// the ticket that had a move keep its key.
+// Scenes about a call that arrives again under its Idempotency-Key.
 import tasks
-import server/scenarios { Reply, TestClient, move_clock, power_loss, start }
-import ./scenes/helpers {
-  Site, admin, approve_for, book, book_and_approve, cancel, during, is_booked_by, is_refused,
-  is_unchanged, move, open_at_seven, path_of, set_clock, window_json, with_server,
+import server/scenarios { Reply, TestClient, move_clock, power_loss, start, stored_rows }
+import ./helpers {
+  Site, admin, approve, approve_for, book, book_and_approve, cancel, complete, during, is_booked_by,
+  is_refused, is_unchanged, move, open_at_seven, open_site, path_of, set_clock, table_json,
+  window_json, with_server,
 }
 
 fn pat_under(site: Site, key: Str) -> TestClient { site.pat.with_header("idempotency-key", key) }
 
 fn is_already_done(reply: Reply) -> Bool { is_refused(reply, 409, "already_done") }
 
-test "case 5: a late repeat of a move doesn't undo a newer one" with scenarios {
+test "a retry under a key is answered, even once its window is over" with scenarios {
+  with_server(() => {
+    site = open_at_seven()
+    keyed = Site { ..site, pat: site.pat.with_header("idempotency-key", "k") }
+    first = book(keyed, during("08:00", "09:00"))
+    set_clock("09:30")
+    expect path_of(book(keyed, during("08:00", "09:00"))) == path_of(first)
+  })
+}
+
+test "a repeated approval doesn't say that a superseded permit is approved" with scenarios {
+  with_server(() => {
+    site = open_site()
+    path = path_of(book(site))
+    ann = site.ann.with_header("idempotency-key", "k")
+    expect approve(ann, path).text_at("status") == "approved"
+    site.set_table(table_json(3_000))
+    expect is_refused(approve(ann, path), 409, "already_approved")
+  })
+}
+
+// The store turns a write away if it can't keep its key: one that's used, malformed, or one too
+// many. A cancellation that keeps no key can't be refused for any of those.
+test "a cancellation never depends on its Idempotency-Key, and doesn't keep it" with scenarios {
+  with_server(() => {
+    site = open_site()
+    (first, second) = (path_of(book(site)), path_of(site.ask_with_key(1)))
+    for path in [first, second] { _ = approve(site.ann, path) }
+
+    kept = stored_rows("kit_keys_used").size
+    pat = site.pat.with_header("idempotency-key", each("new", "key-1", "", "k".repeat(2_000)))
+    for path in [first, second] {
+      expect cancel(pat, path).status() == 200 and site.status_of(path) == "canceled"
+    }
+
+    expect kept == 1 and stored_rows("kit_keys_used").size == kept
+  })
+}
+
+test "a completion ignores its Idempotency-Key, and works on a full disk" with scenarios {
+  with_server(() => {
+    site = open_at_seven()
+    path = book_and_approve(site, during("07:00", "08:00"))
+    site.fill_disk()
+
+    olga = site.olga.with_header("idempotency-key", each("k", "k".repeat(2_000)))
+    expect complete(olga, path).status() == 200
+    expect is_refused(complete(olga, path), 409, "not_approved")
+
+    power_loss()
+    start([])
+    expect site.status_of(path) == "completed"
+  })
+}
+
+test "a late repeat of a move doesn't undo a newer one" with scenarios {
   with_server(() => {
     site = open_at_seven()
     path = path_of(book(site, during("08:00", "09:00")))
