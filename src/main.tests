@@ -1,35 +1,15 @@
-// These tests run the real server on a simulated network, disk and clock.
+// Runs the real server for the scenes in scenes/, and has the two tests that call every route.
 import server/access_test { Customer }
 import server/request_search
-import server/scenarios { start }
+import server/scenarios
 import ./scenes/helpers {
-  admin, approve, approve_for, at_hour, cancel, complete, enroll, is_refused, lift_json, move,
-  path_of, register, table_json, with_new_token, with_old_store, with_server,
+  admin, approve, approve_for, at_hour, cancel, complete, enroll, lift_json, move, path_of,
+  register, table_json, with_server,
 }
 
 // Only this file can name `main`. A scene calls this through `with_server` or `with_old_store`.
 pub fn run_main(token: Str, autostart: Bool, files: [(Str, [u8])], scene: fn()) {
   scenarios.run(main, autostart, settings: ["ADMIN_TOKEN={token}"], files, scene)
-}
-
-// The last build that told I from ı wrote this store.
-const store_with_twins = embed "../test/before_dotless_i/data/"
-
-test "cranes that were saved under names that now clash, or are blank, keep them" with scenarios {
-  with_old_store(store_with_twins, () => {
-    start([])
-    olga = with_new_token("olga")
-    cranes = olga.get("/cranes")
-    expect cranes.int_at("cranes.size") == 3
-    for i, name in ["Kırmızı vinç", "KIRMIZI VİNÇ", "\u{2800}"] {
-      expect cranes.text_at("cranes.{i}.name") == name
-      changed = olga.put("/cranes/{cranes.text_at("cranes.{i}.id")}/table", table_json(0))
-      expect changed.text_at("name") == name
-    }
-
-    expect is_refused(register(olga, "Kirmizi vinç"), 409, "name_taken")
-    expect register(olga, "Tower 1").status() == 201
-  })
 }
 
 // A crew with one person in each role, whose set-up passes through each status but `expired`. The

@@ -2,7 +2,7 @@
 // disk and clock.
 import json
 import time
-import server/scenarios { Reply, TestClient, as_user, checkpoint, move_clock, start }
+import server/scenarios { Reply, TestClient, as_user, checkpoint, move_clock }
 import ../main { run_main }
 
 pub const admin_token = "the-admin-token-for-these-tests"
@@ -85,15 +85,6 @@ pub fn open_at_seven() -> Site {
   open_site()
 }
 
-// Starts the server on an old store, which has Olga, Pat, Ann and one crane, but not Bo.
-pub fn reopen_at_seven() -> Site {
-  set_clock("07:00")
-  start([])
-  (olga, pat, ann) = (with_new_token("olga"), with_new_token("pat"), with_new_token("ann"))
-  crane = "/cranes/{pat.get("/cranes").text_at("cranes.0.id")}"
-  Site { olga, pat, ann, bo: enroll("bo", ["approver"]), crane }
-}
-
 // The same people, with a new crane of Olga's.
 pub fn Site.with_other_crane(self) -> Site {
   Site { ..self, crane: "/cranes/{register(@olga, "Crawler").text_at("id")}" }
@@ -170,12 +161,6 @@ pub fn schedule_of(site: Site) -> List<Text> { paths_in(site.ann.get("{site.cran
 
 pub fn is_booked_by(reply: Reply, holder: Reply) -> Bool {
   is_refused(reply, 409, "crane_booked") and reply.text_at("message").contains(holder.text_at("id"))
-}
-
-// Expects that no permit on a page has moved, and returns the page as an older build showed it.
-pub fn without_empty_moves(page: Reply) -> Text {
-  expect page.body.count(`,"moves":[]`) == page.int_at("permits.size")
-  page.body.replace(`,"moves":[]`, "")
 }
 
 // Whether a permit has this window, or the entry of it at a prefix such as "moves.0." does.

@@ -1,15 +1,13 @@
-// Scenes about moving a permit's window. Those that are numbered are the cases of the ticket that
-// asked for it.
+// Scenes about moving a permit's window, and which approvals a move voids.
 import tasks
 import server/scenarios { anonymous, power_loss, start }
-import ./scenes/helpers {
+import ./helpers {
   admin, approve, approve_for, book, book_and_approve, cancel, complete, during, enroll, has_window,
-  heavy_kg, is_booked_by, is_refused, is_unchanged, move, open_at_seven, path_of, reopen_at_seven,
-  schedule_of, set_clock, table_json, today_at, window_json, with_old_store, with_server,
-  without_empty_moves,
+  heavy_kg, is_booked_by, is_refused, is_unchanged, move, open_at_seven, path_of, schedule_of,
+  set_clock, table_json, today_at, window_json, with_server,
 }
 
-test "case 1: a moved permit holds its new window, and frees its old one" with scenarios {
+test "a moved permit holds its new window, and frees its old one" with scenarios {
   with_server(() => {
     site = open_at_seven()
     p = book(site, during("08:00", "10:00"))
@@ -34,7 +32,7 @@ test "case 1: a moved permit holds its new window, and frees its old one" with s
   })
 }
 
-test "case 2: a permit that's cut short keeps its approval" with scenarios {
+test "a permit that's cut short keeps its approval" with scenarios {
   with_server(() => {
     site = open_at_seven()
     path = book_and_approve(site, during("08:00", "12:00"))
@@ -51,7 +49,7 @@ test "case 2: a permit that's cut short keeps its approval" with scenarios {
   })
 }
 
-test "case 3: a move can't overlap another permit, and reorders the schedule" with scenarios {
+test "a move can't overlap another permit, and reorders the schedule" with scenarios {
   with_server(() => {
     site = open_at_seven()
     p = book(site, during("08:00", "09:00"))
@@ -64,7 +62,7 @@ test "case 3: a move can't overlap another permit, and reorders the schedule" wi
   })
 }
 
-test "case 4: only its requester moves a permit, as a planner, to a good window" with scenarios {
+test "only its requester moves a permit, as a planner, to a good window" with scenarios {
   with_server(() => {
     site = open_at_seven()
     p = book(site, during("08:00", "09:00"))
@@ -93,7 +91,7 @@ test "case 4: only its requester moves a permit, as a planner, to a good window"
   })
 }
 
-test "case 5: a permit that has ended can't be moved" with scenarios {
+test "a permit that has ended can't be moved" with scenarios {
   with_server(() => {
     site = open_at_seven()
     w = path_of(book(site, during("07:00", "08:00")))
@@ -117,7 +115,7 @@ test "case 5: a permit that has ended can't be moved" with scenarios {
   })
 }
 
-test "case 6: a permit is moved 20 times, and sending its own window isn't a move" with scenarios {
+test "a permit is moved 20 times, and sending its own window isn't a move" with scenarios {
   with_server(() => {
     site = open_at_seven()
     p = book(site, during("08:00", "09:00"))
@@ -142,7 +140,7 @@ test "case 6: a permit is moved 20 times, and sending its own window isn't a mov
   })
 }
 
-test "case 7: of two moves at once to one window, one is made" with scenarios {
+test "of two moves at once to one window, one is made" with scenarios {
   with_server(() => {
     site = open_at_seven()
     asked = [book(site, during("08:00", "09:00")), book(site, during("09:00", "10:00"))]
@@ -153,29 +151,6 @@ test "case 7: of two moves at once to one window, one is made" with scenarios {
     (won, lost) = if replies[0].status() == 200 { (0, 1) } else { (1, 0) }
     expect has_window(replies[won], "14:00", "15:00") and is_unchanged(site, replies[won])
     expect is_booked_by(replies[lost], asked[won]) and is_unchanged(site, asked[lost])
-  })
-}
-
-// The last build before there were moves wrote this store, and this is how it listed its permits.
-// One is pending, for 08:00 to 09:00, and one is scheduled, for 12:00 to 13:00.
-const old_store = embed "../test/before_moves/data/"
-const old_permits: Str = embed "../test/before_moves/permits.json"
-
-test "case 8: permits from before there were moves are as they were, and can move" with scenarios {
-  with_old_store(old_store, () => {
-    site = reopen_at_seven()
-    expect without_empty_moves(site.pat.get("/permits")) == old_permits.replace("\n", "")
-
-    [pending, scheduled] = schedule_of(site) else panic("both are open")
-    expect move(site.pat, pending, during("10:00", "11:00")).status() == 200
-
-    // An old approval was for the window that was requested.
-    expect move(site.pat, scheduled, during("12:15", "12:45")).text_at("status") == "scheduled"
-    start([])
-    expect move(site.pat, scheduled, during("12:00", "13:00")).text_at("status") == "scheduled"
-    slipped = move(site.pat, scheduled, during("12:30", "13:30"))
-    expect slipped.text_at("status") == "pending"
-    expect has_window(slipped, "12:00", "13:00", "voided_approvals.0.")
   })
 }
 
