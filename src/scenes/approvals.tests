@@ -3,8 +3,8 @@ import tasks
 import server/scenarios { BodyType }
 import ./helpers {
   admin, approve, approve_for, at_hour, book, cancel, during, enroll, has_window, heavy_kg,
-  is_refused, is_unchanged, lift_json, move, open_at_seven, open_site, path_of, today_at,
-  window_json, with_new_token, with_server,
+  is_refused, is_unchanged, lift_json, move, open_at_seven, open_site, open_with_one_role_each,
+  path_of, today_at, window_json, with_new_token, with_server,
 }
 
 test "a light lift needs one approver, who isn't its requester" with scenarios {
@@ -159,6 +159,19 @@ test "saying no approves nothing" with scenarios {
     canceled = site.ann.post("{path}/cancel", `{"reason": "wind"}`)
     expect canceled.status() == 200 and canceled.text_at("status") == "canceled"
     expect is_refused(approve_for(site.bo, path, during("09:00", "10:00")), 409, "not_pending")
+  })
+}
+
+test "an approval's body is checked first, then its caller, and then its permit" with scenarios {
+  with_server(() => {
+    (site, path) = (open_with_one_role_each(), "/permits/unknown")
+    for client in [site.olga, site.ann] {
+      expect is_refused(client.post("{path}/approve", "NO"), 400, "bad_request")
+      expect is_refused(approve_for(client, path, window_json("soon", "later")), 400, "bad_window")
+    }
+
+    expect is_refused(approve(site.olga, path), 403, "missing_role")
+    expect approve(site.ann, path).status() == 404
   })
 }
 

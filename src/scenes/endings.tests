@@ -3,7 +3,8 @@ import tasks
 import server/scenarios
 import ./helpers {
   admin, approve, at_hour, book, book_and_approve, cancel, complete, during, enroll, is_refused,
-  lift_json, open_at_seven, open_site, path_of, paths_in, set_clock, table_json, with_server,
+  is_refused_with, lift_json, open_at_seven, open_site, open_with_one_role_each, path_of, paths_in,
+  set_clock, table_json, with_server,
 }
 
 test "its requester, an approver or the crane's owner can cancel a permit" with scenarios {
@@ -61,6 +62,20 @@ test "an approved permit is completed once, by someone who may cancel it" with s
     site.set_table(table_json(percent: 75))
     expect site.pat.get(path).body == reply.body
     expect paths_in(site.pat.get("/permits?status=completed")) == [path]
+  })
+}
+
+test "a cancellation or a completion that's turned away says why" with scenarios {
+  with_server(() => {
+    site = open_with_one_role_each()
+    (path, cy) = (path_of(book(site, during("08:00", "09:00"))), enroll("cy", ["planner"]))
+    who_cancels = "only its requester, an approver or the crane's owner can cancel a permit"
+    who_completes = "only those who can cancel a permit can complete it"
+    expect is_refused_with(cancel(cy, path), 403, "forbidden", who_cancels)
+    expect is_refused_with(complete(cy, path), 403, "forbidden", who_completes)
+    expect cancel(cy, "/permits/unknown").status() == 404
+    expect complete(cy, "/permits/unknown").status() == 404
+    expect is_refused_with(complete(site.pat, path), 409, "not_approved", "this permit is pending")
   })
 }
 

@@ -35,6 +35,10 @@ pub fn is_refused(reply: Reply, status: Int, code: Str) -> Bool {
   reply.status() == status and reply.text_at("error") == code
 }
 
+pub fn is_refused_with(reply: Reply, status: Int, code: Str, message: Str) -> Bool {
+  is_refused(reply, status, code) and reply.text_at("message") == message
+}
+
 // A time on the day that a scene starts, such as "08:00" or "07:59:59", as the server shows it.
 pub fn today_at(clock: Str) -> Text {
   "2027-03-01T{clock}{if clock.size == 5 { ":00" } else { "" }}.000Z"
@@ -83,6 +87,13 @@ pub fn open_site() -> Site {
 pub fn open_at_seven() -> Site {
   set_clock("07:00")
   open_site()
+}
+
+// The same, but Pat is only a planner.
+pub fn open_with_one_role_each() -> Site {
+  site = open_at_seven()
+  expect admin().put("/people/pat/roles", `{"roles":["planner"]}`).status() == 200
+  site
 }
 
 // The same people, with a new crane of Olga's.

@@ -3,8 +3,8 @@ import tasks
 import server/scenarios { Reply, TestClient, move_clock, power_loss, start, stored_rows }
 import ./helpers {
   Site, admin, approve, approve_for, book, book_and_approve, cancel, complete, during, is_booked_by,
-  is_refused, is_unchanged, move, open_at_seven, open_site, path_of, set_clock, table_json,
-  window_json, with_server,
+  is_refused, is_unchanged, move, open_at_seven, open_site, open_with_one_role_each, path_of,
+  paths_in, set_clock, table_json, window_json, with_server,
 }
 
 fn pat_under(site: Site, key: Str) -> TestClient { site.pat.with_header("idempotency-key", key) }
@@ -21,6 +21,36 @@ test "a retry under a key is answered, even once its window is over" with scenar
   })
 }
 
+fn version_and_share(crane: Reply) -> (Int, Int) {
+  (crane.int_at("table.version"), crane.int_at("table.second_approver_percent"))
+}
+
+test "a late repeat of a table or a request gets its first reply, and changes nothing"
+    with scenarios {
+  with_server(() => {
+    site = open_with_one_role_each()
+    chart = "{site.crane}/table"
+    for (key, percent) in [("t1", 75), ("t2", 70)] {
+      olga = site.olga.with_header("idempotency-key", key)
+      expect olga.put(chart, table_json(percent: percent)).status() == 200
+    }
+
+    keyed = Site { ..site, pat: pat_under(site, "r") }
+    first = book(keyed, during("08:00", "09:00"))
+    path = path_of(first)
+
+    late = site.olga.with_header("idempotency-key", "t1").put(chart, table_json(percent: 75))
+    expect late.status() == 200 and version_and_share(late) == (2, 75)
+    expect version_and_share(site.olga.get(site.crane)) == (3, 70)
+    expect site.status_of(path) == "pending"
+
+    expect cancel(site.pat, path).status() == 200
+    again = book(keyed, during("08:00", "09:00"))
+    expect again.status() == 201 and again.body == first.body
+    expect paths_in(site.pat.get("/permits")) == [path] and site.status_of(path) == "canceled"
+  })
+}
+
 test "a repeated approval doesn't say that a superseded permit is approved" with scenarios {
   with_server(() => {
     site = open_site()
@@ -29,6 +59,22 @@ test "a repeated approval doesn't say that a superseded permit is approved" with
     expect approve(ann, path).text_at("status") == "approved"
     site.set_table(table_json(3_000))
     expect is_refused(approve(ann, path), 409, "already_approved")
+  })
+}
+
+test "a voided approval's repeat signs again once the permit is back in its window" with scenarios {
+  with_server(() => {
+    site = open_with_one_role_each()
+    (window, ann) = (during("08:00", "09:00"), site.ann.with_header("idempotency-key", "k"))
+    path = path_of(book(site, window))
+    expect approve_for(ann, path, window).text_at("status") == "scheduled"
+    expect move(site.pat, path, during("14:00", "15:00")).status() == 200
+    expect move(site.pat, path, window).text_at("status") == "pending"
+
+    again = approve_for(ann, path, window)
+    expect again.status() == 200 and again.text_at("status") == "scheduled"
+    expect again.int_at("approvals.size") == 1 and again.int_at("voided_approvals.size") == 1
+    expect again.int_at("moves.size") == 2 and is_unchanged(site, again)
   })
 }
 

@@ -3,8 +3,9 @@ import tasks
 import server/scenarios { anonymous, power_loss, start }
 import ./helpers {
   admin, approve, approve_for, book, book_and_approve, cancel, complete, during, enroll, has_window,
-  heavy_kg, is_booked_by, is_refused, is_unchanged, move, open_at_seven, path_of, schedule_of,
-  set_clock, table_json, today_at, window_json, with_server,
+  heavy_kg, is_booked_by, is_refused, is_refused_with, is_unchanged, move, open_at_seven,
+  open_with_one_role_each, path_of, schedule_of, set_clock, table_json, today_at, window_json,
+  with_server,
 }
 
 test "a moved permit holds its new window, and frees its old one" with scenarios {
@@ -137,6 +138,28 @@ test "a permit is moved 20 times, and sending its own window isn't a move" with 
     expect has_window(saved, "08:20", "09:20") and saved.int_at("moves.size") == 20
     expect has_window(saved, "08:00", "09:00", "moves.0.")
     expect has_window(saved, "08:19", "09:19", "moves.19.")
+  })
+}
+
+test "a move's window is checked first, then its caller, its permit's end, its count and its crane"
+    with scenarios {
+  with_server(() => {
+    site = open_with_one_role_each()
+    (path, taken) = (path_of(book(site, during("08:00", "09:00"))), during("12:00", "13:00"))
+    expect book(site, taken).status() == 201
+    for minute in 1..=20 {
+      expect move(site.pat, path, during("08:00", "09:{minute.zero_pad(2)}")).status() == 200
+    }
+
+    extra = move(site.pat, path, taken)
+    expect is_refused_with(extra, 409, "too_many_moves", "a permit can be moved 20 times")
+
+    expect cancel(site.pat, path).status() == 200
+    expect is_refused(move(site.pat, path, taken), 409, "already_ended")
+    expect is_refused(move(enroll("cy", ["planner"]), path, taken), 403, "not_requester")
+
+    over = during("05:00", "06:00")
+    expect is_refused(move(site.ann, "/permits/unknown", over), 400, "bad_window")
   })
 }
 

@@ -3,8 +3,8 @@ import server/scenarios { anonymous, kill, start }
 import server/two_worlds
 import ../state { admin_id }
 import ./helpers {
-  admin, approve, book, enroll, heavy_kg, holding, is_refused, open_site, path_of, table_json,
-  with_new_token, with_server,
+  admin, approve, book, enroll, heavy_kg, holding, is_refused, open_site, open_with_one_role_each,
+  path_of, table_json, with_new_token, with_server,
 }
 
 test "the admin enrolls each name once" with scenarios {
@@ -67,6 +67,15 @@ test "only the admin manages people" with scenarios {
     first = admin().get("/people?limit=1")
     expect first.json_at("people.0") == ann.get("/me").body
     expect admin().get("/people?from={first.text_at("next")}").text_at("people.0.name") == "bo"
+  })
+}
+
+test "the admin gets 404 for a name that nobody has, and isn't a person either" with scenarios {
+  with_server(() => {
+    _ = open_with_one_role_each()
+    expect admin().put("/people/nobody/roles", `{"roles":["owner"]}`).status() == 404
+    expect admin().post("/people/nobody/token", "").status() == 404
+    expect admin().get("/me").status() == 404
   })
 }
 

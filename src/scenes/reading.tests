@@ -1,8 +1,9 @@
 // Scenes about what a permit shows, and how permits are listed.
 import server/scenarios { move_clock, power_loss, start }
 import ./helpers {
-  approve, at_hour, book, cancel, heavy_kg, lift_json, open_at_seven, open_site, path_of, paths_in,
-  register, table_json, window_json, with_server,
+  Site, approve, at_hour, book, book_and_approve, cancel, during, heavy_kg, lift_json,
+  open_at_seven, open_site, open_with_one_role_each, path_of, paths_in, register, table_json,
+  window_json, with_server,
 }
 
 // No two of its numbers are the same, so none could be shown in another's place.
@@ -89,5 +90,34 @@ test "permits are listed newest first, by crane and by status" with scenarios {
     site.set_table(table_json(3_000))
     expect paths_in(site.ann.get("/permits?status=approved")).is_empty()
     expect paths_in(site.ann.get("/permits?status=superseded")) == [second, first]
+  })
+}
+
+test "a crane's permits come in pages, by status too, and so do the cranes" with scenarios {
+  with_server(() => {
+    site = open_with_one_role_each()
+    (b, c) = (register(site.olga, "B").text_at("id"), register(site.olga, "C").text_at("id"))
+    p = path_of(book(site, during("08:00", "09:00")))
+    expect book(Site { ..site, crane: "/cranes/{b}" }, during("08:00", "09:00")).status() == 201
+    r = book_and_approve(site, during("09:00", "10:00"))
+    s = path_of(book(site, during("10:00", "11:00")))
+
+    a = site.crane.trim_prefix("/cranes/")
+    searches: List<(Str, List<Text>)> = [("limit=2", [s, r]), ("status=pending&limit=1", [s])]
+    for (query, on_first) in searches {
+      list = "/permits?crane_id={a}&{query}"
+      first = site.pat.get(list)
+      expect paths_in(first) == on_first
+      expect paths_in(site.pat.get("{list}&from={first.text_at("next")}")) == [p]
+    }
+
+    unknown = site.pat.get("/permits?crane_id=unknown")
+    expect unknown.status() == 200 and paths_in(unknown).is_empty()
+
+    cranes = site.pat.get("/cranes?limit=2")
+    expect cranes.int_at("cranes.size") == 2
+    expect cranes.text_at("cranes.0.id") == a and cranes.text_at("cranes.1.id") == b
+    rest = site.pat.get("/cranes?limit=2&from={cranes.text_at("next")}")
+    expect rest.int_at("cranes.size") == 1 and rest.text_at("cranes.0.id") == c
   })
 }

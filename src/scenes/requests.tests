@@ -3,7 +3,7 @@
 import server/scenarios
 import ./helpers {
   approve, at_hour, book, count_permits, during, is_refused, lift_json, open_at_seven, open_site,
-  path_of, register, this_morning, today_at, window_json, with_server,
+  open_with_one_role_each, path_of, register, this_morning, today_at, window_json, with_server,
 }
 
 test "a request is checked with its rigging, against the lower of two rows" with scenarios {
@@ -135,5 +135,17 @@ test "a bad window isn't saved, even for a lift that would be refused" with scen
     expect book(site, `"starts_at":null,"ends_at":null`).status() == 400
     expect book(site, "{during("08:00", "09:00")},\"window\":1").status() == 400
     expect count_permits(site) == 0
+  })
+}
+
+test "a request's window is checked first, then its caller, and then its crane" with scenarios {
+  with_server(() => {
+    site = open_with_one_role_each()
+    path = "/cranes/unknown/permits"
+    over = lift_json(1_000, window: during("05:00", "06:00"))
+    ahead = lift_json(1_000, window: during("08:00", "09:00"))
+    expect is_refused(site.ann.post(path, over), 400, "bad_window")
+    expect is_refused(site.ann.post(path, ahead), 403, "missing_role")
+    expect site.pat.post(path, ahead).status() == 404
   })
 }
