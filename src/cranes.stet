@@ -6,8 +6,9 @@ import server/saved_state { Tx }
 import server/verbs { Verbs }
 import ./access
 import ./capacity { CapacityTable, Percent, Row }
+import ./crane_name { as_seen, CraneName }
 import ./paging
-import ./state { as_seen, Crane, CraneName, database, State }
+import ./state { Crane, database, State }
 
 pub fn add_routes(edit router: http.Router<Text>) {
   router.read("GET /cranes", list)

@@ -3,9 +3,10 @@
 import error
 import server/saved_state { Tx }
 import ./capacity { CapacityTable, Lift }
+import ./crane_name { CraneName }
 import ./cranes { CraneView }
 import ./permits { PermitView }
-import ./state { CraneName, Person, State }
+import ./state { Person, State }
 import ./window { NamedWindow, Window }
 
 // Add a case for each new change that isn't the admin's.

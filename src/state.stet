@@ -1,10 +1,10 @@
 // The stored data, and the rules that every change to it has to pass.
 import error
 import time
-import unicode
 import server/saved_state { Tx }
 import server/store
 import ./capacity { CapacityTable }
+import ./crane_name { as_seen, CraneName }
 import ./permit { Application, Approval, max_moves, Move, Permit, Signature, Status, TableState }
 import ./window { Window }
 
@@ -33,40 +33,6 @@ pub PersonIndexes is store.Indexes<Text, Person> {
   fn add_keys(edit self, _name: Text, person: Person) {
     if person.token_hash is some(hash) { @token_hash.add_unique(hash) }
   }
-}
-
-pub type CraneName = Text
-  where it.size <= 200 and not unicode.trim(it).is_empty(), "must be 1 to 200 bytes, and not blank"
-
-const blank_braille: Char = '\u{2800}'
-const dot_above: Char = '\u{307}'
-
-// What a reader sees of a name, which is how two are compared. Pasted text often has no-break
-// spaces, or characters that don't show at all.
-pub fn as_seen(name: Str) -> Text {
-  var shown = ""
-  for c in name.chars {
-    is_unseen = unicode.is_default_ignorable(c) or unicode.category(c) is :control
-    if c.is_space() or not is_unseen {
-      shown.push_char(if c == blank_braille { ' ' } else { c })
-    }
-  }
-
-  with_one_i(unicode.name_key(unicode.words(shown).join(" ")))
-}
-
-// Turkish pairs I with ı, and İ with i, so the four count as one letter. In a key, İ has become an
-// i and a dot, which may have other accents between them.
-fn with_one_i(key: Str) -> Text {
-  var merged = "", is_on_i = false
-  for c in unicode.nfd(key).chars {
-    if unicode.category(c) is not :nonspacing_mark { is_on_i = c is 'i' | 'ı' }
-    if not (is_on_i and c == dot_above) {
-      merged.push_char(if c == 'ı' { 'i' } else { c })
-    }
-  }
-
-  merged
 }
 
 // `table_version` goes up each time that the table is replaced.
