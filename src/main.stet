@@ -1,6 +1,6 @@
 // The Lift Permit Desk checks crane lifts against their owners' capacity tables, and collects their
-// approvals. NOTES.md lists what must always hold, and `State.rules` in state.stet enforces it on
-// every change.
+// approvals. NOTES.md lists what must always hold, and `State.rules` in state/rules.stet enforces
+// it on every change.
 
 import cores
 import settings

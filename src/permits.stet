@@ -236,7 +236,7 @@ fn request_permit(caller: SignedIn<Text>, request: Request, id: Str, new: NewPer
   })
 }
 
-// The rules in state.stet would be kept by a desk that refused everything, or saved other numbers
+// `State.rules` would be kept by a desk that refused everything, or saved other numbers
 // than it was sent. The claims on each `save_` function rule that out.
 pub fn save_request(
   edit state: State,

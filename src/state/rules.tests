@@ -1,8 +1,8 @@
 // These tests break each rule in `State.rules` on purpose. The routes never do, so nothing else
 // would notice if a rule were weakened or removed.
 
-import ./capacity { Kilograms, Lift, Row }
-import ./window { Window }
+import ../capacity { Kilograms, Lift, Row }
+import ../window { Window }
 
 fn chart_for(capacity_kg: Kilograms) -> CapacityTable {
   CapacityTable { rows: [Row { radius_m: 10, capacity_kg }], second_approver_percent: 80 }
