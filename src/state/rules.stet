@@ -1,4 +1,5 @@
-// The rules that every change has to pass, whichever route makes it.
+// The rules that every change has to pass, whichever route makes it. In each, `was` is a row
+// before the change, and `saved` is that row after it.
 part of state
 
 pub State is saved_state.Stored {
@@ -81,8 +82,8 @@ fn owners_change_cranes(before: State, after: State, tx: Tx) -> Bool {
 // People tell cranes apart by name, so a new one could pass a crane's permits off as another's.
 fn cranes_keep_their_names(before: State, after: State) -> Bool {
   after.cranes.all_changes(before.cranes, (_, old_crane, new_crane) => {
-    (some(was), some(now)) = (old_crane, new_crane) else return true
-    now.name == was.name
+    (some(was), some(saved)) = (old_crane, new_crane) else return true
+    saved.name == was.name
   })
 }
 
@@ -97,8 +98,8 @@ fn new_cranes_are_distinct(before: State, after: State) -> Bool {
 
 fn tables_are_versioned(before: State, after: State) -> Bool {
   after.cranes.all_changes(before.cranes, (_, old_crane, new_crane) => {
-    (some(was), some(now)) = (old_crane, new_crane) else return true
-    now.table_version == was.table_version + (if now.chart == was.chart { 0 } else { 1 })
+    (some(was), some(saved)) = (old_crane, new_crane) else return true
+    saved.table_version == was.table_version + (if saved.chart == was.chart { 0 } else { 1 })
   })
 }
 
@@ -106,8 +107,8 @@ fn tables_are_versioned(before: State, after: State) -> Bool {
 // true, and it never changes.
 fn replacements_are_timed(before: State, after: State, tx: Tx) -> Bool {
   is_recorded = after.cranes.all_changes(before.cranes, (id, old_crane, new_crane) => {
-    (some(was), some(now)) = (old_crane, new_crane) else return true
-    now.table_version == was.table_version
+    (some(was), some(saved)) = (old_crane, new_crane) else return true
+    saved.table_version == was.table_version
       or not before.has_unsettled_permits(id, was.table_version)
       or after.replaced_at.get((id, was.table_version)) == tx.now
   })
@@ -143,13 +144,13 @@ fn requests_are_checked(before: State, after: State, tx: Tx) -> Bool {
 // two that end after it starts.
 fn new_bookings_are_free(before: State, after: State) -> Bool {
   after.permits.all_changes(before.permits, (id, old_permit, new_permit) => {
-    new = new_permit else return true
-    if new.is_settled() or (old_permit is some(was) and was.window() == new.window()) {
+    saved = new_permit else return true
+    if saved.is_settled() or (old_permit is some(was) and was.window() == saved.window()) {
       return true
     }
 
-    Application { crane_id, table_version, .. } = new.application
-    window = new.window() else return true
+    Application { crane_id, table_version, .. } = saved.application
+    window = saved.window() else return true
     next = after.bookings_after(crane_id, table_version, window.starts_at).limit(2).to_list()
     next.all(((other_id, other)) => {
       other_id == id or (other.window() is some(held) and not held.overlaps(window))
@@ -168,18 +169,18 @@ fn requests_are_kept(before: State, after: State) -> Bool {
 // records the window that it replaced, and gives another that isn't over yet.
 fn moves_are_genuine(before: State, after: State, tx: Tx) -> Bool {
   after.permits.all_changes(before.permits, (_, old_permit, new_permit) => {
-    now = new_permit else return true
-    was = old_permit else return now.moves.is_empty()
-    now.moves == was.moves
+    saved = new_permit else return true
+    was = old_permit else return saved.moves.is_empty()
+    saved.moves == was.moves
       or (was.application.requested.by == tx.user_id
         and before.has_role(tx.user_id, :planner)
         and before.status_of(was, tx.now).is_open()
         and was.moves.size < max_moves
         and was.window() is some(from)
-        and now.window() is some(to)
+        and saved.window() is some(to)
         and to != from
         and tx.now < to.ends_at
-        and now.moves == was.moves + [Move { by: tx.user_id, at: tx.now, from, to }])
+        and saved.moves == was.moves + [Move { by: tx.user_id, at: tx.now, from, to }])
   })
 }
 
@@ -187,19 +188,19 @@ fn moves_are_genuine(before: State, after: State, tx: Tx) -> Bool {
 // window that it has. A move voids just those that don't cover its window, and none is dropped.
 fn approvals_are_genuine(before: State, after: State, tx: Tx) -> Bool {
   after.permits.all_changes(before.permits, (_, old_permit, new_permit) => {
-    now = new_permit else return true
-    was = old_permit else return now.approvals.is_empty() and now.voided_approvals.is_empty()
-    if now.moves != was.moves and now.window() is some(to) {
+    saved = new_permit else return true
+    was = old_permit else return saved.approvals.is_empty() and saved.voided_approvals.is_empty()
+    if saved.moves != was.moves and saved.window() is some(to) {
       (kept, voided) = was.split_approvals(to)
-      return now.approvals == kept and now.voided_approvals == was.voided_approvals + voided
+      return saved.approvals == kept and saved.voided_approvals == was.voided_approvals + voided
     }
 
     approval = Approval { by: tx.user_id, at: tx.now, window: was.window() }
-    now.voided_approvals == was.voided_approvals
-      and (now.approvals == was.approvals
+    saved.voided_approvals == was.voided_approvals
+      and (saved.approvals == was.approvals
         or (before.has_role(tx.user_id, :approver)
           and before.status_of(was, tx.now) is :pending
-          and now.approvals == was.approvals + [approval]))
+          and saved.approvals == was.approvals + [approval]))
   })
 }
 
@@ -207,34 +208,34 @@ fn approvals_are_genuine(before: State, after: State, tx: Tx) -> Bool {
 // their own name.
 fn cancellations_are_genuine(before: State, after: State, tx: Tx) -> Bool {
   after.permits.all_changes(before.permits, (_, old_permit, new_permit) => {
-    now = new_permit else return true
-    was = old_permit else return now.canceled is none
-    now.canceled == was.canceled
+    saved = new_permit else return true
+    was = old_permit else return saved.canceled is none
+    saved.canceled == was.canceled
       or (before.status_of(was, tx.now).is_open()
         and before.may_cancel(tx.user_id, was)
-        and now.canceled == Signature { by: tx.user_id, at: tx.now })
+        and saved.canceled == Signature { by: tx.user_id, at: tx.now })
   })
 }
 
 // So is a completion, which only ends an approved permit.
 fn completions_are_genuine(before: State, after: State, tx: Tx) -> Bool {
   after.permits.all_changes(before.permits, (_, old_permit, new_permit) => {
-    now = new_permit else return true
-    was = old_permit else return now.completed is none
-    now.completed == was.completed
+    saved = new_permit else return true
+    was = old_permit else return saved.completed is none
+    saved.completed == was.completed
       or (before.status_of(was, tx.now) is :approved
         and before.may_cancel(tx.user_id, was)
-        and now.completed == Signature { by: tx.user_id, at: tx.now })
+        and saved.completed == Signature { by: tx.user_id, at: tx.now })
   })
 }
 
 // A lapse only saves the status that a permit already has.
 fn lapses_are_genuine(before: State, after: State, tx: Tx) -> Bool {
   after.permits.all_changes(before.permits, (_, old_permit, new_permit) => {
-    now = new_permit else return true
-    was = old_permit else return now.lapse is none
-    now.lapse == was.lapse
-      or (now.lapse is some(lapse) and lapse.status() == before.status_of(was, tx.now))
+    saved = new_permit else return true
+    was = old_permit else return saved.lapse is none
+    saved.lapse == was.lapse
+      or (saved.lapse is some(lapse) and lapse.status() == before.status_of(was, tx.now))
   })
 }
 
