@@ -4,9 +4,11 @@ part of state
 pub type Bookings = store.Iter<Text, Permit, store.InMemory, store.ByIndex<BookingKey>>
 
 // A crane's unsettled permits on this version of its table that end after `time`, earliest first.
-// With the current version and the present time, they're its open permits.
-pub fn State.bookings_after(self, crane_id: Str, version: Int, time: Moment) -> Bookings {
-  @permits.all_by(it => it.bookings).under((crane_id, version)).after((crane_id, version, time))
+// With the current version and the present time, they're its open permits. With no time,
+// they're all of them.
+pub fn State.bookings_after(self, crane_id: Str, version: Int, time: Moment?) -> Bookings {
+  start = time.map(it => (crane_id, version, it))
+  @permits.all_by(it => it.bookings).under((crane_id, version)).after(start)
 }
 
 // Whether this permit is open, and on the crane, for some of the window.

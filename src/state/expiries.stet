@@ -60,8 +60,7 @@ pub fn State.first_unsettled_end(self, scope: Scope, after: Moment?) -> Moment? 
     :permit(id) => @permits.get(id)
     :crane(id) => {
       version = try @cranes.read(id, crane => crane.table_version)
-      bookings = @permits.all_by(it => it.bookings).under((id, version))
-      bookings.after(after.map(time => (id, version, time))).limit(1).values().first()
+      @bookings_after(id, version, after).limit(1).values().first()
     }
     :all => @permits.all_by(it => it.window_ends).after(after).limit(1).values().first()
   }
