@@ -5,7 +5,8 @@ import server/saved_state { Tx }
 import ./capacity { CapacityTable, Lift }
 import ./crane_name { CraneName }
 import ./cranes { CraneView }
-import ./permits { PermitView }
+import ./permits
+import ./permits/views { PermitView }
 import ./state { Person, State }
 import ./window { NamedWindow, Window }
 
