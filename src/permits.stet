@@ -1,19 +1,13 @@
-// The routes for lift permits.
-import error
-import format
-import json { Json }
+// The routes for lift permits. This file says how each change treats keys, a full store and the
+// log, and permits/changes.stet says what it saves.
 import server/http { Created, Reply, Request, Response, SignedIn }
 import server/rules
-import server/saved_state { Tx }
 import server/verbs { Verbs }
-import ./access
-import ./capacity { Lift }
-import ./permit { Application, Approval, approvals_needed, Permit, Refusal, Signature }
+import ./permits/bodies { NewPermit, NewWindow, read_named_window, read_window }
+import ./permits/changes
 import ./permits/reads
-import ./permits/views { PermitView, view }
 import ./settling
-import ./state { database, State }
-import ./window { NamedWindow, parse_time, Window }
+import ./state { database }
 
 pub fn add_routes(edit router: http.Router<Text>) {
   router.read("GET /permits", reads.list)
@@ -27,117 +21,14 @@ pub fn add_routes(edit router: http.Router<Text>) {
   router.background(() => settling.keep_settling())
 }
 
-data NewPermit is Json { lift: format.Flat<Lift>, starts_at: Text, ends_at: Text }
-
-fn read_time(text: Str) -> Moment {
-  parse_time(text)
-    else fail bad_window("starts_at and ends_at must be RFC 3339 times, with Z or an offset")
-}
-
-fn read_window(start: Str, end: Str) -> Window {
-  Window.between(read_time(start), read_time(end))
-    else fail bad_window("ends_at must be after starts_at, by at most 24 hours")
-}
-
-fn bad_window(reason: error.Sentence) -> error.Error {
-  error.bad_request(reason, code: "bad_window")
-}
-
 // `id` is the crane's. A refused lift is saved for the record, so it gets 201 too.
 fn request_permit(caller: SignedIn<Text>, request: Request, id: Str, new: NewPermit) -> Response {
   window = read_window(new.starts_at, new.ends_at)
   database.write(request, caller, (state, tx) => {
     tx.log_after_commit("saved a request for crane {id}")
-    Created(save_request(edit state, edit tx, id, new.lift.value, window)).respond()
+    Created(changes.save_request(edit state, edit tx, id, new.lift.value, window)).respond()
   })
 }
-
-// `State.rules` would be kept by a desk that refused everything, or saved other numbers
-// than it was sent. The claims on each `save_` function rule that out.
-pub fn save_request(
-  edit state: State,
-  edit tx: Tx,
-  crane_id: Str,
-  lift: Lift,
-  window: Window,
-) -> PermitView {
-  spec before = old state
-  spec is_in_order = (old tx).now < window.ends_at
-    and before.was_given((old tx).user_id, :planner)
-    and before.cranes.row(crane_id) is not none
-  spec is_refused = before.cranes.row(crane_id) is some(checked)
-    and checked.chart.assess(lift) is :outside_table | :overweight
-  claim if is_in_order and fails {
-    not is_refused and any other: Text { before.holds_crane(other, crane_id, window, tx.now) }
-  }
-
-  claim if succeeds {
-    is_in_order
-      and state.permits.row(result.id) is some(saved)
-      and saved.application.crane_id == crane_id
-      and saved.application.lift == lift
-      and saved.application.window == window
-      and result.shows(state, saved, tx.now)
-      and before.permits.row(result.id) is none
-  }
-
-  claim if succeeds {
-    every other: Text {
-      other == result.id or state.at_most_settles(before, other, tx.now)
-    }
-  }
-
-  // This is tested inside the change, so a retry under a key gets its reply however late it comes.
-  if window.ends_at <= tx.now { fail bad_window("ends_at must be later than now") }
-
-  access.check_role(state, tx, :planner)
-  crane = error.found(state.cranes.get(crane_id))
-  application = Application {
-    crane_id,
-    lift,
-    requested: Signature { by: tx.user_id, at: tx.now },
-    table_version: crane.table_version,
-    capacity_kg: crane.chart.capacity_at(lift.radius_m),
-    second_approver_percent: crane.chart.second_approver_percent,
-    verdict: crane.chart.assess(lift),
-    window,
-  }
-
-  if approvals_needed(application.verdict) is not none {
-    if state.first_clash(crane_id, crane.table_version, window, tx.now) is some(holder) {
-      fail crane_booked(holder)
-    }
-
-    state.settle_since(crane_id, crane.table_version, window.starts_at, tx.now)
-  }
-
-  (id, new) = (tx.new_id(), Permit(application))
-  state.permits.insert(id, new)
-  view(state, id, new, tx.now)
-}
-
-// A permit's id is made by the desk, so it's safe in a message and in the log.
-fn crane_booked(holder_id: Str) -> error.Error {
-  error.conflict(error.any_text("the crane is booked by permit {holder_id}"), code: "crane_booked")
-}
-
-fn explain(refusal: Refusal) -> error.Error {
-  match refusal {
-    :own_request => error.forbidden("you can't approve your own request", code: "own_request")
-    :already_approved =>
-      error.conflict("you have already approved this permit", code: "already_approved")
-    :not_pending(status) => error.conflict("this permit is {status}", code: "not_pending")
-    :already_ended(status) => error.conflict("this permit is {status}", code: "already_ended")
-    :not_approved(status) => error.conflict("this permit is {status}", code: "not_approved")
-    :too_many_moves => error.conflict("a permit can be moved 20 times", code: "too_many_moves")
-    :window_changed => error.conflict(
-      "read the permit again, and send its starts_at and ends_at",
-      code: "window_changed",
-    )
-  }
-}
-
-data NewWindow is Json { starts_at: Text, ends_at: Text }
 
 fn move(caller: SignedIn<Text>, request: Request, id: Str, new: NewWindow) -> Response {
   window = read_window(new.starts_at, new.ends_at)
@@ -145,78 +36,8 @@ fn move(caller: SignedIn<Text>, request: Request, id: Str, new: NewWindow) -> Re
     // This keeps the key and not the reply, whose status could go stale. A repeat gets 409.
     tx.mark_response_secret()
     tx.log_after_commit("set the window of permit {id}")
-    http.json_of(200, save_move(edit state, tx, id, window))
+    http.json_of(200, changes.save_move(edit state, tx, id, window))
   })
-}
-
-pub fn save_move(edit state: State, tx: Tx, id: Str, window: Window) -> PermitView {
-  spec before = old state
-  spec is_same = before.permits.row(id)?.window() == window
-  spec is_in_order = tx.now < window.ends_at
-    and before.was_given(tx.user_id, :planner)
-    and before.status_by_id(id, tx.now) is some(:pending | :scheduled | :approved)
-    and before.permits.row(id) is some(own)
-    and own.application.requested.by == tx.user_id
-    and (is_same or own.moves.size < 20)
-  claim if is_in_order and fails {
-    not is_same and before.permits.row(id) is some(was) and any other: Text {
-      other != id and before.holds_crane(other, was.application.crane_id, window, tx.now)
-    }
-  }
-
-  claim if fails or is_same { identical(state, before) }
-  claim if succeeds {
-    is_in_order
-      and before.permits.row(id) is some(was)
-      and state.permits.row(id) is some(saved)
-      and (is_same or saved.is_move_of(was, Signature { by: tx.user_id, at: tx.now }, window))
-      and result.id == id
-      and result.shows(state, saved, tx.now)
-  }
-
-  claim if succeeds {
-    every other: Text { other == id or state.at_most_settles(before, other, tx.now) }
-  }
-
-  if window.ends_at <= tx.now { fail bad_window("ends_at must be later than now") }
-
-  var stored = error.found(state.permits.get(id))
-  access.check_may_move(state, tx, stored)
-  is_new = stored.window() != window
-  signature = Signature { by: tx.user_id, at: tx.now }
-  stored.move(signature, window, state.table_state(stored)) catch refusal { fail explain(refusal) }
-
-  if is_new {
-    Application { crane_id, table_version, .. } = stored.application
-    if state.first_clash(crane_id, table_version, window, tx.now, moving: id) is some(holder) {
-      fail crane_booked(holder)
-    }
-
-    state.settle_since(crane_id, table_version, window.starts_at, tx.now)
-    state.permits.put(id, stored)
-  }
-
-  view(state, id, stored, tx.now)
-}
-
-data ApprovalBody { starts_at: Text?, ends_at: Text? }
-ApprovalBody is Json { null_is_none = false }
-
-// Returns none if the body names no window. One that says anything else may mean "no", so it's
-// refused.
-fn read_named_window(body: [u8]) -> NamedWindow? {
-  if body.is_empty() { return none }
-
-  sent = json.decode_strict<ApprovalBody>(body) catch _ { fail bad_approval() }
-  match (sent.starts_at, sent.ends_at) {
-    (none, none) => none
-    (some(start), some(end)) => NamedWindow { starts_at: read_time(start), ends_at: read_time(end) }
-    else => fail bad_approval()
-  }
-}
-
-fn bad_approval() -> error.Error {
-  error.bad_request("an approval takes just starts_at and ends_at. To say no, cancel the permit")
 }
 
 fn approve(caller: SignedIn<Text>, request: Request, id: Str, body: http.Body) -> Response {
@@ -225,41 +46,8 @@ fn approve(caller: SignedIn<Text>, request: Request, id: Str, body: http.Body) -
   // A stored reply could say "approved" of a permit that no longer is. A repeat gets 409 instead.
   database.write(request, rules.caller(caller).ignore_idempotency_key(), (state, tx) => {
     tx.log_after_commit("added an approval to permit {id}")
-    http.json_of(200, save_approval(edit state, tx, id, named))
+    http.json_of(200, changes.save_approval(edit state, tx, id, named))
   })
-}
-
-pub fn save_approval(edit state: State, tx: Tx, id: Str, named: NamedWindow?) -> PermitView {
-  spec before = old state
-  claim succeeds
-    == (before.was_given(tx.user_id, :approver)
-      and before.status_by_id(id, tx.now) == :pending
-      and before.permits.row(id) is some(was)
-      and was.application.requested.by != tx.user_id
-      and was.approvals.all(earlier => earlier.by != tx.user_id)
-      and match named {
-        some(meant) => was.window() is some(held)
-          and held.starts_at == meant.starts_at
-          and held.ends_at == meant.ends_at
-        none => was.moves.is_empty()
-      })
-
-  claim if succeeds {
-    before.permits.row(id) is some(was)
-      and state.permits.row(id) is some(saved)
-      and saved.approvals
-        == was.approvals + [Approval { by: tx.user_id, at: tx.now, window: was.window() }]
-      and result.id == id
-      and result.shows(state, saved, tx.now)
-      and state.permits.differs_only_at(before.permits, id)
-  }
-
-  access.check_role(state, tx, :approver)
-  var stored = error.found(state.permits.get(id))
-  approval = Signature { by: tx.user_id, at: tx.now }
-  stored.approve(approval, named, state.table_state(stored)) catch refusal { fail explain(refusal) }
-  state.permits.put(id, stored)
-  view(state, id, stored, tx.now)
 }
 
 fn cancel(caller: SignedIn<Text>, request: Request, id: Str) -> Response {
@@ -267,30 +55,8 @@ fn cancel(caller: SignedIn<Text>, request: Request, id: Str) -> Response {
   database.write(request, rules.caller(caller).ignore_idempotency_key(), (state, tx) => {
     tx.allow_when_full()
     tx.log_after_commit("canceled permit {id}")
-    http.json_of(200, save_cancellation(edit state, tx, id))
+    http.json_of(200, changes.save_cancellation(edit state, tx, id))
   })
-}
-
-pub fn save_cancellation(edit state: State, tx: Tx, id: Str) -> PermitView {
-  spec before = old state
-  claim succeeds
-    == (before.status_by_id(id, tx.now) is some(:pending | :scheduled | :approved)
-      and before.permits.row(id) is some(was)
-      and before.has_a_say_in(tx.user_id, was))
-  claim if succeeds {
-    state.status_by_id(id, tx.now) == :canceled
-      and state.permits.row(id) is some(saved)
-      and result.id == id
-      and result.shows(state, saved, tx.now)
-      and state.permits.differs_only_at(before.permits, id)
-  }
-
-  var stored = error.found(state.permits.get(id))
-  access.check_may_cancel(state, tx, stored)
-  signature = Signature { by: tx.user_id, at: tx.now }
-  stored.cancel(signature, state.table_state(stored)) catch refusal { fail explain(refusal) }
-  state.permits.put(id, stored)
-  view(state, id, stored, tx.now)
 }
 
 fn complete(caller: SignedIn<Text>, request: Request, id: Str) -> Response {
@@ -298,28 +64,6 @@ fn complete(caller: SignedIn<Text>, request: Request, id: Str) -> Response {
   database.write(request, rules.caller(caller).ignore_idempotency_key(), (state, tx) => {
     tx.allow_when_full()
     tx.log_after_commit("completed permit {id}")
-    http.json_of(200, save_completion(edit state, tx, id))
+    http.json_of(200, changes.save_completion(edit state, tx, id))
   })
-}
-
-pub fn save_completion(edit state: State, tx: Tx, id: Str) -> PermitView {
-  spec before = old state
-  claim succeeds
-    == (before.status_by_id(id, tx.now) == :approved
-      and before.permits.row(id) is some(was)
-      and before.has_a_say_in(tx.user_id, was))
-  claim if succeeds {
-    state.status_by_id(id, tx.now) == :completed
-      and state.permits.row(id) is some(saved)
-      and result.id == id
-      and result.shows(state, saved, tx.now)
-      and state.permits.differs_only_at(before.permits, id)
-  }
-
-  var stored = error.found(state.permits.get(id))
-  access.check_may_complete(state, tx, stored)
-  signature = Signature { by: tx.user_id, at: tx.now }
-  stored.complete(signature, state.table_state(stored)) catch refusal { fail explain(refusal) }
-  state.permits.put(id, stored)
-  view(state, id, stored, tx.now)
 }

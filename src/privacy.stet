@@ -5,7 +5,7 @@ import server/saved_state { Tx }
 import ./capacity { CapacityTable, Lift }
 import ./crane_name { CraneName }
 import ./cranes { CraneView }
-import ./permits
+import ./permits/changes
 import ./permits/views { PermitView }
 import ./state { Person, State }
 import ./window { NamedWindow, Window }
@@ -27,11 +27,11 @@ fn outcome_of(edit state: State, edit tx: Tx, change: Change) -> Outcome {
     :register(name, chart) => Outcome.crane(cranes.save_crane(edit state, edit tx, name, chart))
     :replace_table(id, chart) => :crane(cranes.save_table(edit state, edit tx, id, chart))
     :request_permit(id, lift, window) =>
-      :permit(permits.save_request(edit state, edit tx, id, lift, window))
-    :move(id, window) => :permit(permits.save_move(edit state, tx, id, window))
-    :approve(id, named) => :permit(permits.save_approval(edit state, tx, id, named))
-    :cancel(id) => :permit(permits.save_cancellation(edit state, tx, id))
-    :complete(id) => :permit(permits.save_completion(edit state, tx, id))
+      :permit(changes.save_request(edit state, edit tx, id, lift, window))
+    :move(id, window) => :permit(changes.save_move(edit state, tx, id, window))
+    :approve(id, named) => :permit(changes.save_approval(edit state, tx, id, named))
+    :cancel(id) => :permit(changes.save_cancellation(edit state, tx, id))
+    :complete(id) => :permit(changes.save_completion(edit state, tx, id))
   } catch refusal {
     :refused(refusal)
   }
