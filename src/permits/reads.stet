@@ -3,6 +3,7 @@ import error
 import json { Json }
 import server/http { Request, SignedIn }
 import server/saved_state
+import server/store
 import ../paging { default_page_size, PageSize }
 import ../permit { Permit, Status }
 import ../settling { reading_of }
@@ -34,28 +35,27 @@ fn Search.view_if_found(self, state: State, id: Str, stored: Permit, now: Moment
   }
 }
 
-// The newest come first.
+// The newest come first. It's generic because a walk through an index has a type of its own.
+fn Search.page_of<O: store.Order<Text, Permit, store.InMemory>>(
+  self,
+  state: State,
+  take rows: store.Iter<Text, Permit, store.InMemory, O>,
+  now: Moment,
+) -> PermitsPage {
+  require not rows.has_started
+
+  page = rows.reversed().page(@from, @limit, (id, stored) => @view_if_found(state, id, stored, now))
+  PermitsPage { permits: page.items, next: page.next }
+}
+
 pub fn list(_: SignedIn<Text>, request: Request, search: Search) -> PermitsPage {
   reading = reading_of(search.crane_id.map(id => Scope.crane(id)) else :all)
-  now = reading.now
   saved_state.read(request, reading.state, state => {
-    page = if search.crane_id is some(crane_id) {
-      rows = state.permits.all_with_key(it => it.crane_id, crane_id).reversed()
-      rows.page(
-        search.from,
-        search.limit,
-        (id, stored) => search.view_if_found(state, id, stored, now),
-      )
+    if search.crane_id is some(crane_id) {
+      search.page_of(state, state.permits.all_with_key(it => it.crane_id, crane_id), reading.now)
     } else {
-      rows = state.permits.all().reversed()
-      rows.page(
-        search.from,
-        search.limit,
-        (id, stored) => search.view_if_found(state, id, stored, now),
-      )
+      search.page_of(state, state.permits.all(), reading.now)
     }
-
-    PermitsPage { permits: page.items, next: page.next }
   })
 }
 
