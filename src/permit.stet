@@ -39,6 +39,7 @@ fn Approval.covers(self, application: Application, window: Window) -> Bool {
 
 pub data Move { by: Text, at: Moment, from: Window, to: Window }
 
+// The claims about moves say 20 themselves, so that they'd catch a slip here.
 pub const max_moves = 20
 
 fn window_after(application: Application, moves: [Move]) -> Window? {

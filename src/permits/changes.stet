@@ -5,7 +5,7 @@ import error
 import server/saved_state { Tx }
 import ../access
 import ../capacity { Lift }
-import ../permit { Application, Approval, approvals_needed, Permit, Refusal, Signature }
+import ../permit { Application, Approval, approvals_needed, max_moves, Permit, Refusal, Signature }
 import ../state { State }
 import ../window { NamedWindow, Window }
 import ./bodies { bad_window }
@@ -44,9 +44,7 @@ pub fn save_request(
     }
   }
 
-  // This is tested inside the change, so a retry under a key gets its reply however late it comes.
-  if window.ends_at <= tx.now { fail bad_window("ends_at must be later than now") }
-
+  check_not_over(window, tx.now)
   access.check_role(state, tx, :planner)
   crane = error.found(state.cranes.get(crane_id))
   application = Application {
@@ -61,11 +59,7 @@ pub fn save_request(
   }
 
   if approvals_needed(application.verdict) is not none {
-    if state.first_clash(crane_id, crane.table_version, window, tx.now) is some(holder) {
-      fail crane_booked(holder)
-    }
-
-    state.settle_since(crane_id, crane.table_version, window.starts_at, tx.now)
+    take_slot(edit state, application, window, tx.now)
   }
 
   (id, new) = (tx.new_id(), Permit(application))
@@ -102,8 +96,7 @@ pub fn save_move(edit state: State, tx: Tx, id: Str, window: Window) -> PermitVi
     every other: Text { other == id or state.at_most_settles(before, other, tx.now) }
   }
 
-  if window.ends_at <= tx.now { fail bad_window("ends_at must be later than now") }
-
+  check_not_over(window, tx.now)
   var stored = error.found(state.permits.get(id))
   access.check_may_move(state, tx, stored)
   is_new = stored.window() != window
@@ -111,16 +104,53 @@ pub fn save_move(edit state: State, tx: Tx, id: Str, window: Window) -> PermitVi
   stored.move(signature, window, state.table_state(stored)) catch refusal { fail explain(refusal) }
 
   if is_new {
-    Application { crane_id, table_version, .. } = stored.application
-    if state.first_clash(crane_id, table_version, window, tx.now, moving: id) is some(holder) {
-      fail crane_booked(holder)
-    }
-
-    state.settle_since(crane_id, table_version, window.starts_at, tx.now)
+    take_slot(edit state, stored.application, window, tx.now, moving: id)
     state.permits.put(id, stored)
   }
 
   view(state, id, stored, tx.now)
+}
+
+// This is tested inside the change, so a retry under a key gets its reply however late it comes.
+fn check_not_over(window: Window, now: Moment) {
+  claim succeeds == (now < window.ends_at)
+
+  if window.ends_at <= now { fail bad_window("ends_at must be later than now") }
+}
+
+// Readies the application's crane for a permit in this window, which the caller then saves. It
+// fails if an open permit holds any of that time, other than the one that's `moving` there.
+fn take_slot(
+  edit state: State,
+  application: Application,
+  window: Window,
+  now: Moment,
+  moving: Str? = none,
+) {
+  spec before = old state
+  spec is_current =
+    before.cranes.row(application.crane_id)?.table_version == application.table_version
+  claim if fails and is_current {
+    any other: Text {
+      moving != other and before.holds_crane(other, application.crane_id, window, now)
+    }
+  }
+
+  claim if fails { identical(state, before) }
+  claim identical(state, State { ..before, permits: state.permits })
+  claim every id: Text { state.at_most_settles(before, id, now) }
+
+  Application { crane_id, table_version, .. } = application
+  if state.first_clash(crane_id, table_version, window, now, moving) is some(holder) {
+    fail crane_booked(holder)
+  }
+
+  state.settle_since(crane_id, table_version, window.starts_at, now)
+}
+
+// A permit's id is made by the desk, so it's safe in a message and in the log.
+fn crane_booked(holder_id: Str) -> error.Error {
+  error.conflict(error.any_text("the crane is booked by permit {holder_id}"), code: "crane_booked")
 }
 
 pub fn save_approval(edit state: State, tx: Tx, id: Str, named: NamedWindow?) -> PermitView {
@@ -200,11 +230,6 @@ pub fn save_completion(edit state: State, tx: Tx, id: Str) -> PermitView {
   view(state, id, stored, tx.now)
 }
 
-// A permit's id is made by the desk, so it's safe in a message and in the log.
-fn crane_booked(holder_id: Str) -> error.Error {
-  error.conflict(error.any_text("the crane is booked by permit {holder_id}"), code: "crane_booked")
-}
-
 fn explain(refusal: Refusal) -> error.Error {
   match refusal {
     :own_request => error.forbidden("you can't approve your own request", code: "own_request")
@@ -213,7 +238,8 @@ fn explain(refusal: Refusal) -> error.Error {
     :not_pending(status) => error.conflict("this permit is {status}", code: "not_pending")
     :already_ended(status) => error.conflict("this permit is {status}", code: "already_ended")
     :not_approved(status) => error.conflict("this permit is {status}", code: "not_approved")
-    :too_many_moves => error.conflict("a permit can be moved 20 times", code: "too_many_moves")
+    :too_many_moves =>
+      error.conflict("a permit can be moved {max_moves} times", code: "too_many_moves")
     :window_changed => error.conflict(
       "read the permit again, and send its starts_at and ends_at",
       code: "window_changed",
