@@ -5,7 +5,7 @@ import server/auth
 import server/config
 import server/http
 import server/saved_state { Tx }
-import ./permit { Permit }
+import ./permit { Ending, Permit }
 import ./state { admin_id, Crane, database, Role, State }
 
 // The library's rank for the admin. Everyone else has rank 0.
@@ -67,18 +67,13 @@ pub fn check_may_move(state: State, tx: Tx, stored: Permit) {
   }
 }
 
-pub fn check_may_cancel(state: State, tx: Tx, stored: Permit) {
+pub fn check_may_end(state: State, tx: Tx, stored: Permit, ending: Ending) {
   claim succeeds == state.has_a_say_in(tx.user_id, stored)
 
-  if not state.may_cancel(tx.user_id, stored) {
-    fail error.forbidden("only its requester, an approver or the crane's owner can cancel a permit")
-  }
+  if not state.may_end(tx.user_id, stored) { fail error.forbidden(who_may_end(ending)) }
 }
 
-pub fn check_may_complete(state: State, tx: Tx, stored: Permit) {
-  claim succeeds == state.has_a_say_in(tx.user_id, stored)
-
-  if not state.may_cancel(tx.user_id, stored) {
-    fail error.forbidden("only those who can cancel a permit can complete it")
-  }
+table who_may_end(ending: Ending) -> error.Sentence {
+  :cancellation => "only its requester, an approver or the crane's owner can cancel a permit"
+  :completion   => "only those who can cancel a permit can complete it"
 }

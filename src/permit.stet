@@ -54,6 +54,9 @@ pub table approvals_needed(verdict: Verdict) -> Int? {
   :needs_two_approvers          => 2
 }
 
+// How a person ends a permit.
+pub type Ending = cancellation | completion
+
 // How a permit ends if nobody cancels or completes it.
 pub type Lapse = expired | superseded
 

@@ -3,6 +3,7 @@
 import server/http { Created, Reply, Request, Response, SignedIn }
 import server/rules
 import server/verbs { Verbs }
+import ./permit { Ending }
 import ./permits/bodies { NewPermit, NewWindow, read_named_window, read_window }
 import ./permits/changes
 import ./permits/reads
@@ -51,19 +52,22 @@ fn approve(caller: SignedIn<Text>, request: Request, id: Str, body: http.Body) -
 }
 
 fn cancel(caller: SignedIn<Text>, request: Request, id: Str) -> Response {
-  // It has to be possible to stop a lift at any time, even when the store can't take another key.
-  database.write(request, rules.caller(caller).ignore_idempotency_key(), (state, tx) => {
-    tx.allow_when_full()
-    tx.log_after_commit("canceled permit {id}")
-    http.json_of(200, changes.save_cancellation(edit state, tx, id))
-  })
+  end_permit(caller, request, id, :cancellation)
 }
 
 fn complete(caller: SignedIn<Text>, request: Request, id: Str) -> Response {
-  // Like a cancellation, this ends a permit, so no limit on keys or on room may refuse it.
+  end_permit(caller, request, id, :completion)
+}
+
+// It has to be possible to stop a lift at any time, so no limit on keys or on room may refuse this.
+fn end_permit(caller: SignedIn<Text>, request: Request, id: Str, ending: Ending) -> Response {
   database.write(request, rules.caller(caller).ignore_idempotency_key(), (state, tx) => {
     tx.allow_when_full()
-    tx.log_after_commit("completed permit {id}")
-    http.json_of(200, changes.save_completion(edit state, tx, id))
+    match ending {
+      :cancellation => tx.log_after_commit("canceled permit {id}")
+      :completion => tx.log_after_commit("completed permit {id}")
+    }
+
+    http.json_of(200, changes.save_ending(edit state, tx, id, ending))
   })
 }

@@ -5,6 +5,7 @@ import server/saved_state { Tx }
 import ./capacity { CapacityTable, Lift }
 import ./crane_name { CraneName }
 import ./cranes { CraneView }
+import ./permit { Ending }
 import ./permits/changes
 import ./permits/views { PermitView }
 import ./state { Person, State }
@@ -17,8 +18,7 @@ pub type Change =
   | request_permit(crane_id: Text, lift: Lift, window: Window)
   | move(id: Text, window: Window)
   | approve(id: Text, named: NamedWindow?)
-  | cancel(id: Text)
-  | complete(id: Text)
+  | end(id: Text, ending: Ending)
 
 type Outcome = crane(CraneView) | permit(PermitView) | refused(error.Error)
 
@@ -30,8 +30,7 @@ fn outcome_of(edit state: State, edit tx: Tx, change: Change) -> Outcome {
       :permit(changes.save_request(edit state, edit tx, id, lift, window))
     :move(id, window) => :permit(changes.save_move(edit state, tx, id, window))
     :approve(id, named) => :permit(changes.save_approval(edit state, tx, id, named))
-    :cancel(id) => :permit(changes.save_cancellation(edit state, tx, id))
-    :complete(id) => :permit(changes.save_completion(edit state, tx, id))
+    :end(id, ending) => :permit(changes.save_ending(edit state, tx, id, ending))
   } catch refusal {
     :refused(refusal)
   }

@@ -95,7 +95,7 @@ pub State is store.Tables
 
 pub const database = saved_state.Database<State>.new()
 
-// The routes and the rules both call `has_role` and `may_cancel`, so neither would catch a slip in
+// The routes and the rules both call `has_role` and `may_end`, so neither would catch a slip in
 // them. Their claims say the same in these terms, which no code shares.
 pub spec fn State.was_given(self, name: Str, role: Role) -> Bool {
   @people.row(name) is some(person) and any given in person.roles { given == role }
@@ -117,8 +117,9 @@ pub fn State.has_role(self, name: Str, role: Role) -> Bool {
   @people.get(name) is some(person) and person.roles.has(role)
 }
 
-// Stopping a lift is the safe direction, so anyone with a say in it may.
-pub fn State.may_cancel(self, name: Str, stored: Permit) -> Bool {
+// Whether someone may cancel or complete a permit. Stopping a lift is the safe direction, so anyone
+// with a say in it may.
+pub fn State.may_end(self, name: Str, stored: Permit) -> Bool {
   claim result == @has_a_say_in(name, stored)
 
   stored.application.requested.by == name

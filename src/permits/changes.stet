@@ -5,7 +5,9 @@ import error
 import server/saved_state { Tx }
 import ../access
 import ../capacity { Lift }
-import ../permit { Application, Approval, approvals_needed, max_moves, Permit, Refusal, Signature }
+import ../permit {
+  Application, Approval, approvals_needed, Ending, max_moves, Permit, Refusal, Signature, Status,
+}
 import ../state { State }
 import ../window { NamedWindow, Window }
 import ./bodies { bad_window }
@@ -186,14 +188,24 @@ pub fn save_approval(edit state: State, tx: Tx, id: Str, named: NamedWindow?) ->
   view(state, id, stored, tx.now)
 }
 
-pub fn save_cancellation(edit state: State, tx: Tx, id: Str) -> PermitView {
+pub fn save_ending(edit state: State, tx: Tx, id: Str, ending: Ending) -> PermitView {
   spec before = old state
+  spec is_in_order = match ending {
+    :cancellation => before.status_by_id(id, tx.now) is some(:pending | :scheduled | :approved)
+    :completion => before.status_by_id(id, tx.now) == :approved
+  }
+
+  spec ended = match ending {
+    :cancellation => Status.canceled
+    :completion => Status.completed
+  }
+
   claim succeeds
-    == (before.status_by_id(id, tx.now) is some(:pending | :scheduled | :approved)
+    == (is_in_order
       and before.permits.row(id) is some(was)
       and before.has_a_say_in(tx.user_id, was))
   claim if succeeds {
-    state.status_by_id(id, tx.now) == :canceled
+    state.status_by_id(id, tx.now) == ended
       and state.permits.row(id) is some(saved)
       and result.id == id
       and result.shows(state, saved, tx.now)
@@ -201,31 +213,15 @@ pub fn save_cancellation(edit state: State, tx: Tx, id: Str) -> PermitView {
   }
 
   var stored = error.found(state.permits.get(id))
-  access.check_may_cancel(state, tx, stored)
+  access.check_may_end(state, tx, stored, ending)
   signature = Signature { by: tx.user_id, at: tx.now }
-  stored.cancel(signature, state.table_state(stored)) catch refusal { fail explain(refusal) }
-  state.permits.put(id, stored)
-  view(state, id, stored, tx.now)
-}
-
-pub fn save_completion(edit state: State, tx: Tx, id: Str) -> PermitView {
-  spec before = old state
-  claim succeeds
-    == (before.status_by_id(id, tx.now) == :approved
-      and before.permits.row(id) is some(was)
-      and before.has_a_say_in(tx.user_id, was))
-  claim if succeeds {
-    state.status_by_id(id, tx.now) == :completed
-      and state.permits.row(id) is some(saved)
-      and result.id == id
-      and result.shows(state, saved, tx.now)
-      and state.permits.differs_only_at(before.permits, id)
+  match ending {
+    :cancellation => stored.cancel(signature, state.table_state(stored))
+    :completion => stored.complete(signature, state.table_state(stored))
+  } catch refusal {
+    fail explain(refusal)
   }
 
-  var stored = error.found(state.permits.get(id))
-  access.check_may_complete(state, tx, stored)
-  signature = Signature { by: tx.user_id, at: tx.now }
-  stored.complete(signature, state.table_state(stored)) catch refusal { fail explain(refusal) }
   state.permits.put(id, stored)
   view(state, id, stored, tx.now)
 }

@@ -212,7 +212,7 @@ fn cancellations_are_genuine(before: State, after: State, tx: Tx) -> Bool {
     was = old_permit else return saved.canceled is none
     saved.canceled == was.canceled
       or (before.status_of(was, tx.now).is_open()
-        and before.may_cancel(tx.user_id, was)
+        and before.may_end(tx.user_id, was)
         and saved.canceled == Signature { by: tx.user_id, at: tx.now })
   })
 }
@@ -224,7 +224,7 @@ fn completions_are_genuine(before: State, after: State, tx: Tx) -> Bool {
     was = old_permit else return saved.completed is none
     saved.completed == was.completed
       or (before.status_of(was, tx.now) is :approved
-        and before.may_cancel(tx.user_id, was)
+        and before.may_end(tx.user_id, was)
         and saved.completed == Signature { by: tx.user_id, at: tx.now })
   })
 }
