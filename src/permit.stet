@@ -33,7 +33,7 @@ pub fn Approval.signed_window(self, application: Application) -> Window? {
   @window else application.window
 }
 
-fn Approval.covers(self, application: Application, window: Window) -> Bool {
+fn Approval.counts_for(self, application: Application, window: Window) -> Bool {
   @signed_window(application) is some(signed) and signed.contains(window)
 }
 
@@ -76,7 +76,7 @@ pub type Permit {
   claim @approvals.size <= (approvals_needed(@application.verdict) else 0)
   // An approval only counts for a window inside the one that was signed.
   claim if window_after(@application, @moves) is some(window) {
-    every approval in @approvals { approval.covers(@application, window) }
+    every approval in @approvals { approval.counts_for(@application, window) }
   }
 
 pub Permit is store.Row
@@ -147,12 +147,12 @@ pub type TableState = current | replaced(at: Moment?)
 
 // The status is worked out from the crane's table and the time, so replacing a table ends all of
 // its permits in one step, however many there are, and a window ends even while the server is down.
-pub fn Permit.status(self, chart: TableState, now: Moment) -> Status {
+pub fn Permit.status(self, table_state: TableState, now: Moment) -> Status {
   spec needs_one = @application.verdict is :needs_one_approver
   spec needs_two = @application.verdict is :needs_two_approvers
   spec is_signed = (needs_one and @approvals.size == 1) or (needs_two and @approvals.size == 2)
   spec stands = (needs_one or needs_two) and @canceled is none and @completed is none
-  spec is_open = stands and @lapse is none and chart is :current and not @is_over(now)
+  spec is_open = stands and @lapse is none and table_state is :current and not @is_over(now)
   spec has_begun = @window() is some(window) and window.starts_at <= now
 
   // A lift that passed its check is approved when it has its approvals and its window has begun.
@@ -162,7 +162,7 @@ pub fn Permit.status(self, chart: TableState, now: Moment) -> Status {
 
   // Of a new table and the window's end, the one that came first counts.
   spec was_replaced_first =
-    chart is :replaced(none) or (chart is :replaced(some(at)) and not @is_over(at))
+    table_state is :replaced(none) or (table_state is :replaced(some(at)) and not @is_over(at))
   spec is_superseded = @lapse == :superseded or (@lapse is none and was_replaced_first)
   claim (result is :superseded) == (stands and is_superseded)
   claim (result is :expired) == (stands and not is_open and not is_superseded)
@@ -176,7 +176,7 @@ pub fn Permit.status(self, chart: TableState, now: Moment) -> Status {
   if @completed is not none { return :completed }
   if @lapse is some(lapse) { return lapse.status() }
 
-  match chart {
+  match table_state {
     :replaced(some(at)) if @is_over(at) => :expired
     :replaced(_) => :superseded
     :current if @is_over(now) => :expired
@@ -202,7 +202,12 @@ pub fn Permit.is_meant_by(self, named: NamedWindow?) -> Bool {
 }
 
 // This is the only way to add an approval. `named` is none if its approver named no window.
-pub fn Permit.approve(edit self, approval: Signature, named: NamedWindow?, chart: TableState) {
+pub fn Permit.approve(
+  edit self,
+  signature: Signature,
+  named: NamedWindow?,
+  table_state: TableState,
+) {
   // Nobody signs for a window that they didn't mean. If they named none, it has only ever had one.
   claim if succeeds {
     @approvals.last() is some(added) and added.window is some(signed) and match named {
@@ -212,34 +217,34 @@ pub fn Permit.approve(edit self, approval: Signature, named: NamedWindow?, chart
   }
 
   claim succeeds
-    == (old @status(chart, approval.at) is :pending
-      and approval.by != @application.requested.by
-      and (old @approvals).all(earlier => earlier.by != approval.by)
+    == (old @status(table_state, signature.at) is :pending
+      and signature.by != @application.requested.by
+      and (old @approvals).all(earlier => earlier.by != signature.by)
       and (old self).is_meant_by(named))
   claim if succeeds {
     @approvals
-      == old @approvals + [Approval { by: approval.by, at: approval.at, window: @window() }]
+      == old @approvals + [Approval { by: signature.by, at: signature.at, window: @window() }]
   } else {
     identical(self, old self)
   }
 
   claim identical(self, Permit { ..old self, approvals: @approvals })
 
-  if approval.by == @application.requested.by { fail Refusal.own_request }
-  if @approvals.any(earlier => earlier.by == approval.by) { fail Refusal.already_approved }
+  if signature.by == @application.requested.by { fail Refusal.own_request }
+  if @approvals.any(earlier => earlier.by == signature.by) { fail Refusal.already_approved }
 
-  status = @status(chart, approval.at)
+  status = @status(table_state, signature.at)
   if status is not :pending { fail Refusal.not_pending(status) }
   if not @is_meant_by(named) { fail Refusal.window_changed }
 
-  @approvals.push(Approval { by: approval.by, at: approval.at, window: @window() })
+  @approvals.push(Approval { by: signature.by, at: signature.at, window: @window() })
 }
 
 // Returns the approvals that would still count in this window, and those that wouldn't.
 pub fn Permit.split_approvals(self, window: Window) -> (List<Approval>, List<Approval>) {
   (
-    @approvals.filter(approval => approval.covers(@application, window)),
-    @approvals.filter(approval => not approval.covers(@application, window)),
+    @approvals.filter(approval => approval.counts_for(@application, window)),
+    @approvals.filter(approval => not approval.counts_for(@application, window)),
   )
 }
 
@@ -264,13 +269,14 @@ pub spec fn Permit.is_move_of(self, was: Permit, signature: Signature, to: Windo
 
 // An approver vouches only for the window that they signed, so a move that goes outside it voids
 // their approval, for good. It stays on record, and they may sign again.
-pub fn Permit.move(edit self, signature: Signature, to: Window, chart: TableState) {
+pub fn Permit.move(edit self, signature: Signature, to: Window, table_state: TableState) {
   spec was = old self
   spec is_same = was.window() == to
-  claim succeeds == (was.status(chart, signature.at).is_open() and (is_same or was.moves.size < 20))
+  claim succeeds
+    == (was.status(table_state, signature.at).is_open() and (is_same or was.moves.size < 20))
   claim if fails or is_same { identical(self, was) } else { @is_move_of(was, signature, to) }
 
-  status = @status(chart, signature.at)
+  status = @status(table_state, signature.at)
   if not status.is_open() { fail Refusal.already_ended(status) }
 
   from = @window() else panic("an open permit has a window")
@@ -283,8 +289,8 @@ pub fn Permit.move(edit self, signature: Signature, to: Window, chart: TableStat
   @moves.push(Move { by: signature.by, at: signature.at, from, to })
 }
 
-pub fn Permit.cancel(edit self, signature: Signature, chart: TableState) {
-  claim succeeds == old @status(chart, signature.at).is_open()
+pub fn Permit.cancel(edit self, signature: Signature, table_state: TableState) {
+  claim succeeds == old @status(table_state, signature.at).is_open()
   claim if succeeds { @canceled == signature } else { identical(self, old self) }
   claim identical(self, Permit { ..old self, canceled: @canceled })
 
@@ -295,18 +301,18 @@ pub fn Permit.cancel(edit self, signature: Signature, chart: TableState) {
     }
   }
 
-  status = @status(chart, signature.at)
+  status = @status(table_state, signature.at)
   if not status.is_open() { fail Refusal.already_ended(status) }
 
   @canceled = signature
 }
 
-pub fn Permit.complete(edit self, signature: Signature, chart: TableState) {
-  claim succeeds == (old @status(chart, signature.at) is :approved)
+pub fn Permit.complete(edit self, signature: Signature, table_state: TableState) {
+  claim succeeds == (old @status(table_state, signature.at) is :approved)
   claim if succeeds { @completed == signature } else { identical(self, old self) }
   claim identical(self, Permit { ..old self, completed: @completed })
 
-  status = @status(chart, signature.at)
+  status = @status(table_state, signature.at)
   if status is not :approved { fail Refusal.not_approved(status) }
 
   @completed = signature
@@ -314,8 +320,8 @@ pub fn Permit.complete(edit self, signature: Signature, chart: TableState) {
 
 // Saves that the permit has expired or been superseded, if it has. Until then, an expired one would
 // open again if the clock were set back.
-pub fn Permit.settle(edit self, chart: TableState, now: Moment) {
-  spec before = old @status(chart, now)
+pub fn Permit.settle(edit self, table_state: TableState, now: Moment) {
+  spec before = old @status(table_state, now)
   claim identical(self, Permit { ..old self, lapse: @lapse })
   claim if not before.is_open() {
     every later: TableState {
@@ -323,7 +329,7 @@ pub fn Permit.settle(edit self, chart: TableState, now: Moment) {
     }
   }
 
-  status = @status(chart, now)
+  status = @status(table_state, now)
   if status is :expired { @lapse = :expired }
   if status is :superseded { @lapse = :superseded }
 }

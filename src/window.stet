@@ -16,17 +16,17 @@ pub fn Window.between(starts_at: Moment, ends_at: Moment) -> Window? {
   if is_window(starts_at, ends_at) { Window { starts_at, ends_at } } else { none }
 }
 
-pub spec fn Window.covers(self, time: Moment) -> Bool { @starts_at <= time < @ends_at }
+pub spec fn Window.includes(self, time: Moment) -> Bool { @starts_at <= time < @ends_at }
 
 // Windows that only touch don't overlap.
 pub fn Window.overlaps(self, other: Window) -> Bool {
-  claim result == any time: Moment { @covers(time) and other.covers(time) }
+  claim result == any time: Moment { @includes(time) and other.includes(time) }
 
   @starts_at < other.ends_at and other.starts_at < @ends_at
 }
 
 pub fn Window.contains(self, other: Window) -> Bool {
-  claim result == (@covers(other.starts_at) and other.ends_at <= @ends_at)
+  claim result == (@includes(other.starts_at) and other.ends_at <= @ends_at)
 
   @starts_at <= other.starts_at and other.ends_at <= @ends_at
 }

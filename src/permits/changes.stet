@@ -182,8 +182,11 @@ pub fn save_approval(edit state: State, tx: Tx, id: Str, named: NamedWindow?) ->
 
   access.check_role(state, tx, :approver)
   var stored = error.found(state.permits.get(id))
-  approval = Signature { by: tx.user_id, at: tx.now }
-  stored.approve(approval, named, state.table_state(stored)) catch refusal { fail explain(refusal) }
+  signature = Signature { by: tx.user_id, at: tx.now }
+  stored.approve(signature, named, state.table_state(stored)) catch refusal {
+    fail explain(refusal)
+  }
+
   state.permits.put(id, stored)
   view(state, id, stored, tx.now)
 }

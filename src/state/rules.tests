@@ -294,9 +294,9 @@ test "a completion is final, is of an approved permit, and is by someone who may
   expect not may_save_permit(state, "bo", each(approved_by(["ann", "bo"]), completed_by("bo")))
 }
 
-fn lapsed(chart: TableState) -> Permit {
+fn lapsed(table_state: TableState) -> Permit {
   var made = Permit(heavy_lift())
-  made.settle(chart, Moment.epoch() + 1h)
+  made.settle(table_state, Moment.epoch() + 1h)
   made
 }
 
