@@ -65,7 +65,7 @@ pub type Permit {
   pub readonly approvals: List<Approval> = [],  // those that count
   pub readonly canceled: Signature? = none,
   pub readonly completed: Signature? = none,
-  pub readonly lapse: Lapse? = none,  // See `settle`.
+  pub readonly lapse: Lapse? = none,  // See `is_settled`.
   pub readonly moves: List<Move> = [],
   pub readonly voided_approvals: List<Approval> = [],  // See `move`.
 }
@@ -107,7 +107,10 @@ fn Permit.is_over(self, now: Moment) -> Bool {
   window.ends_at <= now
 }
 
-// Whether the permit itself says that it has ended, whatever the time and its crane's table.
+// A permit is *settled* once its own row says how it ended, so that no clock and no table can
+// change its status. A refusal, a cancellation or a completion settles it at once. A lapse doesn't,
+// since it happens with no change to the row. So an expired or superseded permit has ended, but is
+// *unsettled*, as an open one is, until `settle` saves its lapse.
 pub fn Permit.is_settled(self) -> Bool {
   approvals_needed(@application.verdict) is none
     or @canceled is not none
@@ -318,7 +321,7 @@ pub fn Permit.complete(edit self, signature: Signature, table_state: TableState)
   @completed = signature
 }
 
-// Saves that the permit has expired or been superseded, if it has. Until then, an expired one would
+// Saves the permit's lapse, if it has expired or been superseded. Until then, an expired one would
 // open again if the clock were set back.
 pub fn Permit.settle(edit self, table_state: TableState, now: Moment) {
   spec before = old @status(table_state, now)

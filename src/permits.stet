@@ -13,7 +13,7 @@ import ./state { database }
 pub fn add_routes(edit router: http.Router<Text>) {
   router.read("GET /permits", reads.list)
   router.read("GET /permits/:id", reads.show)
-  router.read("GET /cranes/:id/schedule", reads.schedule)
+  router.read("GET /cranes/:id/schedule", reads.list_bookings)
   router.write("POST /cranes/:id/permits", request_permit)
   router.write("POST /permits/:id/move", move)
   router.write("POST /permits/:id/approve", approve)

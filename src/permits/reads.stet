@@ -59,8 +59,8 @@ pub fn list(_: SignedIn<Text>, request: Request, search: Search) -> PermitsPage 
   })
 }
 
-// `id` is the crane's. Its open permits come earliest first, and no ended one is read.
-pub fn schedule(
+// `id` is the crane's. Its bookings come earliest first, and no ended one is read.
+pub fn list_bookings(
   _: SignedIn<Text>,
   request: Request,
   id: Str,

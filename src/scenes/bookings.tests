@@ -1,9 +1,9 @@
-// Scenes about an open permit's hold on its crane, and the schedule that lists those bookings.
+// Scenes about a crane's bookings, which are its open permits, and the route that lists them.
 import tasks
 import server/scenarios { anonymous }
 import ./helpers {
   book, book_and_approve, cancel, complete, count_permits, during, enroll, is_booked_by, is_refused,
-  open_at_seven, open_site, path_of, paths_in, schedule_of, set_clock, table_json, with_server,
+  open_at_seven, open_site, path_of, paths_in, bookings_of, set_clock, table_json, with_server,
 }
 
 test "an open permit holds its crane, and no other" with scenarios {
@@ -21,7 +21,7 @@ test "an open permit holds its crane, and no other" with scenarios {
       expect reply.status() == 201 and reply.text_at("status") == status
     }
 
-    expect schedule_of(site) == [path_of(q), path_of(p)]
+    expect bookings_of(site) == [path_of(q), path_of(p)]
     page = site.olga.get("{site.crane}/schedule?limit=1")
     expect page.int_at("permits.size") == 1 and page.json_at("permits.0") == q.body
     expect site.olga.get("{site.crane}/schedule?limit=1&from={page.text_at("next")}").body
@@ -56,7 +56,7 @@ test "of twenty requests at once for one window, one is saved" with scenarios {
       simulate(only: [], () => tasks.map_index(20, _ => book(site, during("08:00", "09:00"))))
     [saved] = replies.filter(reply => reply.status() == 201) else panic("just one is saved")
     expect replies.count(reply => is_booked_by(reply, saved)) == 19 and count_permits(site) == 1
-    expect schedule_of(site) == [path_of(saved)]
+    expect bookings_of(site) == [path_of(saved)]
   })
 }
 

@@ -3,7 +3,7 @@ import tasks
 import server/scenarios { anonymous, start, stored_rows }
 import ./helpers {
   admin, approve, at_hour, book, book_and_approve, during, enroll, heavy_kg, is_refused, lift_json,
-  move, open_at_seven, open_site, path_of, paths_in, register, schedule_of, set_clock, table_json,
+  move, open_at_seven, open_site, path_of, paths_in, register, bookings_of, set_clock, table_json,
   with_server,
 }
 
@@ -129,7 +129,7 @@ test "of its window's end and a new table, the first ends a permit" with scenari
     set_clock("09:30")
     site.set_table(table_json(percent: 75))
     expect site.status_of(x) == "expired" and site.status_of(y) == "superseded"
-    expect schedule_of(site).is_empty()
+    expect bookings_of(site).is_empty()
 
     set_clock("12:00")
     site.set_table(table_json(percent: 80))

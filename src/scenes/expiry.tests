@@ -2,7 +2,7 @@
 import server/scenarios { checkpoint, power_loss, send_sigterm, server_log, start, wait }
 import ./helpers {
   approve, book, book_and_approve, cancel, complete, during, heavy_kg, is_refused, move,
-  open_at_seven, path_of, paths_in, schedule_of, set_clock, table_json, today_at, window_json,
+  open_at_seven, path_of, paths_in, bookings_of, set_clock, table_json, today_at, window_json,
   with_server,
 }
 
@@ -98,7 +98,7 @@ test "a permit that has just been moved over stays expired if the clock is set b
     set_clock("08:00")
     expect move(site.pat, second, during("07:00", "09:00")).status() == 200
     set_clock("07:30")
-    expect site.status_of(first) == "expired" and schedule_of(site) == [second]
+    expect site.status_of(first) == "expired" and bookings_of(site) == [second]
   })
 }
 

@@ -168,7 +168,7 @@ pub fn Site.status_of(self, path: Str) -> Text { @pat.get(path).text_at("status"
 
 pub fn count_permits(site: Site) -> Int { site.pat.get("/permits").int_at("permits.size") }
 
-pub fn schedule_of(site: Site) -> List<Text> { paths_in(site.ann.get("{site.crane}/schedule")) }
+pub fn bookings_of(site: Site) -> List<Text> { paths_in(site.ann.get("{site.crane}/schedule")) }
 
 pub fn is_booked_by(reply: Reply, holder: Reply) -> Bool {
   is_refused(reply, 409, "crane_booked") and reply.text_at("message").contains(holder.text_at("id"))

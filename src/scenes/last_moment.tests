@@ -5,7 +5,7 @@ import server/scenarios {
 }
 import ./helpers {
   Site, book, book_and_approve, cancel, complete, during, is_refused, move, open_at_seven, path_of,
-  paths_in, register, schedule_of, set_clock, table_json, with_server,
+  paths_in, register, bookings_of, set_clock, table_json, with_server,
 }
 
 test "a permit that's completed at the last moment is never shown as expired" with scenarios {
@@ -45,7 +45,7 @@ test "a permit that's extended at the last moment is never shown as ended" with 
       match i {
         0 => expect move(site.pat, path, during("07:00", "09:00")).status() == 200
         1 => expect site.status_of(path) == "pending"
-        else => expect schedule_of(site) == [path]
+        else => expect bookings_of(site) == [path]
       }
     })
 
@@ -282,7 +282,7 @@ test "on a disk that's stuck, only a read that can't tell gets 503" with scenari
     wait(4s)
 
     expect is_refused(site.ann.get(ending), 503, "unsettled")
-    expect site.status_of(lasting) == "approved" and schedule_of(other) == [lasting]
+    expect site.status_of(lasting) == "approved" and bookings_of(other) == [lasting]
   })
 }
 

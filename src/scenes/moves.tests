@@ -4,7 +4,7 @@ import server/scenarios { anonymous, power_loss, start }
 import ./helpers {
   admin, approve, approve_for, book, book_and_approve, cancel, complete, during, enroll, has_window,
   heavy_kg, is_booked_by, is_refused, is_refused_with, is_unchanged, move, open_at_seven,
-  open_with_one_role_each, path_of, schedule_of, set_clock, table_json, today_at, window_json,
+  open_with_one_role_each, path_of, bookings_of, set_clock, table_json, today_at, window_json,
   with_server,
 }
 
@@ -59,7 +59,7 @@ test "a move can't overlap another permit, and reorders the schedule" with scena
     expect is_unchanged(site, p)
 
     expect move(site.pat, path_of(p), during("11:00", "12:00")).status() == 200
-    expect schedule_of(site) == [q, p, r].map(path_of)
+    expect bookings_of(site) == [q, p, r].map(path_of)
   })
 }
 

@@ -1,7 +1,7 @@
 // Scenes that start the server on a store that an older build wrote.
 import server/scenarios { Reply, start }
 import ./helpers {
-  Site, book, cancel, during, enroll, has_window, is_refused, move, paths_in, register, schedule_of,
+  Site, book, cancel, during, enroll, has_window, is_refused, move, paths_in, register, bookings_of,
   set_clock, table_json, with_new_token, with_old_store,
 }
 
@@ -36,7 +36,7 @@ test "permits from before there were windows have ended, and stay as they are" w
       .replace(`"approved"`, `"expired"`)
     expect without_empty_moves(pat.get("/permits")) == expected
     expired = paths_in(pat.get("/permits?status=expired"))
-    expect expired.size == 2 and schedule_of(site).is_empty()
+    expect expired.size == 2 and bookings_of(site).is_empty()
     for path in expired { expect is_refused(cancel(pat, path), 409, "already_ended") }
 
     // The table is changed with or without a new permit on it.
@@ -63,7 +63,7 @@ test "permits from before there were moves are as they were, and can move" with 
     site = reopen_at_seven()
     expect without_empty_moves(site.pat.get("/permits")) == permits_before_moves.replace("\n", "")
 
-    [pending, scheduled] = schedule_of(site) else panic("both are open")
+    [pending, scheduled] = bookings_of(site) else panic("both are open")
     expect move(site.pat, pending, during("10:00", "11:00")).status() == 200
 
     // An old approval was for the window that was requested.

@@ -1,11 +1,14 @@
 // Finds a crane's bookings, and those that a window would clash with.
+//
+// A crane's bookings are its open permits, each of which holds it for a window. "Schedule" is only
+// the name of the route that lists them. Their index goes by the rows alone, so it also has permits
+// that have lapsed and aren't settled yet. A lookup leaves those out by its version and its time.
 part of state
 
 pub type Bookings = store.Iter<Text, Permit, store.InMemory, store.ByIndex<BookingKey>>
 
-// A crane's unsettled permits on this version of its table that end after `time`, earliest first.
-// With the current version and the present time, they're its open permits. With no time,
-// they're all of them.
+// A crane's unsettled permits on this version of its table, earliest first, leaving out any that
+// end by `time`. With the current version and the present time, they're just its bookings.
 pub fn State.bookings_after(self, crane_id: Str, version: Int, time: Moment?) -> Bookings {
   start = time.map(it => (crane_id, version, it))
   @permits.all_by(it => it.bookings).under((crane_id, version)).after(start)

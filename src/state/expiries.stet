@@ -1,4 +1,5 @@
-// Finds the permits whose windows have ended, and settles them. settling.stet decides when.
+// Finds the permits whose windows have ended, and settles them (see `Permit.is_settled`).
+// settling.stet decides when.
 part of state
 
 // Settles the crane's permits that have expired since `start`, which a window that began then would
