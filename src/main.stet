@@ -13,7 +13,7 @@ import ./cranes
 import ./people
 import ./permits
 import ./privacy
-import ./settling { CertainThrough, UnsavedExpiries }
+import ./settling { CertainThrough, CertainThroughCell }
 import ./state { admin_id, database }
 
 fn add_routes(edit router: http.Router<Text>) {
@@ -35,7 +35,7 @@ fn main() {
 
   // Check the settings first, since opening the data may upgrade it, and that can't be undone.
   http_config.validate(host)
-  with saved_state.Store = database.open(), CertainThrough = UnsavedExpiries.new() {
+  with saved_state.Store = database.open(), CertainThrough = CertainThroughCell.new() {
     cores.each(config.core_count(port), _ => {
       http.serve(
         host,

@@ -1,4 +1,5 @@
-// Saves each expiry, and keeps a read from showing one that's still in doubt.
+// Settles each permit as it expires (see `Permit.is_settled`), and keeps a read from showing an
+// expiry that's still in doubt.
 //
 // When a window ends, a change from its last moment may still be on its way to the disk. Changes
 // are saved in order, so an expiry is certain once it has been saved itself. A full store can't
@@ -15,16 +16,17 @@ const largest_batch = 500  // Other changes wait for a batch.
 // How soon a failed save is tried again, and a step of the clock is noticed.
 const longest_sleep = 1s
 
-// While the store is too full to save expiries, those up to this time are certain anyway.
-pub type UnsavedExpiries { certain_through: Moment? = none }
+// While the store is too full to save expiries, those up to this time are certain anyway. Every
+// core shares it.
+pub locked port CertainThrough = CertainThroughCell { get, set }
 
-pub fn UnsavedExpiries.new() -> UnsavedExpiries { UnsavedExpiries {} }
+pub type CertainThroughCell { time: Moment? = none }
 
-fn UnsavedExpiries.get(self) -> Moment? { @certain_through }
+pub fn CertainThroughCell.new() -> CertainThroughCell { CertainThroughCell {} }
 
-fn UnsavedExpiries.set(edit self, time: Moment?) { @certain_through = time }
+fn CertainThroughCell.get(self) -> Moment? { @time }
 
-pub locked port CertainThrough = UnsavedExpiries { get, set }
+fn CertainThroughCell.set(edit self, time: Moment?) { @time = time }
 
 // What a read goes by. At `now`, no permit in its scope has an expiry that's in doubt.
 pub type Reading { pub readonly state: Frozen<State>, pub readonly now: Moment }
@@ -70,6 +72,9 @@ pub fn keep_settling() {
       continue
     }
 
+    // A store that's nearly full may have room for a few permits and not for a whole batch, so the
+    // next try is the smallest. That's also the cheapest to repeat while the store stays full.
+    // Doubling gets back to full batches in nine saves.
     limit = if has_room { min(limit * 2, largest_batch) } else { 1 }
     if not has_room { wait_for_next_end() }
   }
@@ -78,6 +83,10 @@ pub fn keep_settling() {
 // Returns false if the disk or the memory is too full. It leaves the store's reserve for the
 // changes that stop a lift.
 fn settle_batch(limit: Int) -> Bool {
+  // A batch copies its rows before the store can refuse it, so in full memory the runtime may stop
+  // it first. This way that stop ends only the batch. Otherwise it would end `keep_settling`, whose
+  // every restart would try the same batch, while reads got 503. test/expiry_in_full_memory.py
+  // shows that.
   is_saved = tasks.isolated(() => {
     database.change(
       rules.no_caller(),
@@ -88,6 +97,8 @@ fn settle_batch(limit: Int) -> Bool {
 
     true
   }) catch tasks.StopReport(_) {
+    // The batch has no limits of its own, so short of a bug or a shutdown, it ran out of memory.
+    // Whatever stopped it, the wait below is what makes an expiry certain.
     false
   }
 
