@@ -7,19 +7,11 @@ import subprocess
 import sys
 import time
 from concurrent.futures import ThreadPoolExecutor
-from contextlib import contextmanager
 from datetime import datetime, timezone
 from pathlib import Path
 
 sys.path.insert(0, str(Path(__file__).resolve().parent.parent / "test"))
-from desk import ADMIN, call, enroll, send, start
-
-LIFT = {"radius_m": 0, "object_kg": 100, "rigging_kg": 0}
-
-
-def table(row_count):
-    rows = [{"radius_m": i, "capacity_kg": 1_000_000_000} for i in range(row_count)]
-    return {"rows": rows, "second_approver_percent": 80}
+from desk import ADMIN, LIFT, call, enroll, fill_memory, serving, table
 
 
 def until(end):
@@ -33,7 +25,7 @@ def sleep_until(moment):
 
 
 def book(token, name, end):
-    crane = call(201, token, "POST", "/cranes", {"name": name, "table": table(1)})["id"]
+    crane = call(201, token, "POST", "/cranes", {"name": name, "table": table()})["id"]
     return "/permits/" + call(201, token, "POST", f"/cranes/{crane}/permits", LIFT | until(end))["id"]
 
 
@@ -41,16 +33,6 @@ def enroll_booker(name):
     token = enroll(name, "owner")
     call(200, ADMIN, "PUT", f"/people/{name}/roles", {"roles": ["owner", "planner"]})
     return token
-
-
-@contextmanager
-def serving(**settings):
-    server = start(**settings)
-    try:
-        yield server
-    finally:
-        server.kill()
-        server.wait()
 
 
 def many_end_at_once():
@@ -63,15 +45,6 @@ def many_end_at_once():
         waited = time.time() - end
         print(f"a list waited {waited:.2f} s for 10,000 windows")
         assert all(permit["status"] == "expired" for permit in page) and waited < 2
-
-
-def fill_memory():
-    for i in range(5):
-        owner = enroll(f"filler-{i}", "owner")
-        for name in range(1000):
-            if send(owner, "POST", "/cranes", {"name": str(name), "table": table(1000)})[0] == 507:
-                return
-    raise AssertionError("the memory never filled")
 
 
 def complete_on_slow_disk(is_full):

@@ -12,13 +12,7 @@ from multiprocessing import get_context
 from pathlib import Path
 
 sys.path.insert(0, str(Path(__file__).resolve().parent.parent / "test"))
-from desk import call, enroll, start, window
-
-LIFT = {"radius_m": 0, "object_kg": 100, "rigging_kg": 0}
-
-
-def table(percent):
-    return {"rows": [{"radius_m": 0, "capacity_kg": 500}], "second_approver_percent": percent}
+from desk import LIFT, call, enroll, serving, table, window
 
 
 def use_quota(crane, number, ending):
@@ -44,18 +38,18 @@ def seconds_for(*request):
     return time.perf_counter() - began
 
 
-server = start()
-try:
+with serving():
     owner, planner = enroll("olga", "owner"), enroll("pat", "planner")
+    chart = table(capacity_kg=500)
     busy, new = (
-        "/cranes/" + call(201, owner, "POST", "/cranes", {"name": name, "table": table(80)})["id"]
+        "/cranes/" + call(201, owner, "POST", "/cranes", {"name": name, "table": chart})["id"]
         for name in "xy"
     )
     with ProcessPoolExecutor(8, get_context("fork")) as pool:
         for i, ending in enumerate(["superseded", "expired", "refused", "canceled"]):
             list(pool.map(use_quota, [busy] * 25, range(i * 25, i * 25 + 25), [ending] * 25))
             if ending == "superseded":
-                call(200, owner, "PUT", f"{busy}/table", table(75))
+                call(200, owner, "PUT", f"{busy}/table", table(capacity_kg=500, percent=75))
             if ending == "expired":
                 time.sleep(6)
 
@@ -81,5 +75,3 @@ try:
         on_busy, on_new = (statistics.median(times[crane, route]) for crane in [busy, new])
         print(f"{route}: {on_busy * 1000:.2f} ms, and {on_new * 1000:.2f} ms on a new crane")
         assert on_busy < 2 * on_new, route
-finally:
-    server.kill()

@@ -3,14 +3,12 @@
 import time
 from concurrent.futures import ThreadPoolExecutor
 
-from desk import call, enroll, send, start, window
-
-HEAVIEST = 1_000_000_000
+from desk import HEAVIEST, call, enroll, send, serving, table, window
 
 
-def table(row_count, percent):
-    rows = [{"radius_m": (10_000_000 - i) / 1000, "capacity_kg": HEAVIEST} for i in range(row_count)]
-    return {"rows": rows, "second_approver_percent": percent}
+def farthest(count):
+    """The largest radii, which also take the most digits."""
+    return [(10_000_000 - i) / 1000 for i in range(count)]
 
 
 def list_all(token, query, path="/permits"):
@@ -22,16 +20,16 @@ def list_all(token, query, path="/permits"):
     return permits
 
 
-server = start()
-try:
+with serving():
     owner, planner = enroll("o" * 64, "owner"), enroll("p" * 64, "planner")
     approvers = [enroll(letter * 64, "approver") for letter in "ab"]
 
-    call(400, owner, "POST", "/cranes", {"name": "x", "table": table(1001, 100)})
-    crane = call(201, owner, "POST", "/cranes", {"name": "x" * 200, "table": table(1000, 100)})
+    shortest, longest, too_long = (table(farthest(count), percent=100) for count in [1, 1000, 1001])
+    call(400, owner, "POST", "/cranes", {"name": "x", "table": too_long})
+    crane = call(201, owner, "POST", "/cranes", {"name": "x" * 200, "table": longest})
     path = f"/cranes/{crane['id']}"
-    call(201, owner, "POST", "/cranes", {"name": "İ" * 100, "table": table(1, 100)})
-    call(409, owner, "POST", "/cranes", {"name": "ı" * 100, "table": table(1, 100)})
+    call(201, owner, "POST", "/cranes", {"name": "İ" * 100, "table": shortest})
+    call(409, owner, "POST", "/cranes", {"name": "ı" * 100, "table": shortest})
 
     # A planner's whole quota for a day, which midnight in UTC would renew partway through.
     lift = {"radius_m": 10_000, "object_kg": HEAVIEST - 1, "rigging_kg": 1}
@@ -49,8 +47,8 @@ try:
         status, _ = send(*ask, lift | window(1000))
         assert status == 409 or time.gmtime().tm_yday != day, status
 
-        longest = {"starts_at": "9" * 32_000, "ends_at": "9" * 33_000}
-        call(400, approvers[0], "POST", f"/permits/{ids[0]}/approve", longest)
+        longest_body = {"starts_at": "9" * 32_000, "ends_at": "9" * 33_000}
+        call(400, approvers[0], "POST", f"/permits/{ids[0]}/approve", longest_body)
         approvals = [(token, "POST", f"/permits/{id}/approve") for id in ids for token in approvers]
         list(pool.map(lambda approval: call(200, *approval), approvals))
 
@@ -67,10 +65,8 @@ try:
 
         list(pool.map(slip, range(200)))
 
-    # It's all really on the disk.
-    server.kill()
-    server.wait()
-    server = start()
+# That server was killed, so this one shows that it's all really on the disk.
+with serving() as server:
     assert call(200, planner, "GET", path) == crane
     for i in range(200):
         repeat = call(409, planner, "POST", f"/permits/{ids[i]}/move", window(1000 + i), f"{i}-0")
@@ -83,11 +79,9 @@ try:
     assert [permit["id"] for permit in schedule] == ids
     assert all((len(it["moves"]), len(it["voided_approvals"])) == (20, 40) for it in schedule[:200])
 
-    call(200, owner, "PUT", f"{path}/table", table(1000, 99))
+    call(200, owner, "PUT", f"{path}/table", table(farthest(1000), percent=99))
     for status in ["approved", "scheduled"]:
         assert list_all(planner, f"crane_id={crane['id']}&status={status}") == []
 
     server.terminate()
     assert server.wait(30) == 0, "the server didn't stop cleanly"
-finally:
-    server.kill()
